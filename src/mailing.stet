@@ -1,0 +1,50 @@
+// How many pieces go to each postal code.
+
+// A five-digit ZIP Code.
+pub type Code = Int where 0 <= it <= 99_999
+
+// With this limit, the postage for every code there is can be added up exactly.
+pub const max_count = 9_999_999
+
+pub type Count = Int where 0 <= it <= max_count
+
+// Some pieces that all go to one code.
+pub data Lot { code: Code, count: Count }
+
+pub type Mailing { pub readonly lots: List<Lot> = [] }
+  // The codes are in order, and none is listed twice.
+  claim is_in_order(@lots)
+
+pub spec fn is_in_order(lots: [Lot]) -> Bool {
+  every i in 0..lots.size {
+    every j in i + 1..lots.size { lots[i].code < lots[j].code }
+  }
+}
+
+pub fn Mailing.new() -> Mailing { Mailing {} }
+
+// Returns where the code is listed, or where it would go.
+pub fn Mailing.position(self, code: Int) -> Size {
+  claim result <= @lots.size
+  claim every i in 0..@lots.size { (i < result) == (@lots[i].code < code) }
+
+  @lots.partition_point(lot => lot.code < code)
+}
+
+// Returns none if the code isn't listed.
+pub fn Mailing.count_for(self, code: Code) -> Count? {
+  lot = try @lots.get(@position(code))
+  if lot.code == code { lot.count } else { none }
+}
+
+// Lists the lot's code if it's new, and otherwise replaces its count.
+pub fn Mailing.set(edit self, lot: Lot) {
+  at = @position(lot.code)
+  if at < @lots.size and @lots[at].code == lot.code {
+    @lots[at] = lot
+  } else {
+    @lots.insert(at, lot)
+  }
+}
+
+pub fn Mailing.remove(edit self, code: Code) { @lots.retain(lot => lot.code != code) }
