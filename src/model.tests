@@ -1,0 +1,88 @@
+// Sample data, and a slow model of the spec that calls none of the code that it checks.
+import ./mailing { Lot, Mailing }
+import ./tariff { Tariff, Usd }
+
+pub const letters = Tariff {
+  code_rate: 0.372,
+  code_minimum: 150,
+  region_rate: 0.407,
+  region_minimum: 150,
+  mixed_rate: 0.433,
+}
+
+pub fn mailing_of(counts: [(Int, Int)]) -> Mailing {
+  var built = Mailing.new()
+  for (code, count) in counts { built.set(Lot { code, count }) }
+  built
+}
+
+pub type Digit = Int where 0 <= it <= 9
+pub type Quarter = Int where 0 <= it <= 3
+
+// A generated mailing and tariff. The numbers are small, so groups are often near their minimums.
+pub data Sample {
+  counts: List<(Quarter, Quarter, Digit)>,
+  minimums: (Digit, Digit),
+  rate_steps: (Digit, Digit, Digit),
+}
+
+pub fn Sample.mailing(self) -> Mailing {
+  // These are the first and last regions, and codes on both sides of a boundary.
+  regions = [0, 431, 432, 999]
+  endings = [0, 1, 50, 99]
+  mailing_of(
+    @counts.map(((region, ending, count)) => (regions[region] * 100 + endings[ending], Int(count)))
+  )
+}
+
+pub fn Sample.tariff(self) -> Tariff {
+  (lowest, to_region, to_mixed) = @rate_steps
+  Tariff {
+    code_rate: Usd.units(lowest),
+    code_minimum: @minimums.0 + 1,
+    region_rate: Usd.units(lowest + to_region),
+    region_minimum: @minimums.1 * 2 + 1,
+    mixed_rate: Usd.units(lowest + to_region + to_mixed),
+  }
+}
+
+// One piece of mail. `group` is the digits that its group shares, which is none for the mixed one.
+pub data Piece { code: Text, group: Text }
+
+// Sorts the pieces one at a time, as if by hand.
+pub fn sort_by_hand(lots: [Lot], prices: Tariff) -> List<Piece> {
+  var unsorted = lots.flat_map(lot => List.filled(lot.count, lot.code.zero_pad(5)))
+  var sorted = List<Piece>()
+  for (digits, minimum) in [
+    (5, Int(prices.code_minimum)),
+    (3, Int(prices.region_minimum)),
+    (0, 0),
+  ] {
+    var too_few = List<Text>()
+    for code in unsorted {
+      group = code[..digits]
+      if unsorted.count(other => other.starts_with(group)) >= minimum {
+        sorted.push(Piece { code, group })
+      } else {
+        too_few.push(code)
+      }
+    }
+
+    unsorted = too_few
+  }
+
+  sorted
+}
+
+pub fn postage_by_hand(lots: [Lot], prices: Tariff) -> Usd {
+  var total: Usd = 0
+  for piece in sort_by_hand(lots, prices) {
+    total += match piece.group.size {
+      5 => prices.code_rate
+      3 => prices.region_rate
+      else => prices.mixed_rate
+    }
+  }
+
+  total
+}
