@@ -2,7 +2,7 @@
 //
 // A code that has the 5-digit minimum is a group by itself. The other codes' pieces are their
 // region's *leftover*, which is a group if it has the 3-digit minimum. The rest is mixed.
-import ./mailing { Code, Lot }
+import ./mailing { Code, Lot, pieces_for }
 import ./tariff { Level, Tariff, Usd }
 
 // The first three digits of a code.
@@ -81,9 +81,14 @@ pub fn postage(lots: [Lot], tariff: Tariff) -> Usd {
 
 // Returns the lots in each group, in the order of their codes.
 pub fn groups(lots: [Lot], tariff: Tariff) -> Map<Destination, List<Lot>> {
+  // No piece is left out, or put in two groups.
+  claim every code: Int {
+    result.entry_list().sum(group => pieces_for(group.value, code)) == pieces_for(lots, code)
+  }
+
   // Each piece is in the group that it has earned, and is bound for that group's area.
   claim every bound_for, group in result {
-    every lot in group { belongs(lots, tariff, lot, bound_for) }
+    every lot in group { lots.has(lot) and belongs(lots, tariff, lot, bound_for) }
   }
 
   // No group gets a discount with fewer pieces than the clerk's minimum.
@@ -96,7 +101,19 @@ pub fn groups(lots: [Lot], tariff: Tariff) -> Map<Destination, List<Lot>> {
   }
 
   pieces = leftovers(lots, tariff)
-  lots.group_by(lot => destination(lot, tariff, pieces))
+  grouped = lots.group_by(lot => destination(lot, tariff, pieces))
+  prove every code: Int {
+    grouped.entry_list().sum(group => pieces_for(group.value, code)) == pieces_for(lots, code)
+  } by {
+    sum_by_groups(
+      lots,
+      lot => destination(lot, tariff, pieces),
+      grouped,
+      lot => if lot.code == code { lot.count } else { 0 },
+    )
+  }
+
+  grouped
 }
 
 pub spec fn belongs(lots: [Lot], tariff: Tariff, lot: Lot, bound_for: Destination) -> Bool {

@@ -21,6 +21,10 @@ pub spec fn is_in_order(lots: [Lot]) -> Bool {
   }
 }
 
+pub spec fn pieces_for(lots: [Lot], code: Int) -> Int {
+  lots.sum(lot => if lot.code == code { lot.count } else { 0 })
+}
+
 pub fn Mailing.new() -> Mailing { Mailing {} }
 
 // Returns where the code is listed, or where it would go.
