@@ -52,3 +52,16 @@ pub fn Mailing.set(edit self, lot: Lot) {
 }
 
 pub fn Mailing.remove(edit self, code: Code) { @lots.retain(lot => lot.code != code) }
+
+// Returns the lot with its count brought up to its code's target, if it has one.
+pub fn raised(lot: Lot, targets: [Lot]) -> Lot {
+  claim result.code == lot.code and result.count >= lot.count
+
+  targets.first_where(target => target.code == lot.code and target.count > lot.count) else lot
+}
+
+pub fn Mailing.raise_to(edit self, targets: [Lot]) {
+  claim @lots == (old @lots).map(lot => raised(lot, targets))
+
+  @lots = @lots.map(lot => raised(lot, targets))
+}

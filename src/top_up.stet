@@ -1,0 +1,121 @@
+// Works out what adding some pieces would do to a mailing's postage.
+import ./grouping { Destination, Region, earned_rate, leftover, postage_due, region_of }
+import ./mailing { Lot, Mailing, raised }
+import ./tariff { Tariff, Usd }
+
+// Extra pieces for some codes in one region. `targets` has the counts that those codes would reach.
+// `saving` is negative if the postage would rise.
+pub data TopUp { region: Region, targets: List<Lot>, extra_pieces: Int, saving: Usd }
+
+// The figures are what comes of adding the pieces and regrouping the whole mailing.
+pub spec fn is_exact(top_up: TopUp, lots: [Lot], tariff: Tariff) -> Bool {
+  after = lots.map(lot => raised(lot, top_up.targets))
+  top_up.saving.units == postage_due(lots, tariff) - postage_due(after, tariff)
+    and top_up.extra_pieces == after.sum(lot => lot.count) - lots.sum(lot => lot.count)
+}
+
+// Returns where the region's lots start and end.
+fn span(mailing: Mailing, region: Region) -> (Size, Size) {
+  claim result.0 <= result.1 <= mailing.lots.size
+  claim every i in 0..mailing.lots.size {
+    (i < result.0) == (mailing.lots[i].code / 100 < region)
+      and (i < result.1) == (mailing.lots[i].code / 100 <= region)
+  }
+
+  (mailing.position(region * 100), mailing.position(region * 100 + 100))
+}
+
+// Only the region has to be regrouped, since no other piece's rate can change. The claim is about
+// the whole mailing, so a rule that made one region depend on another would break it.
+pub fn price(mailing: Mailing, tariff: Tariff, region: Region, take targets: List<Lot>) -> TopUp {
+  require targets.all(target => region_of(target.code) == region)
+
+  claim result.targets == old targets
+  claim is_exact(result, mailing.lots, tariff)
+
+  (start, end) = span(mailing, region)
+  before = mailing.lots[start..end]
+  after = before.map(lot => raised(lot, targets))
+  proof only_the_region_changes(mailing.lots, tariff, region, start, end, targets)
+  extra_pieces = after.sum(lot => Int(lot.count)) - before.sum(lot => Int(lot.count))
+  saving = grouping.postage(before, tariff) - grouping.postage(after, tariff)
+  TopUp { region, targets, extra_pieces, saving }
+}
+
+// How a top-up changes the groups. `stranded_pieces` are those that would fall from the region's
+// group to the mixed one.
+pub data Effect { new_groups: List<Destination>, stranded_pieces: Int }
+
+pub fn TopUp.effect(self, mailing: Mailing, tariff: Tariff) -> Effect {
+  (start, end) = span(mailing, @region)
+  before = mailing.lots[start..end]
+  after = before.map(lot => raised(lot, @targets))
+  leftovers_before = grouping.leftovers(before, tariff)
+  leftovers_after = grouping.leftovers(after, tariff)
+  var new_groups = List<Destination>(), stranded_pieces = 0
+  for at, lot in before {
+    from = grouping.destination(lot, tariff, leftovers_before)
+    to = grouping.destination(after[at], tariff, leftovers_after)
+    if to == from { continue }
+    if to is :mixed { stranded_pieces += lot.count } else { new_groups.push_unique(to) }
+  }
+
+  Effect { new_groups, stranded_pieces }
+}
+
+proof fn only_the_region_changes(
+  lots: [Lot],
+  tariff: Tariff,
+  region: Int,
+  start: Int,
+  end: Int,
+  targets: [Lot],
+) {
+  require 0 <= start <= end <= lots.size
+  require every i in 0..lots.size {
+    (i < start) == (lots[i].code / 100 < region) and (i < end) == (lots[i].code / 100 <= region)
+  }
+
+  require every target in targets { target.code / 100 == region }
+
+  claim postage_due(lots, tariff) - postage_due(lots.map(lot => raised(lot, targets)), tariff)
+    == postage_due(lots[start..end], tariff)
+      - postage_due(lots[start..end].map(lot => raised(lot, targets)), tariff)
+  claim lots.map(lot => raised(lot, targets)).sum(lot => lot.count) - lots.sum(lot => lot.count)
+    == lots[start..end].map(lot => raised(lot, targets)).sum(lot => lot.count)
+      - lots[start..end].sum(lot => lot.count)
+
+  (lower, before, higher) = (lots[..start], lots[start..end], lots[end..])
+  after = before.map(lot => raised(lot, targets))
+  prove lots == lower + before + higher
+  prove lots.map(lot => raised(lot, targets)) == lower + after + higher
+  postage_adds_up(lower, before, tariff)
+  postage_adds_up(lower + before, higher, tariff)
+  postage_adds_up(lower, after, tariff)
+  postage_adds_up(lower + after, higher, tariff)
+}
+
+// Two mailings that share no region cost the same together as apart.
+proof fn postage_adds_up(a: [Lot], b: [Lot], tariff: Tariff) {
+  require every x in a {
+    every y in b { x.code / 100 != y.code / 100 }
+  }
+
+  claim postage_due(a + b, tariff) == postage_due(a, tariff) + postage_due(b, tariff)
+
+  prove every x in a { leftover(b, tariff, x.code / 100) == 0 }
+  prove every y in b { leftover(a, tariff, y.code / 100) == 0 }
+  prove every x in a { earned_rate(a + b, tariff, x) == earned_rate(a, tariff, x) }
+  prove every y in b { earned_rate(a + b, tariff, y) == earned_rate(b, tariff, y) }
+
+  sum_same(
+    a,
+    lot => lot.count * earned_rate(a + b, tariff, lot),
+    lot => lot.count * earned_rate(a, tariff, lot),
+  )
+  sum_same(
+    b,
+    lot => lot.count * earned_rate(a + b, tariff, lot),
+    lot => lot.count * earned_rate(b, tariff, lot),
+  )
+}
