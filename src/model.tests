@@ -1,6 +1,8 @@
 // Sample data, and a slow model of the spec that calls none of the code that it checks.
 import ./mailing { Lot, Mailing }
+import ./plan { Sheet }
 import ./tariff { Tariff, Usd }
+import ./trays { Sizes }
 
 pub const letters = Tariff {
   code_rate: 0.372,
@@ -14,6 +16,15 @@ pub fn mailing_of(counts: [(Int, Int)]) -> Mailing {
   var built = Mailing.new()
   for (code, count) in counts { built.set(Lot { code, count }) }
   built
+}
+
+// A tray holds 100 of these pieces.
+pub fn sheet_of(counts: [(Int, Int)]) -> Sheet {
+  Sheet {
+    tariff: letters,
+    sizes: Sizes { tray_depth: 21, piece_thickness: 0.21 },
+    mailing: mailing_of(counts),
+  }
 }
 
 pub type Digit = Int where 0 <= it <= 9

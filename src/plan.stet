@@ -1,0 +1,132 @@
+// A sheet, with everything that's worked out from it. The screen and the labels read only this.
+import ./grouping { Destination }
+import ./mailing { Code, Lot, Mailing }
+import ./near_misses
+import ./tariff { Level, Tariff, Usd }
+import ./top_up { TopUp }
+import ./trays { Batch, Sizes, Tray }
+
+// All that the clerk supplies.
+pub data Sheet { tariff: Tariff, sizes: Sizes, mailing: Mailing }
+
+// A plan is never changed. Each edit makes a new one, so no figure can be out of date.
+pub type Plan {
+  pub readonly sheet: Sheet,
+  pub readonly postage: Usd,
+  pub readonly near_misses: List<TopUp>,
+  batches: List<Batch>,
+  // The number of each batch's last tray.
+  last_numbers: List<Int>,
+  leftovers: [Int; 1000],
+  // The position of the best near miss that adds to each code.
+  best_miss: Map<Code, Size>,
+}
+  // Every piece lands in exactly one tray.
+  claim trays.holds_every_piece(@batches, @sheet.mailing.lots)
+
+  // No tray is filled past its depth.
+  claim every batch in @batches { trays.fits(batch, @sheet.sizes) }
+
+  // A piece gets the discount that its group has earned, and no other.
+  claim every batch in @batches {
+    trays.is_well_sorted(batch.tray, @sheet.mailing.lots, @sheet.tariff)
+  }
+  claim @postage.units == grouping.postage_due(@sheet.mailing.lots, @sheet.tariff)
+  claim every region in 0..1000 {
+    @leftovers[region] == grouping.leftover(@sheet.mailing.lots, @sheet.tariff, region)
+  }
+
+  // Every saving is real.
+  claim every miss in @near_misses {
+    miss.saving > 0 and top_up.is_exact(miss, @sheet.mailing.lots, @sheet.tariff)
+  }
+
+  claim are_running_totals(@last_numbers, @batches)
+
+spec fn trays_in(batches: [Batch]) -> Int { batches.sum(batch => batch.copies) }
+
+spec fn are_running_totals(totals: [Int], batches: [Batch]) -> Bool {
+  totals.size == batches.size
+    and every i in 0..totals.size { totals[i] == trays_in(batches[..i + 1]) }
+}
+
+pub fn Plan.of(take sheet: Sheet) -> Plan {
+  claim identical(result.sheet, old sheet)
+
+  batches = trays.pack(sheet.mailing.lots, sheet.tariff, sheet.sizes)
+  misses = near_misses.find(sheet.mailing, sheet.tariff)
+  Plan {
+    postage: grouping.postage(sheet.mailing.lots, sheet.tariff),
+    leftovers: grouping.leftovers(sheet.mailing.lots, sheet.tariff),
+    last_numbers: last_numbers(batches),
+    best_miss: first_for_each_code(misses),
+    near_misses: misses,
+    batches,
+    sheet,
+  }
+}
+
+fn last_numbers(batches: [Batch]) -> List<Int> {
+  claim are_running_totals(result, batches)
+
+  var numbers = List<Int>(), total = 0
+  for at, batch in batches {
+    invariant total == trays_in(batches[..at]) and numbers.size == at
+    invariant every i in 0..at { numbers[i] == trays_in(batches[..i + 1]) }
+
+    total += batch.copies
+    numbers.push(total)
+  }
+
+  numbers
+}
+
+fn first_for_each_code(misses: [TopUp]) -> Map<Code, Size> {
+  var first = Map<Code, Size>()
+  for at, miss in misses {
+    for target in miss.targets { _ = first.get_or_insert(target.code, at) }
+  }
+
+  first
+}
+
+// Returns the group that one of the sheet's lots is in.
+pub fn Plan.destination(self, lot: Lot) -> Destination {
+  claim grouping.belongs(@sheet.mailing.lots, @sheet.tariff, lot, result)
+
+  grouping.destination(lot, @sheet.tariff, @leftovers)
+}
+
+pub fn Plan.best_near_miss(self, code: Code) -> TopUp? { @near_misses[try @best_miss.get(code)] }
+
+pub fn Plan.tray_count(self) -> Int {
+  claim result == trays_in(@batches)
+
+  @last_numbers.last() else 0
+}
+
+// The trays are numbered from 1.
+pub fn Plan.tray(self, number: Int) -> Tray {
+  require 1 <= number <= @tray_count()
+
+  // Each batch gets as many numbers as it has trays.
+  claim any i in 0..@batches.size {
+    result == @batches[i].tray and trays_in(@batches[..i]) < number <= trays_in(@batches[..i + 1])
+  }
+
+  @batches[@last_numbers.partition_point(last => last < number)].tray
+}
+
+pub data Subtotal { pieces: Int = 0, trays: Int = 0, postage: Usd = 0 }
+
+// Adds up the trays at one level.
+pub fn Plan.subtotal(self, level: Level) -> Subtotal {
+  var subtotal = Subtotal {}
+  for batch in @batches {
+    if batch.tray.destination.level() != level { continue }
+    subtotal.pieces += batch.copies * batch.tray.pieces()
+    subtotal.trays += batch.copies
+  }
+
+  Subtotal { ..subtotal, postage: @sheet.tariff.rate(level) * subtotal.pieces }
+}
