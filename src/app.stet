@@ -1,61 +1,93 @@
 // The state of the interface, and what the clerk can do to it. This module knows nothing about the
 // screen or about files.
+import ./form { Field, Form, Mistake }
 import ./mailing { Lot, Mailing }
-import ./typed
-
-// What's typed so far in the dialog that adds codes.
-pub data Adding { code: Text = "", count: Text = "" }
-
-// What's typed so far in the dialog that changes a code's count.
-pub data Counting { lot: Lot, count: Text = "" }
-
-pub type Dialog = closed | adding(Adding) | counting(Counting)
+import ./plan { Plan, Sheet }
 
 // The outcome of the last key.
 pub type Notice = nothing | done(Text) | problem(Text)
 
 pub data App {
-  mailing: Mailing = Mailing.new(),
+  // There's none until the clerk has given the rates. It's frozen because the state is copied for
+  // every key.
+  plan: Frozen<Plan>? = none,
   selected_code: Size = 0,
-  dialog: Dialog = :closed,
+  form: Form? = none,
   notice: Notice = :nothing,
 }
 
-pub fn App.selected_lot(self) -> Lot? { @mailing.lots.get(@selected_code) }
+pub fn App.new(saved: Sheet?) -> App {
+  sheet = saved else return App { form: form.for_new_sheet() }
+  App { plan: Frozen.of(Plan.of(sheet)) }
+}
 
-// Acts on what was typed in the open dialog. After a mistake, the dialog stays as it is.
-pub fn App.submit(edit self) {
-  match @dialog {
-    :closed => {}
-    :adding(form) => @add_code(form)
-    :counting(form) => @change_count(form)
-  } catch mistake {
+fn App.sheet(self) -> read Sheet {
+  if @plan is some(current) { current.sheet } else { panic("a sheet is set up before it's edited") }
+}
+
+fn App.replace_sheet(edit self, take sheet: Sheet) { @plan = Frozen.of(Plan.of(sheet)) }
+
+fn App.change(edit self, make_change: fn(edit Sheet)) {
+  var sheet = copy @sheet()
+  make_change(edit sheet)
+  @replace_sheet(sheet)
+}
+
+// Acts on Enter in one of the form's fields, and returns the field that the cursor should move to.
+pub fn App.enter(edit self, field: Field) -> Field? {
+  typed = try @form
+  if typed.next_blank(field) is some(next) { return next }
+  @accept(typed) catch mistake {
     @notice = :problem(mistake.message)
+    return mistake.field
+  }
+
+  if typed.purpose is not :add_codes {
+    @form = none
+    return none
+  }
+
+  // This one stays open, so that a list of codes can be typed one after another.
+  @form = form.for_new_code()
+  :code
+}
+
+fn App.accept(edit self, typed: Form) {
+  match typed.purpose {
+    :add_codes => @add(Lot { code: typed.code(), count: typed.count() })
+    :set_count(lot) => {
+      count = typed.count()
+      @change(sheet => sheet.mailing.set(Lot { code: lot.code, count }))
+    }
+    :set_thickness(_) => {
+      sizes = typed.sizes(@sheet().sizes.tray_depth)
+      @change(sheet => sheet.sizes = sizes)
+    }
+    :set_up => {
+      mailing = if @plan is some(current) { current.sheet.mailing } else { Mailing.new() }
+      @replace_sheet(Sheet {
+        tariff: typed.tariff(),
+        sizes: typed.sizes(typed.tray_depth()),
+        mailing,
+      })
+    }
   }
 }
 
-// Leaves the dialog open, so that a list of codes can be typed one after another.
-fn App.add_code(edit self, form: Adding) {
-  lot = Lot { code: typed.code(form.code), count: typed.count(form.count) }
-  if @mailing.count_for(lot.code) is some(count) {
-    fail typed.Mistake {
+fn App.add(edit self, lot: Lot) {
+  if @sheet().mailing.count_for(lot.code) is some(count) {
+    fail Mistake {
+      field: :code,
       message: "{lot.code.zero_pad(5)} is already listed, with a count of {count.with_commas()}.",
     }
   }
 
-  @mailing.set(lot)
-  @selected_code = @mailing.position(lot.code)
-  @dialog = :adding(Adding {})
+  @change(sheet => sheet.mailing.set(lot))
+  @selected_code = @sheet().mailing.position(lot.code)
   @notice = :done("Added {lot.code.zero_pad(5)}.")
 }
 
-fn App.change_count(edit self, form: Counting) {
-  @mailing.set(Lot { ..form.lot, count: typed.count(form.count) })
-  @dialog = :closed
-}
-
-pub fn App.remove_selected(edit self) {
-  lot = @selected_lot() else return
-  @mailing.remove(lot.code)
+pub fn App.remove(edit self, lot: Lot) {
+  @change(sheet => sheet.mailing.remove(lot.code))
   @notice = :done("Removed {lot.code.zero_pad(5)}.")
 }

@@ -1,7 +1,9 @@
 // What the screen shows, and what each key does.
 import extra/term_ui as ui
 import extra/tui { Style }
-import ./app { Adding, App, Counting, Notice }
+import ./app { App, Notice }
+import ./form { Field, Purpose }
+import ./plan { Plan }
 
 const code_columns = [
   ui.TableColumn { title: "Code", width: :fixed(5) },
@@ -16,15 +18,25 @@ pub fn show(edit app: App) {
     false
   })
 
-  code_table(edit app)
-  if app.dialog is :closed { notice_line(app.notice) }
-  if ui.is_pressed(:char('q'), help: "quit") { ui.quit() }
-  ui.key_help()
-  open_dialog(edit app)
+  shown = copy app.plan
+  if shown is some(current) { sheet_screen(edit app, current) }
+  if app.form?.purpose is some(purpose) { form_dialog(edit app, purpose) }
 }
 
-fn code_table(edit app: App) {
-  lots = app.mailing.lots
+fn sheet_screen(edit app: App, plan: Plan) {
+  code_table(edit app, plan)
+  notice_line(if app.form is none { app.notice } else { :nothing })
+  if ui.is_pressed(:char('t'), help: "thickness") {
+    app.form = form.for_thickness(plan.sheet.sizes.piece_thickness)
+  }
+
+  if ui.is_pressed(:char('r'), help: "rates") { app.form = form.for_setup(plan.sheet) }
+  if ui.is_pressed(:char('q'), help: "quit") { ui.quit() }
+  ui.key_help()
+}
+
+fn code_table(edit app: App, plan: Plan) {
+  lots = plan.sheet.mailing.lots
   app.selected_code = ui.table_list(
     "codes",
     code_columns,
@@ -40,16 +52,16 @@ fn code_table(edit app: App) {
     },
   )
 
-  if ui.is_pressed(:char('a'), help: "add") { app.dialog = :adding(Adding {}) }
-  lot = app.selected_lot() else return
-  if ui.is_pressed(:enter, help: "count") { app.dialog = :counting(Counting { lot }) }
+  if ui.is_pressed(:char('a'), help: "add") { app.form = form.for_new_code() }
+  lot = lots.get(app.selected_code) else return
+  if ui.is_pressed(:enter, help: "count") { app.form = form.for_count(lot, "") }
 
   // As in a spreadsheet, typing a number replaces the selected one.
   for digit in "0123456789".chars {
-    if ui.is_pressed(:char(digit)) { app.dialog = :counting(Counting { lot, count: "{digit}" }) }
+    if ui.is_pressed(:char(digit)) { app.form = form.for_count(lot, "{digit}") }
   }
 
-  if ui.is_pressed(:char('d'), help: "delete") or ui.is_pressed(:delete) { app.remove_selected() }
+  if ui.is_pressed(:char('d'), help: "delete") or ui.is_pressed(:delete) { app.remove(lot) }
 }
 
 fn notice_line(notice: Notice) {
@@ -60,43 +72,39 @@ fn notice_line(notice: Notice) {
   }
 }
 
-fn open_dialog(edit app: App) {
-  title = match app.dialog {
-    :closed => return
-    :adding(_) => "Add postal codes"
-    :counting(form) => "Pieces for {form.lot.code.zero_pad(5)}"
+fn form_dialog(edit app: App, purpose: Purpose) {
+  title = match purpose {
+    :add_codes => "Add postal codes"
+    :set_count(lot) => "Pieces for {lot.code.zero_pad(5)} (now {lot.count.with_commas()})"
+    :set_thickness(current) => "Piece thickness (now {current.text().without_trailing_zeros()} in)"
+    :set_up => "Rates, minimums and sizes"
   }
 
   ui.dialog(title, title, width: :fixed(60), () => {
-    is_submitted = match edit app.dialog {
-      :closed => false
-      :adding(form) => adding_fields(edit form)
-      :counting(form) => field("Pieces", edit form.count, "now {form.lot.count.with_commas()}")
-    }
-
+    entered = form_fields(edit app)
     notice_line(app.notice)
-    ui.label("Enter accepts, Esc closes", style: ui.theme().muted)
-    if is_submitted {
-      app.submit()
-      if app.notice is :done(_) { ui.focus("Postal code") }
+    escape_action = if app.plan is none { "quits" } else { "closes" }
+    ui.label("Enter accepts, Tab moves, Esc {escape_action}", style: ui.theme().muted)
+    if entered is some(field) and app.enter(field) is some(next) { ui.focus(next.name) }
+    if ui.is_pressed(:escape) {
+      if app.plan is none { ui.quit() } else { app.form = none }
     }
-
-    if ui.is_pressed(:escape) { app.dialog = :closed }
   })
 }
 
-fn adding_fields(edit form: Adding) -> Bool {
-  if field("Postal code", edit form.code, "five digits") { ui.focus("Pieces") }
-  field("Pieces", edit form.count, "")
-}
+// Returns the field in which Enter was pressed.
+fn form_fields(edit app: App) -> Field? {
+  edit typed = app.form else return none
+  var entered: Field? = none
+  for field in typed.texts.keys() {
+    ui.row(gap: 1, () => {
+      style = if ui.has_focus(field.name) { ui.theme().focus } else { Style {} }
+      ui.label(field.title, style: style, width: :fixed(17))
+      if ui.text_input(field.name, edit typed.texts[field], placeholder: field.hint) {
+        entered = field
+      }
+    })
+  }
 
-// Returns true at Enter.
-fn field(title: Str, edit value: Text, hint: Str) -> Bool {
-  var is_entered = false
-  ui.row(gap: 1, () => {
-    ui.label(title, style: Style { bold: ui.has_focus(title) }, width: :fixed(26))
-    is_entered = ui.text_input(title, edit value, placeholder: hint)
-  })
-
-  is_entered
+  entered
 }

@@ -1,5 +1,8 @@
 // A Session runs the view with no terminal.
+import ./model { sheet_of }
+
 const up = "\x1b[A"
+const clear_field = "\x15"
 const escape = "\x1b"
 
 // Types each group of keys in turn, and returns the text on the screen.
@@ -14,8 +17,12 @@ fn type_into(edit app: App, groups: [Str]) -> Text {
   screen
 }
 
+fn app_with(counts: [(Int, Int)]) -> App { App.new(sheet_of(counts)) }
+
+fn sheet(app: App) -> plan.Sheet { app.plan?.sheet else panic("it has no sheet") }
+
 fn counts(app: App) -> List<(Int, Int)> {
-  app.mailing.lots.map(lot => (Int(lot.code), Int(lot.count)))
+  sheet(app).mailing.lots.map(lot => (Int(lot.code), Int(lot.count)))
 }
 
 // Returns true if a line of the screen starts with these words, however they're spaced.
@@ -24,34 +31,71 @@ fn has_line(screen: Str, words: Str) -> Bool {
 }
 
 test "codes are added one after another, and listed in order" {
-  var app = App {}
+  var app = app_with([])
   screen = type_into(edit app, ["a43215\r1200\r00501\r7\r", escape])
   expect counts(app) == [(501, 7), (43215, 1200)]
   expect has_line(screen, "00501 7") and has_line(screen, "43215 1,200")
 }
 
 test "adding a code again doesn't replace its count" {
-  var app = App {}
+  var app = app_with([])
   expect type_into(edit app, ["a43215\r12\r43215\r7\r"]).contains("already listed")
   expect counts(app) == [(43215, 12)]
 }
 
 test "a mistake is explained, and changes nothing" {
-  var app = App {}
+  var app = app_with([])
   expect type_into(edit app, ["a4321\r12\r"]).contains("five digits.")
   expect counts(app).is_empty()
 }
 
 test "Enter or a digit changes the selected count, and Esc leaves it" {
-  var app = App {}
+  var app = app_with([])
   _ = type_into(edit app, ["a43215\r1\r43220\r2\r", escape, "\r30\r", up, "45\r", "99", escape])
   expect counts(app) == [(43215, 45), (43220, 30)]
 }
 
 test "d removes the selected code" {
-  var app = App {}
+  var app = app_with([])
   _ = type_into(edit app, ["a43215\r1\r43220\r2\r", escape, "d"])
   expect counts(app) == [(43215, 1)]
   _ = type_into(edit app, ["dd"])
   expect counts(app).is_empty()
+}
+
+test "a new sheet starts by asking for the rates" {
+  var app = App.new(none)
+  expect type_into(edit app, [".372\r150\r.407\r150\r.433\r21\r"]).contains("Rates, minimums")
+  expect app.plan is none
+  app = App.new(none)
+  _ = type_into(edit app, [".372\r150\r.407\r150\r.433\r21\r.21\r"])
+  expect sheet(app) == sheet_of([]) and app.form is none
+}
+
+test "each setting goes where it belongs, and is shown there again" {
+  var app = App.new(none)
+  _ = type_into(edit app, [".1\r10\r.2\r20\r.3\r30\r.5\r", "r\r"])
+  expect "{sheet(app).tariff}"
+    == "Tariff \{ code_rate: 0.100, code_minimum: 10, region_rate: 0.200, region_minimum: 20, mixed_rate: 0.300 }"
+  expect "{sheet(app).sizes}" == "Sizes \{ tray_depth: 30.0000, piece_thickness: 0.5000 }"
+}
+
+test "changing a rate keeps the counts" {
+  var app = app_with([(43215, 200)])
+  _ = type_into(edit app, ["r", clear_field, "0.35\r"])
+  expect sheet(app).tariff.code_rate == 0.35 and counts(app) == [(43215, 200)]
+}
+
+test "a discount that costs more is refused, and the cursor goes to it" {
+  var app = app_with([])
+  expect type_into(edit app, ["r\t\t", clear_field, "0.5\r"]).contains("can't be above the mixed")
+  expect sheet(app) == sheet_of([])
+  _ = type_into(edit app, [escape, "r", clear_field, "0.41\t\t\r", clear_field, "0.4\r"])
+  expect sheet(app).tariff.code_rate == 0.4 and sheet(app).tariff.region_rate == 0.407
+}
+
+test "t changes the thickness, unless no piece would fit" {
+  var app = app_with([])
+  expect type_into(edit app, ["t0.04\rt21.0001\r"]).contains("can't be thicker")
+  expect sheet(app).sizes.piece_thickness == 0.04
 }

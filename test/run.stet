@@ -29,6 +29,8 @@ fn main() {
   :started(child) = exec.start(program, options) else panic("it didn't start")
   terminal = Exec.stream(child, :input) else panic("it has no terminal")
   var screen = tui.Pane.new(80, 24, 0)
+  wait_for(terminal, edit screen, "5-digit rate")
+  terminal.add(".372\r150\r.407\r150\r.433\r21\r.21\r".bytes)
   wait_for(terminal, edit screen, "Pieces")
   terminal.add("a43215\r1200\r".bytes)
   wait_for(terminal, edit screen, "Added 43215")
