@@ -20,6 +20,7 @@ pub type Plan {
   leftovers: [Int; 1000],
   // The position of the best near miss that adds to each code.
   best_miss: Map<Code, Size>,
+  subtotals: List<Subtotal>,
 }
   // Every piece lands in exactly one tray.
   claim trays.holds_every_piece(@batches, @sheet.mailing.lots)
@@ -60,6 +61,7 @@ pub fn Plan.of(take sheet: Sheet) -> Plan {
     leftovers: grouping.leftovers(sheet.mailing.lots, sheet.tariff),
     last_numbers: last_numbers(batches),
     best_miss: first_for_each_code(misses),
+    subtotals: Level.all.map(level => add_up(batches, sheet.tariff, level)),
     near_misses: misses,
     batches,
     sheet,
@@ -119,14 +121,16 @@ pub fn Plan.tray(self, number: Int) -> Tray {
 
 pub data Subtotal { pieces: Int = 0, trays: Int = 0, postage: Usd = 0 }
 
+pub fn Plan.subtotal(self, level: Level) -> Subtotal { @subtotals[Int(level)] }
+
 // Adds up the trays at one level.
-pub fn Plan.subtotal(self, level: Level) -> Subtotal {
+fn add_up(batches: [Batch], tariff: Tariff, level: Level) -> Subtotal {
   var subtotal = Subtotal {}
-  for batch in @batches {
+  for batch in batches {
     if batch.tray.destination.level() != level { continue }
     subtotal.pieces += batch.copies * batch.tray.pieces()
     subtotal.trays += batch.copies
   }
 
-  Subtotal { ..subtotal, postage: @sheet.tariff.rate(level) * subtotal.pieces }
+  Subtotal { ..subtotal, postage: tariff.rate(level) * subtotal.pieces }
 }

@@ -3,11 +3,17 @@ import extra/term_ui as ui
 import extra/tui { Style }
 import ./app { App, Notice }
 import ./form { Field, Purpose }
+import ./mailing { Lot }
 import ./plan { Plan }
+import ./summary
+import ./words
 
 const code_columns = [
   ui.TableColumn { title: "Code", width: :fixed(5) },
   ui.TableColumn { title: "Pieces", width: :fixed(9), align: :right },
+  ui.TableColumn { title: "Group", width: :fixed(13) },
+  ui.TableColumn { title: "Rate", width: :fit, align: :right },
+  ui.TableColumn { title: "Postage", width: :fit, align: :right },
 ]
 
 // This runs again after every key, so the state changes only inside a handler.
@@ -24,6 +30,8 @@ pub fn show(edit app: App) {
 }
 
 fn sheet_screen(edit app: App, plan: Plan) {
+  summary.show(plan)
+  ui.separator()
   code_table(edit app, plan)
   notice_line(if app.form is none { app.notice } else { :nothing })
   if ui.is_pressed(:char('t'), help: "thickness") {
@@ -42,14 +50,7 @@ fn code_table(edit app: App, plan: Plan) {
     code_columns,
     lots.size,
     app.selected_code,
-    (row, column) => {
-      lot = lots[row]
-      if column == 0 {
-        ui.label(lot.code.zero_pad(5))
-      } else {
-        ui.label(lot.count.with_commas(), align: :right)
-      }
-    },
+    (row, column) => code_cell(plan, lots[row], column),
   )
 
   if ui.is_pressed(:char('a'), help: "add") { app.form = form.for_new_code() }
@@ -64,6 +65,18 @@ fn code_table(edit app: App, plan: Plan) {
   if ui.is_pressed(:char('d'), help: "delete") or ui.is_pressed(:delete) { app.remove(lot) }
 }
 
+fn code_cell(plan: Plan, lot: Lot, column: Size) {
+  destination = plan.destination(lot)
+  rate = plan.sheet.tariff.rate(destination.level())
+  match column {
+    0 => ui.label(lot.code.zero_pad(5))
+    1 => ui.label(lot.count.with_commas(), align: :right)
+    2 => ui.label(words.group(destination))
+    3 => ui.label(words.dollars(rate), align: :right)
+    else => ui.label(words.dollars(rate * lot.count), align: :right)
+  }
+}
+
 fn notice_line(notice: Notice) {
   match notice {
     :nothing => ui.label("")
@@ -76,7 +89,7 @@ fn form_dialog(edit app: App, purpose: Purpose) {
   title = match purpose {
     :add_codes => "Add postal codes"
     :set_count(lot) => "Pieces for {lot.code.zero_pad(5)} (now {lot.count.with_commas()})"
-    :set_thickness(current) => "Piece thickness (now {current.text().without_trailing_zeros()} in)"
+    :set_thickness(current) => "Piece thickness (now {words.inches(current)})"
     :set_up => "Rates, minimums and sizes"
   }
 

@@ -99,3 +99,21 @@ test "t changes the thickness, unless no piece would fit" {
   expect type_into(edit app, ["t0.04\rt21.0001\r"]).contains("can't be thicker")
   expect sheet(app).sizes.piece_thickness == 0.04
 }
+
+test "the table shows each code's group and postage, under the totals" {
+  var app = app_with([(43215, 1200), (43220, 100), (43221, 60), (44101, 7)])
+  screen = type_into(edit app, [""])
+  expect has_line(screen, "5-digit 150 $0.372 1,200 12 $446.400")
+  expect has_line(screen, "3-digit 150 $0.407 160 2 $65.120")
+  expect has_line(screen, "Mixed - $0.433 7 1 $3.031")
+  expect has_line(screen, "Total 1,367 15 $514.551")
+  expect has_line(screen, "43215 1,200 5-digit 43215 $0.372 $446.400")
+  expect has_line(screen, "43220 100 3-digit 432xx $0.407 $40.700")
+  expect has_line(screen, "44101 7 Mixed $0.433 $3.031")
+}
+
+test "an edit regroups the other codes too" {
+  var app = app_with([(43220, 100), (43221, 60)])
+  expect has_line(type_into(edit app, ["89\r"]), "43221 60 Mixed $0.433 $25.980")
+  expect has_line(type_into(edit app, ["t1\r"]), "Total 149 8 $64.517")
+}
