@@ -1,6 +1,7 @@
 // What the screen shows, and what each key does.
 import extra/term_ui as ui
 import extra/tui { Style }
+import ./advice
 import ./app { App, Notice }
 import ./form { Field, Purpose }
 import ./mailing { Lot }
@@ -14,6 +15,7 @@ const code_columns = [
   ui.TableColumn { title: "Group", width: :fixed(13) },
   ui.TableColumn { title: "Rate", width: :fit, align: :right },
   ui.TableColumn { title: "Postage", width: :fit, align: :right },
+  ui.TableColumn { title: "Near miss" },
 ]
 
 // This runs again after every key, so the state changes only inside a handler.
@@ -53,8 +55,16 @@ fn code_table(edit app: App, plan: Plan) {
     (row, column) => code_cell(plan, lots[row], column),
   )
 
+  selected = lots.get(app.selected_code)
+  detail(
+    if selected is some(lot) {
+      advice.for_code(plan, lot).explanation(plan)
+    } else {
+      "Press a to add the first postal code."
+    }
+  )
   if ui.is_pressed(:char('a'), help: "add") { app.form = form.for_new_code() }
-  lot = lots.get(app.selected_code) else return
+  lot = selected else return
   if ui.is_pressed(:enter, help: "count") { app.form = form.for_count(lot, "") }
 
   // As in a spreadsheet, typing a number replaces the selected one.
@@ -73,8 +83,20 @@ fn code_cell(plan: Plan, lot: Lot, column: Size) {
     1 => ui.label(lot.count.with_commas(), align: :right)
     2 => ui.label(words.group(destination))
     3 => ui.label(words.dollars(rate), align: :right)
-    else => ui.label(words.dollars(rate * lot.count), align: :right)
+    4 => ui.label(words.dollars(rate * lot.count), align: :right)
+    else => {
+      given = advice.for_code(plan, lot)
+      ui.label(given.note(lot), style: Style {
+        color: if given is :near_miss(_) { :green } else { :yellow },
+      })
+    }
   }
+}
+
+// Says more about the selected row. Its height is fixed, so that the table doesn't jump.
+fn detail(text: Str) {
+  ui.separator()
+  ui.column(height: :fixed(3), () => ui.text(text))
 }
 
 fn notice_line(notice: Notice) {

@@ -117,3 +117,11 @@ test "an edit regroups the other codes too" {
   expect has_line(type_into(edit app, ["89\r"]), "43221 60 Mixed $0.433 $25.980")
   expect has_line(type_into(edit app, ["t1\r"]), "Total 149 8 $64.517")
 }
+
+test "near misses are marked in the table, and the selected code is explained" {
+  var app = app_with([(43215, 140), (43220, 60), (43221, 60), (44101, 149)])
+  screen = type_into(edit app, [""])
+  expect has_line(screen, "43215 140 3-digit 432xx $0.407 $56.980 +10 breaks 432xx")
+  expect has_line(screen, "44101 149 Mixed $0.433 $64.517 +1 saves $8.717")
+  expect screen.contains("drop 120 pieces")
+}

@@ -1,0 +1,80 @@
+// Tells the clerk what a few more pieces would do.
+import ./grouping { region_of }
+import ./mailing { Lot }
+import ./near_misses
+import ./plan { Plan }
+import ./top_up { TopUp }
+import ./words
+
+pub type Advice =
+  | has_own_trays
+  | near_miss(TopUp)
+  // Topping the code up looks like a saving, until its region's loss is counted.
+  | false_saving(TopUp)
+  | no_saving(TopUp)
+
+pub fn for_code(plan: Plan, lot: Lot) -> Advice {
+  if plan.best_near_miss(lot.code) is some(miss) { return :near_miss(miss) }
+  level = plan.destination(lot).level()
+  if level is :code { return :has_own_trays }
+
+  tariff = plan.sheet.tariff
+  target = near_misses.at_code_minimum(lot, tariff)
+  priced = top_up.price(plan.sheet.mailing, tariff, region_of(lot.code), [target])
+  looks_cheaper = tariff.code_rate * target.count < tariff.rate(level) * lot.count
+  if looks_cheaper { :false_saving(priced) } else { :no_saving(priced) }
+}
+
+// A few words, for the code's row in the table.
+pub fn Advice.note(self, lot: Lot) -> Text {
+  match self {
+    :has_own_trays | :no_saving(_) => ""
+    :false_saving(priced) =>
+      "+{priced.extra_pieces.with_commas()} breaks {words.area(:region(priced.region))}"
+    :near_miss(miss) => {
+      here = mailing.raised(lot, miss.targets).count - lot.count
+      share = if here == miss.extra_pieces { "" } else { " of {miss.extra_pieces.with_commas()}" }
+      "+{here.with_commas()}{share} saves {words.dollars(miss.saving)}"
+    }
+  }
+}
+
+pub fn Advice.explanation(self, plan: Plan) -> Text {
+  match self {
+    :has_own_trays => "This code has trays of its own, at the lowest rate."
+    :near_miss(priced) | :false_saving(priced) | :no_saving(priced) => explain(plan, priced)
+  }
+}
+
+pub fn explain(plan: Plan, priced: TopUp) -> Text {
+  effect = priced.effect(plan.sheet.mailing, plan.sheet.tariff)
+  loss = if effect.stranded_pieces == 0 {
+    ""
+  } else {
+    ", but drop {words.pieces(effect.stranded_pieces)} from {words.area(:region(priced.region))} to mixed"
+  }
+
+  "{additions(plan, priced)} would form {new_groups(plan, priced)}{loss}. {outcome(plan, priced)}"
+}
+
+fn outcome(plan: Plan, priced: TopUp) -> Text {
+  if priced.saving == 0 { return "The whole mailing would cost the same." }
+  direction = if priced.saving > 0 { "less" } else { "more" }
+  "The whole mailing would cost {words.dollars(plan.postage - priced.saving)}, which is {words.dollars(priced.saving.abs())} {direction}."
+}
+
+pub fn additions(plan: Plan, priced: TopUp) -> Text {
+  priced.targets
+    .map(target => {
+      count =
+        plan.sheet.mailing.count_for(target.code) else panic("only listed codes are topped up")
+      "+{(target.count - count).with_commas()} to {target.code.zero_pad(5)}"
+    })
+    .join(", ")
+}
+
+pub fn new_groups(plan: Plan, priced: TopUp) -> Text {
+  priced.effect(plan.sheet.mailing, plan.sheet.tariff).new_groups
+    .map(group => words.group(group))
+    .join(", ")
+}
