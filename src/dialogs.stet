@@ -1,0 +1,51 @@
+// The dialogs, and the line that reports what a key did.
+import extra/term_ui as ui
+import extra/tui { Style }
+import ./app { App, Notice }
+import ./form { Field, Purpose }
+import ./words
+
+pub fn notice_line(notice: Notice) {
+  match notice {
+    :nothing => ui.label("")
+    :done(text) => ui.text(text, style: Style { color: :green })
+    :problem(text) => ui.text(text, style: Style { color: :red, bold: true })
+  }
+}
+
+pub fn show_form(edit app: App, purpose: Purpose) {
+  title = match purpose {
+    :add_codes => "Add postal codes"
+    :set_count(lot) => "Pieces for {lot.code.zero_pad(5)} (now {lot.count.with_commas()})"
+    :set_thickness(current) => "Piece thickness (now {words.inches(current)})"
+    :set_up => "Rates, minimums and sizes"
+  }
+
+  ui.dialog(title, title, width: :fixed(60), () => {
+    entered = form_fields(edit app)
+    notice_line(app.notice)
+    escape_action = if app.plan is none { "quits" } else { "closes" }
+    ui.label("Enter accepts, Tab moves, Esc {escape_action}", style: ui.theme().muted)
+    if entered is some(field) and app.enter(field) is some(next) { ui.focus(next.name) }
+    if ui.is_pressed(:escape) {
+      if app.plan is none { ui.quit() } else { app.form = none }
+    }
+  })
+}
+
+// Returns the field in which Enter was pressed.
+fn form_fields(edit app: App) -> Field? {
+  edit typed = app.form else return none
+  var entered: Field? = none
+  for field in typed.texts.keys() {
+    ui.row(gap: 1, () => {
+      style = if ui.has_focus(field.name) { ui.theme().focus } else { Style {} }
+      ui.label(field.title, style: style, width: :fixed(17))
+      if ui.text_input(field.name, edit typed.texts[field], placeholder: field.hint) {
+        entered = field
+      }
+    })
+  }
+
+  entered
+}

@@ -1,0 +1,72 @@
+// The tables, and the keys that act on their rows.
+import extra/term_ui as ui
+import extra/tui { Style }
+import ./advice
+import ./app { App }
+import ./form
+import ./mailing { Lot }
+import ./plan { Plan }
+import ./words
+
+const code_columns = [
+  ui.TableColumn { title: "Code", width: :fixed(5) },
+  ui.TableColumn { title: "Pieces", width: :fixed(9), align: :right },
+  ui.TableColumn { title: "Group", width: :fixed(13) },
+  ui.TableColumn { title: "Rate", width: :fit, align: :right },
+  ui.TableColumn { title: "Postage", width: :fit, align: :right },
+  ui.TableColumn { title: "Near miss" },
+]
+
+pub fn codes(edit app: App, plan: Plan) {
+  lots = plan.sheet.mailing.lots
+  app.selected_code = ui.table_list(
+    "codes",
+    code_columns,
+    lots.size,
+    app.selected_code,
+    (row, column) => code_cell(plan, lots[row], column),
+  )
+
+  selected = lots.get(app.selected_code)
+  detail(
+    if selected is some(lot) {
+      advice.for_code(plan, lot).explanation(plan)
+    } else {
+      "Press a to add the first postal code."
+    }
+  )
+  if ui.is_pressed(:char('a'), help: "add") { app.form = form.for_new_code() }
+  lot = selected else return
+  if ui.is_pressed(:enter, help: "count") { app.form = form.for_count(lot, "") }
+
+  // As in a spreadsheet, typing a number replaces the selected one.
+  for digit in "0123456789".chars {
+    if ui.is_pressed(:char(digit)) { app.form = form.for_count(lot, "{digit}") }
+  }
+
+  if ui.is_pressed(:char('d'), help: "delete") or ui.is_pressed(:delete) { app.remove(lot) }
+}
+
+fn code_cell(plan: Plan, lot: Lot, column: Size) {
+  destination = plan.destination(lot)
+  rate = plan.sheet.tariff.rate(destination.level())
+  match column {
+    0 => ui.label(lot.code.zero_pad(5))
+    1 => ui.label(lot.count.with_commas(), align: :right)
+    2 => ui.label(words.group(destination))
+    3 => ui.label(words.dollars(rate), align: :right)
+    4 => ui.label(words.dollars(rate * lot.count), align: :right)
+    else => {
+      given = advice.for_code(plan, lot)
+      ui.label(given.note(lot), style: Style {
+        color: if given is :near_miss(_) { :green } else { :yellow },
+      })
+    }
+  }
+}
+
+// Says more about the selected row. Its height is fixed, so that the table doesn't jump.
+fn detail(text: Str) {
+  ui.separator()
+  ui.column(height: :fixed(3), () => ui.text(text))
+}
