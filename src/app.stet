@@ -3,15 +3,23 @@
 import ./form { Field, Form, Mistake }
 import ./mailing { Lot, Mailing }
 import ./plan { Plan, Sheet }
+import ./top_up { TopUp }
+import ./words
 
 // The outcome of the last key.
 pub type Notice = nothing | done(Text) | problem(Text)
+
+pub type Tab = codes | near_misses
 
 pub data App {
   // There's none until the clerk has given the rates. It's frozen because the state is copied for
   // every key.
   plan: Frozen<Plan>? = none,
+  // The sheet before each edit, the latest last.
+  earlier: List<Frozen<Sheet>> = [],
+  tab: Tab = :codes,
   selected_code: Size = 0,
+  selected_miss: Size = 0,
   form: Form? = none,
   notice: Notice = :nothing,
 }
@@ -25,7 +33,20 @@ fn App.sheet(self) -> read Sheet {
   if @plan is some(current) { current.sheet } else { panic("a sheet is set up before it's edited") }
 }
 
-fn App.replace_sheet(edit self, take sheet: Sheet) { @plan = Frozen.of(Plan.of(sheet)) }
+fn App.replace_sheet(edit self, take sheet: Sheet) {
+  if @plan is some(current) {
+    if current.sheet == sheet { return }
+    @earlier.push(Frozen.of(current.sheet))
+  }
+
+  @plan = Frozen.of(Plan.of(sheet))
+}
+
+pub fn App.undo(edit self) {
+  sheet = @earlier.pop() else return
+  @plan = Frozen.of(Plan.of(sheet.into_owned()))
+  @notice = :done("Undid the last change.")
+}
 
 fn App.change(edit self, make_change: fn(edit Sheet)) {
   var sheet = copy @sheet()
@@ -90,4 +111,10 @@ fn App.add(edit self, lot: Lot) {
 pub fn App.remove(edit self, lot: Lot) {
   @change(sheet => sheet.mailing.remove(lot.code))
   @notice = :done("Removed {lot.code.zero_pad(5)}.")
+}
+
+pub fn App.add_pieces(edit self, miss: TopUp) {
+  @change(sheet => sheet.mailing.raise_to(miss.targets))
+  @notice =
+    :done("Added {words.pieces(miss.extra_pieces)}, and saved {words.dollars(miss.saving)}.")
 }

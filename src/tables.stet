@@ -6,6 +6,7 @@ import ./app { App }
 import ./form
 import ./mailing { Lot }
 import ./plan { Plan }
+import ./top_up { TopUp }
 import ./words
 
 const code_columns = [
@@ -15,6 +16,12 @@ const code_columns = [
   ui.TableColumn { title: "Rate", width: :fit, align: :right },
   ui.TableColumn { title: "Postage", width: :fit, align: :right },
   ui.TableColumn { title: "Near miss" },
+]
+
+const near_miss_columns = [
+  ui.TableColumn { title: "Saving", width: :fit, align: :right },
+  ui.TableColumn { title: "Add" },
+  ui.TableColumn { title: "To form" },
 ]
 
 pub fn codes(edit app: App, plan: Plan) {
@@ -45,6 +52,7 @@ pub fn codes(edit app: App, plan: Plan) {
   }
 
   if ui.is_pressed(:char('d'), help: "delete") or ui.is_pressed(:delete) { app.remove(lot) }
+  if plan.best_near_miss(lot.code) is some(miss) { offer_top_up(edit app, miss) }
 }
 
 fn code_cell(plan: Plan, lot: Lot, column: Size) {
@@ -63,6 +71,33 @@ fn code_cell(plan: Plan, lot: Lot, column: Size) {
       })
     }
   }
+}
+
+pub fn near_misses(edit app: App, plan: Plan) {
+  misses = plan.near_misses
+  app.selected_miss = ui.table_list(
+    "near misses",
+    near_miss_columns,
+    misses.size,
+    app.selected_miss,
+    (row, column) => {
+      miss = misses[row]
+      match column {
+        0 => ui.label(words.dollars(miss.saving), align: :right)
+        1 => ui.label(advice.additions(plan, miss))
+        else => ui.label(advice.new_groups(plan, miss))
+      }
+    },
+  )
+
+  miss = misses.get(app.selected_miss)
+    else return detail("No group is close enough to a minimum for extra pieces to pay.")
+  detail(advice.explain(plan, miss))
+  offer_top_up(edit app, miss)
+}
+
+fn offer_top_up(edit app: App, miss: TopUp) {
+  if ui.is_pressed(:char('+'), help: "top up") { app.add_pieces(miss) }
 }
 
 // Says more about the selected row. Its height is fixed, so that the table doesn't jump.

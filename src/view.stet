@@ -1,6 +1,6 @@
 // What the screen shows, and what each key does.
 import extra/term_ui as ui
-import ./app { App }
+import ./app { App, Tab }
 import ./dialogs
 import ./form
 import ./plan { Plan }
@@ -23,13 +23,32 @@ pub fn show(edit app: App) {
 fn sheet_screen(edit app: App, plan: Plan) {
   summary.show(plan)
   ui.separator()
-  tables.codes(edit app, plan)
+  tab_bar(edit app, plan)
+  match app.tab {
+    :codes => tables.codes(edit app, plan)
+    :near_misses => tables.near_misses(edit app, plan)
+  }
+
   dialogs.notice_line(if app.form is none { app.notice } else { :nothing })
   if ui.is_pressed(:char('t'), help: "thickness") {
     app.form = form.for_thickness(plan.sheet.sizes.piece_thickness)
   }
 
   if ui.is_pressed(:char('r'), help: "rates") { app.form = form.for_setup(plan.sheet) }
+  if not app.earlier.is_empty() and ui.is_pressed(:char('u'), help: "undo") { app.undo() }
   if ui.is_pressed(:char('q'), help: "quit") { ui.quit() }
   ui.key_help()
+}
+
+fn tab_bar(edit app: App, plan: Plan) {
+  codes = "Codes ({plan.sheet.mailing.lots.size.with_commas()})"
+  near_misses = "Near misses ({plan.near_misses.size.with_commas()})"
+  var at: Size = Int(app.tab)
+  ui.row(() => {
+    ui.tabs("tabs", [codes, near_misses], edit at, takes_focus: false)
+    ui.spacer()
+    ui.label("Left and Right switch", style: ui.theme().muted)
+  })
+
+  app.tab = Tab.all[at]
 }

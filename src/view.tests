@@ -2,6 +2,8 @@
 import ./model { sheet_of }
 
 const up = "\x1b[A"
+const down = "\x1b[B"
+const right = "\x1b[C"
 const clear_field = "\x15"
 const escape = "\x1b"
 
@@ -124,4 +126,28 @@ test "near misses are marked in the table, and the selected code is explained" {
   expect has_line(screen, "43215 140 3-digit 432xx $0.407 $56.980 +10 breaks 432xx")
   expect has_line(screen, "44101 149 Mixed $0.433 $64.517 +1 saves $8.717")
   expect screen.contains("drop 120 pieces")
+}
+
+test "the near misses are listed best first, and + adds the selected one's pieces" {
+  var app = app_with([(43215, 140), (44101, 149)])
+  screen = type_into(edit app, [right])
+  expect has_line(screen, "$8.717 +1 to 44101 5-digit 44101") and screen.contains("Near misses (2)")
+  expect type_into(edit app, [down, "+"]).contains("Added 10 pieces, and saved $4.820.")
+  expect counts(app) == [(43215, 150), (44101, 149)]
+  expect type_into(edit app, ["++"]).contains("No group is close enough")
+  expect counts(app) == [(43215, 150), (44101, 150)]
+}
+
+test "+ on a code adds its near miss, but never a false saving" {
+  var app = app_with([(43215, 140), (43220, 60), (43221, 60), (44101, 149)])
+  _ = type_into(edit app, ["+", down, down, down, "+"])
+  expect counts(app) == [(43215, 140), (43220, 60), (43221, 60), (44101, 150)]
+}
+
+test "u undoes each change in turn" {
+  var app = app_with([(43215, 149)])
+  _ = type_into(edit app, ["+t1\rr\rd", "u"])
+  expect counts(app) == [(43215, 150)] and sheet(app).sizes.piece_thickness == 1
+  _ = type_into(edit app, ["uu"])
+  expect sheet(app) == sheet_of([(43215, 149)]) and app.earlier.is_empty()
 }
