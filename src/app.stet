@@ -9,7 +9,7 @@ import ./words
 // The outcome of the last key.
 pub type Notice = nothing | done(Text) | problem(Text)
 
-pub type Tab = codes | near_misses
+pub type Tab = codes | near_misses | trays
 
 pub data App {
   // There's none until the clerk has given the rates. It's frozen because the state is copied for
@@ -20,6 +20,7 @@ pub data App {
   tab: Tab = :codes,
   selected_code: Size = 0,
   selected_miss: Size = 0,
+  selected_tray: Size = 0,
   form: Form? = none,
   notice: Notice = :nothing,
 }

@@ -4,6 +4,7 @@ import extra/tui { Style }
 import ./advice
 import ./app { App }
 import ./form
+import ./labels
 import ./mailing { Lot }
 import ./plan { Plan }
 import ./top_up { TopUp }
@@ -22,6 +23,14 @@ const near_miss_columns = [
   ui.TableColumn { title: "Saving", width: :fit, align: :right },
   ui.TableColumn { title: "Add" },
   ui.TableColumn { title: "To form" },
+]
+
+const tray_columns = [
+  ui.TableColumn { title: "Tray", width: :fit, align: :right },
+  ui.TableColumn { title: "Group", width: :fixed(13) },
+  ui.TableColumn { title: "Pieces", width: :fixed(9), align: :right },
+  ui.TableColumn { title: "Depth used", width: :fixed(11), align: :right },
+  ui.TableColumn { title: "Codes" },
 ]
 
 pub fn codes(edit app: App, plan: Plan) {
@@ -98,6 +107,37 @@ pub fn near_misses(edit app: App, plan: Plan) {
 
 fn offer_top_up(edit app: App, miss: TopUp) {
   if ui.is_pressed(:char('+'), help: "top up") { app.add_pieces(miss) }
+}
+
+pub fn trays(edit app: App, plan: Plan) {
+  count = plan.tray_count()
+  app.selected_tray = ui.table_list(
+    "trays",
+    tray_columns,
+    count,
+    app.selected_tray,
+    (row, column) => tray_cell(plan, row + 1, column),
+  )
+  if count == 0 { return detail("There are no pieces to put in trays.") }
+  number = app.selected_tray + 1
+  detail("Tray {number.with_commas()} holds {labels.contents(plan.tray(number)).join(", ")}")
+}
+
+fn tray_cell(plan: Plan, number: Int, column: Size) {
+  tray = plan.tray(number)
+  match column {
+    0 => ui.label(number.with_commas(), align: :right)
+    1 => ui.label(words.group(tray.destination))
+    2 => ui.label(tray.pieces().with_commas(), align: :right)
+    3 => ui.label(labels.filled(plan, tray), align: :right)
+    else => ui.label(code_range(tray.lots))
+  }
+}
+
+fn code_range(lots: [Lot]) -> Text {
+  first = lots[0].code.zero_pad(5)
+  if lots.size == 1 { return first }
+  "{lots.size.with_commas()} from {first} to {lots[lots.size - 1].code.zero_pad(5)}"
 }
 
 // Says more about the selected row. Its height is fixed, so that the table doesn't jump.

@@ -27,6 +27,7 @@ fn sheet_screen(edit app: App, plan: Plan) {
   match app.tab {
     :codes => tables.codes(edit app, plan)
     :near_misses => tables.near_misses(edit app, plan)
+    :trays => tables.trays(edit app, plan)
   }
 
   dialogs.notice_line(if app.form is none { app.notice } else { :nothing })
@@ -43,9 +44,10 @@ fn sheet_screen(edit app: App, plan: Plan) {
 fn tab_bar(edit app: App, plan: Plan) {
   codes = "Codes ({plan.sheet.mailing.lots.size.with_commas()})"
   near_misses = "Near misses ({plan.near_misses.size.with_commas()})"
+  trays = "Trays ({plan.tray_count().with_commas()})"
   var at: Size = Int(app.tab)
   ui.row(() => {
-    ui.tabs("tabs", [codes, near_misses], edit at, takes_focus: false)
+    ui.tabs("tabs", [codes, near_misses, trays], edit at, takes_focus: false)
     ui.spacer()
     ui.label("Left and Right switch", style: ui.theme().muted)
   })

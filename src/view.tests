@@ -151,3 +151,11 @@ test "u undoes each change in turn" {
   _ = type_into(edit app, ["uu"])
   expect sheet(app) == sheet_of([(43215, 149)]) and app.earlier.is_empty()
 }
+
+test "the trays are listed by number" {
+  var app = app_with([(43201, 80), (43203, 90), (43215, 150)])
+  screen = type_into(edit app, [right, right, down, down])
+  expect has_line(screen, "2 5-digit 43215 50 10.5 in 43215")
+  expect has_line(screen, "3 3-digit 432xx 100 21 in 2 from 43201 to 43203")
+  expect has_line(screen, "Tray 3 holds 43201: 80, 43203: 20")
+}

@@ -1,0 +1,44 @@
+// The text of the tray labels.
+import ./plan { Plan }
+import ./trays { Tray }
+import ./words
+
+// Wide enough for the longest line that any sheet can give.
+const width = 44
+
+// How much of the tray's depth its pieces take up.
+pub fn filled(plan: Plan, tray: Tray) -> Text {
+  words.inches(plan.sheet.sizes.piece_thickness * tray.pieces())
+}
+
+// One entry for each code in the tray, such as "43215: 80".
+pub fn contents(tray: Tray) -> List<Text> {
+  tray.lots.map(lot => "{lot.code.zero_pad(5)}: {lot.count.with_commas()}")
+}
+
+pub fn label(plan: Plan, number: Int) -> Text {
+  tray = plan.tray(number)
+  rate = plan.sheet.tariff.rate(tray.destination.level())
+  heading = [
+    "TRAY {number.with_commas()} OF {plan.tray_count().with_commas()}",
+    words.group(tray.destination).upper_ascii(),
+    "{words.pieces(tray.pieces())} at {words.dollars(rate)}, {filled(plan, tray)}",
+  ]
+
+  edge = "+{"-".repeat(width + 2)}+\n"
+  edge + boxed(heading) + edge + boxed(in_columns(contents(tray))) + edge
+}
+
+fn boxed(lines: [Text]) -> Text { lines.map(line => "| {line.pad_end(width)} |\n").join("") }
+
+fn in_columns(entries: [Text]) -> List<Text> {
+  gap = 2
+  widest = entries.map(entry => entry.size).max() else panic("no tray is empty")
+  entries.chunks((width + gap) / (widest + gap))
+    .map(row => row.map(entry => entry.pad_end(widest)).join(" ".repeat(gap)))
+}
+
+// Passes on the labels one at a time, with a blank line after each to cut along.
+pub fn write_all<E>(plan: Plan, add: fn([u8]) fails E) {
+  for number in 1..=plan.tray_count() { add(label(plan, number) + "\n") }
+}
