@@ -15,6 +15,8 @@ pub data App {
   // There's none until the clerk has given the rates. It's frozen because the state is copied for
   // every key.
   plan: Frozen<Plan>? = none,
+  // Goes up whenever the sheet changes.
+  revision: Int = 0,
   // The sheet before each edit, the latest last.
   earlier: List<Frozen<Sheet>> = [],
   tab: Tab = :codes,
@@ -40,12 +42,17 @@ fn App.replace_sheet(edit self, take sheet: Sheet) {
     @earlier.push(Frozen.of(current.sheet))
   }
 
+  @show_sheet(sheet)
+}
+
+fn App.show_sheet(edit self, take sheet: Sheet) {
   @plan = Frozen.of(Plan.of(sheet))
+  @revision += 1
 }
 
 pub fn App.undo(edit self) {
   sheet = @earlier.pop() else return
-  @plan = Frozen.of(Plan.of(sheet.into_owned()))
+  @show_sheet(sheet.into_owned())
   @notice = :done("Undid the last change.")
 }
 

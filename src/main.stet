@@ -1,25 +1,61 @@
-// traysheet
+// traysheet SHEET
 //
-// Shows a mailing on the terminal until the clerk quits.
+// Shows a mailing on the terminal until the clerk quits, and saves each change in SHEET.
 import cli
 import io
 import screen_io { ScreenIo }
+import system
 import terminal
 import extra/term_ui as ui
+import extra/tui { Style }
 import ./app { App }
+import ./sheet_file { SheetFile }
 import ./view
 
 // Groups a bulk mailing into trays, and shows where a few more pieces would lower the postage.
-data Options is cli.Cli {}
+data Options {
+  sheet: cli.File,  // holds the rates and counts, and is created if it's missing
+}
+
+Options is cli.Cli { sheet as "SHEET" }
 
 // How long the program has to finish after a signal such as SIGTERM.
 const time_to_stop = 5s
 
+const save_retry_interval = 2s
+
+type State {
+  app: App,
+  file: SheetFile,
+  // The last revision that there was an attempt to save, and why that failed, if it did.
+  attempted_revision: Int = 0,
+  save_problem: Text? = none,
+}
+
+fn State.save(edit self, path: Path) {
+  current = @app.plan else return
+  @attempted_revision = @app.revision
+  @save_problem = none
+  @file.save(path, current.sheet) catch problem { @save_problem = problem.message }
+}
+
+fn State.has_new_edits(self) -> Bool { @attempted_revision != @app.revision }
+
+// The clerk can go on working after a save fails. The warning stays until one succeeds.
+fn autosave(edit state: State, path: Path) {
+  is_retry_due = state.save_problem is not none and ui.every("retry", save_retry_interval)
+  if state.has_new_edits() or is_retry_due { state.save(path) }
+  if state.save_problem is some(problem) {
+    ui.label("NOT SAVED: {problem}", style: Style { color: :red, bold: true, reverse: true })
+  }
+}
+
 // Takes over the terminal, runs the view until it ends, and then puts the terminal back.
-fn run_on_screen(edit app: App) -> ui.Ending {
+fn run_on_screen(edit state: State, path: Path) -> ui.Ending {
   (ending, received) = terminal.full_screen(time_to_stop, screen => with ScreenIo = screen.io() {
-    ui.run(edit app, (edit draft, edit provider) => with ui.View = edit provider {
-      view.show(edit draft)
+    ui.run(edit state, (edit draft, edit provider) => with ui.View = edit provider {
+      view.show(edit draft.app)
+      autosave(edit draft, path)
     })
   })
 
@@ -29,15 +65,26 @@ fn run_on_screen(edit app: App) -> ui.Ending {
 }
 
 fn main() -> u8 {
-  _ = cli.read<Options>("traysheet") catch e { return cli.report(e) }
-  var app = App.new(none)
-  ending = run_on_screen(edit app) catch e {
-    return io.report(1, "traysheet: can't use the terminal: {e}")
+  options = cli.read<Options>("traysheet") catch e { return cli.report(e) }
+  path = options.sheet.path()
+  (file, saved) = sheet_file.open(path) catch problem {
+    return io.report(1, "traysheet: can't read the sheet: {system.unquoted_line(problem.message)}")
   }
 
-  // Save the user's work however it ended, but act on what they chose only after a quit.
-  match ending {
+  var state = State { app: App.new(saved), file }
+  exit_code: u8 = match run_on_screen(edit state, path) {
     :quit => 0
     :interrupted => 130  // as a shell reports Ctrl-C
+  } catch e {
+    io.report(1, "traysheet: can't use the terminal: {e}")
   }
+
+  // However it ended, the clerk's work is either saved or handed back.
+  if state.has_new_edits() or state.save_problem is not none { state.save(path) }
+  problem = state.save_problem else return exit_code
+  if state.app.plan is some(unsaved) { Console.print(sheet_file.encode(unsaved.sheet).trim_end()) }
+  io.report(
+    1,
+    "traysheet: can't save the sheet, so it's printed above: {system.unquoted_line(problem)}",
+  )
 }

@@ -1,19 +1,29 @@
 // These tests run the real main on a fake terminal. Time is simulated, so waiting takes no time.
 import sockets { FakeSignals }
-import system { FakeEnv, FakeLog, FakeStdin, FakeStdout }
+import system { FakeDisk, FakeEnv, FakeLog, FakeStdin, FakeStdout }
 import unix { FakeTerminal }
+import ./model { sheet_of }
 
-with Env = FakeEnv.new(),
+with Env = FakeEnv { vars: Map(), arguments: ["sheet.json"] },
+  Fs, Disk, FileInfo, FileControl = FakeDisk.new(),
   Log = FakeLog.new(),
   Signals = FakeSignals.new(),
   Stdin = FakeStdin { input: [], stays_open: true },
   Stdout, Console = FakeStdout.new(),
   Terminal = FakeTerminal.new()
 
+const setup_keys = ".372\r150\r.407\r150\r.433\r21\r.21\r"
+
+fn start_with(counts: [(Int, Int)]) {
+  Fs.files["sheet.json"] = sheet_file.encode(sheet_of(counts)).into_bytes()
+}
+
+fn is_saved(counts: [(Int, Int)]) -> Bool { sheet_file.open("sheet.json").1 == sheet_of(counts) }
+
 test "q quits, and the terminal is put back" {
   // If the q were lost, the program would rightly keep running.
   run_as_written()
-  Stdin.after(1s, ".372\r150\r.407\r150\r.433\r21\r.21\r")
+  Stdin.after(1s, setup_keys)
   Stdin.after(2s, "q")
   expect main() == 0 and Terminal.mode is :normal
   expect Stdout.out.contains("Pieces")
@@ -35,4 +45,44 @@ test "the terminal is put back after SIGTERM" {
 test "it says so if there's no terminal" {
   Terminal.attached = false
   expect main() == 1 and Log.lines.any(line => line.contains("can't use the terminal"))
+}
+
+test "a sheet is saved, and carries on in the next run" {
+  run_as_written()
+  Stdin.after(1s, "{setup_keys}a43215\r148\r")
+  Stdin.after(2s, "\x03")
+  expect main() == 130 and is_saved([(43215, 148)])
+  Stdin.after(1s, "+q")
+  expect main() == 0 and is_saved([(43215, 150)])
+}
+
+test "an undo is saved too" {
+  run_as_written()
+  start_with([(43215, 148)])
+  Stdin.after(1s, "d")
+  Stdin.after(2s, "uq")
+  expect main() == 0 and is_saved([(43215, 148)])
+}
+
+test "leaving the first dialog makes no file" {
+  run_as_written()
+  Stdin.after(1s, "\x1b")
+  expect main() == 0 and not Fs.files.has("sheet.json")
+}
+
+test "a file that isn't a sheet is left alone" {
+  run_as_written()
+  Fs.files["sheet.json"] = copy "shopping list".bytes
+  expect main() == 1 and Fs.files["sheet.json"] == "shopping list"
+  expect Log.lines.any(line => line.contains("can't read the sheet"))
+}
+
+test "a sheet that can't be saved gets a warning, and is printed at the end" {
+  run_as_written()
+  start_with([(43215, 148)])
+  Fs.free_bytes = 0
+  Stdin.after(1s, "777\r")
+  Stdin.after(2s, "q")
+  expect main() == 1 and is_saved([(43215, 148)])
+  expect Stdout.out.contains("NOT SAVED") and Stdout.out.contains(`"pieces": 777`)
 }

@@ -1,0 +1,79 @@
+// Keeps the sheet in a JSON file.
+import io
+import json { Json }
+import sha256
+import ./mailing { Count, Lot, Mailing }
+import ./plan { Sheet }
+import ./tariff { Tariff }
+import ./trays { Sizes }
+import ./typed
+
+// A code is saved as text, to keep its leading zeros.
+type CodeText = Text where typed.code(it) is not none, "must be five digits"
+
+data SavedLot { code: CodeText, pieces: Count }
+data SavedSheet { tariff: Tariff, sizes: Sizes, counts: List<SavedLot> }
+
+SavedSheet is Json { is_saved = true }
+
+pub data Problem { message: Text }
+
+pub fn encode(sheet: Sheet) -> Text {
+  counts = sheet.mailing.lots.map(lot => SavedLot { code: lot.code.zero_pad(5), pieces: lot.count })
+  json.pretty(json.encode(SavedSheet { tariff: sheet.tariff, sizes: sheet.sizes, counts })) + "\n"
+}
+
+pub fn decode(bytes: [u8]) -> Sheet {
+  saved = json.decode_saved<SavedSheet>(bytes) catch e { fail Problem { message: "{e}" } }
+  lots = saved.counts.map(lot => Lot {
+    code: typed.code(lot.code) else panic("its type checks it"),
+    count: lot.pieces,
+  })
+
+  var mailing = Mailing.new()
+
+  // In order, each one goes on the end and none has to be moved.
+  for lot in lots.sorted_by(lot => lot.code) {
+    if mailing.count_for(lot.code) is not none {
+      fail Problem { message: "{lot.code.zero_pad(5)} is listed twice" }
+    }
+
+    mailing.set(lot)
+  }
+
+  Sheet { tariff: saved.tariff, sizes: saved.sizes, mailing }
+}
+
+// Remembers what this run has read from the file or written to it, so that it never saves over
+// someone else's changes.
+pub type SheetFile {
+  // There's more than one after a failed save, which may still have reached the disk.
+  own_digests: List<[u8; 32]>,
+}
+
+// The sheet is none if there's no file yet.
+pub fn open(path: Path) -> (SheetFile, Sheet?) {
+  bytes = io.read(path) catch e {
+    if e.reason is :missing { return (SheetFile { own_digests: [] }, none) }
+    fail Problem { message: "{e.unquoted()}" }
+  }
+
+  (SheetFile { own_digests: [sha256.sha256(bytes)] }, decode(bytes))
+}
+
+pub fn SheetFile.save(edit self, path: Path, sheet: Sheet) {
+  bytes = encode(sheet).into_bytes()
+  digest = sha256.sha256(bytes)
+  @own_digests.push_unique(digest)
+  io.update(path, found => {
+    if found is some(there) and not @own_digests.has(sha256.sha256(there)) {
+      fail Problem { message: "another program has changed the file" }
+    }
+
+    copy bytes
+  }) catch io.Error(e) {
+    fail Problem { message: "{e.unquoted()}" }
+  }
+
+  @own_digests = [digest]
+}

@@ -1,0 +1,36 @@
+import system { FakeDisk }
+import ./model { Sample, sheet_of }
+
+with Fs, Disk, FileInfo, FileControl = FakeDisk.new()
+
+fn problem_with(text: Str) -> Text {
+  _ = decode(text) catch e { return e.message }
+  ""
+}
+
+test "a sheet reads back as it was saved" (sample: Sample, sizes: Sizes) {
+  sheet = Sheet { tariff: sample.tariff(), sizes, mailing: sample.mailing() }
+  expect decode(encode(sheet)) == sheet
+}
+
+test "a file that was edited by hand is held to the same rules as typing" {
+  text = encode(sheet_of([(501, 7), (43215, 9)]))
+  expect problem_with(text.replace("00501", "99999")) == ""
+  expect problem_with(text.replace("00501", "43215")) == "43215 is listed twice"
+  expect problem_with(text.replace("00501", "501")).contains("five digits")
+  expect problem_with(text.replace(": 7", ": -7")).contains("pieces")
+  expect problem_with(text.replace("0.372", "0.5")).contains("above a wider one's")
+  expect problem_with(text.replace("0.372", "0.3725")).contains("code_rate")
+  expect problem_with(text.replace("0.2100", "22")).contains("thicker")
+  expect problem_with(text.replace("0.2100", "0")).contains("piece_thickness")
+  expect problem_with(text.replace(`"counts"`, `"job": 1, "counts"`)).contains("isn't known")
+}
+
+test "a save doesn't replace what another run has saved" {
+  run_as_written()
+  var first = open("sheet.json").0, second = open("sheet.json").0
+  first.save("sheet.json", sheet_of([(43215, 1)]))
+  first.save("sheet.json", sheet_of([(43215, 2)]))
+  expect second.save("sheet.json", sheet_of([(43215, 3)])) fails Problem { .. }
+  expect open("sheet.json").1 == sheet_of([(43215, 2)])
+}
