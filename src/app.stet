@@ -11,6 +11,9 @@ pub type Notice = nothing | done(Text) | problem(Text)
 
 pub type Tab = codes | near_misses | trays
 
+// Main writes the labels once the clerk has confirmed.
+pub type LabelRequest = idle | asking | confirmed
+
 pub data App {
   // There's none until the clerk has given the rates. It's frozen because the state is copied for
   // every key.
@@ -24,6 +27,7 @@ pub data App {
   selected_miss: Size = 0,
   selected_tray: Size = 0,
   form: Form? = none,
+  labels: LabelRequest = :idle,
   notice: Notice = :nothing,
 }
 
@@ -125,4 +129,12 @@ pub fn App.add_pieces(edit self, miss: TopUp) {
   @change(sheet => sheet.mailing.raise_to(miss.targets))
   @notice =
     :done("Added {words.pieces(miss.extra_pieces)}, and saved {words.dollars(miss.saving)}.")
+}
+
+pub fn App.ask_for_labels(edit self) {
+  if @plan?.tray_count() == 0 {
+    @notice = :problem("There are no trays to label.")
+  } else {
+    @labels = :asking
+  }
 }

@@ -49,3 +49,14 @@ fn form_fields(edit app: App) -> Field? {
 
   entered
 }
+
+pub fn confirm_labels(edit app: App, count: Int, file_name: Str) {
+  ui.dialog("labels", "Tray labels", width: :fixed(60), gap: 1, () => {
+    ui.text(
+      "Write {words.counted(count, "label")} to {file_name}? That replaces whatever is in it."
+    )
+    if ui.is_pressed(:char('y'), help: "write them") { app.labels = :confirmed }
+    if ui.is_pressed(:escape, help: "cancel") or ui.is_pressed(:char('n')) { app.labels = :idle }
+    ui.key_help()
+  })
+}

@@ -1,4 +1,4 @@
-// traysheet SHEET
+// traysheet SHEET [--labels FILE]
 //
 // Shows a mailing on the terminal until the clerk quits, and saves each change in SHEET.
 import cli
@@ -8,16 +8,20 @@ import system
 import terminal
 import extra/term_ui as ui
 import extra/tui { Style }
-import ./app { App }
+import ./app { App, Notice }
+import ./labels
+import ./plan { Plan }
 import ./sheet_file { SheetFile }
 import ./view
+import ./words
 
 // Groups a bulk mailing into trays, and shows where a few more pieces would lower the postage.
 data Options {
-  sheet: cli.File,  // holds the rates and counts, and is created if it's missing
+  sheet: cli.File,    // holds the rates and counts, and is created if it's missing
+  labels: cli.File?,  // write the tray labels here, and not to labels.txt
 }
 
-Options is cli.Cli { sheet as "SHEET" }
+Options is cli.Cli { sheet as "SHEET", labels as "--labels FILE" }
 
 // How long the program has to finish after a signal such as SIGTERM.
 const time_to_stop = 5s
@@ -50,12 +54,30 @@ fn autosave(edit state: State, path: Path) {
   }
 }
 
+fn write_labels(plan: Plan, sheet_path: Path, labels_path: Path) -> Notice {
+  {
+    if io.is_same_file(labels_path, sheet_path) {
+      return :problem("The labels weren't written, since that file is the sheet.")
+    }
+
+    io.save_with(labels_path, add => labels.write_all(plan, add))
+  } catch e {
+    return :problem("Can't write the labels: {e.unquoted()}")
+  }
+
+  :done("Wrote {words.counted(plan.tray_count(), "label")} to {labels_path.display()}.")
+}
+
 // Takes over the terminal, runs the view until it ends, and then puts the terminal back.
-fn run_on_screen(edit state: State, path: Path) -> ui.Ending {
+fn run_on_screen(edit state: State, path: Path, labels_path: Path) -> ui.Ending {
   (ending, received) = terminal.full_screen(time_to_stop, screen => with ScreenIo = screen.io() {
     ui.run(edit state, (edit draft, edit provider) => with ui.View = edit provider {
-      view.show(edit draft.app)
+      view.show(edit draft.app, labels_path.display())
       autosave(edit draft, path)
+      if draft.app.labels is :confirmed and draft.app.plan is some(current) {
+        draft.app.notice = write_labels(current, path, labels_path)
+        draft.app.labels = :idle
+      }
     })
   })
 
@@ -67,12 +89,13 @@ fn run_on_screen(edit state: State, path: Path) -> ui.Ending {
 fn main() -> u8 {
   options = cli.read<Options>("traysheet") catch e { return cli.report(e) }
   path = options.sheet.path()
+  labels_path: Path = options.labels?.path() else "labels.txt"
   (file, saved) = sheet_file.open(path) catch problem {
     return io.report(1, "traysheet: can't read the sheet: {system.unquoted_line(problem.message)}")
   }
 
   var state = State { app: App.new(saved), file }
-  exit_code: u8 = match run_on_screen(edit state, path) {
+  exit_code: u8 = match run_on_screen(edit state, path, labels_path) {
     :quit => 0
     :interrupted => 130  // as a shell reports Ctrl-C
   } catch e {

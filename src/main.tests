@@ -86,3 +86,33 @@ test "a sheet that can't be saved gets a warning, and is printed at the end" {
   expect main() == 1 and is_saved([(43215, 148)])
   expect Stdout.out.contains("NOT SAVED") and Stdout.out.contains(`"pieces": 777`)
 }
+
+test "the labels are for the sheet as it is now" {
+  run_as_written()
+  start_with([(43215, 148)])
+  Stdin.after(1s, "250\rly")
+  Stdin.after(2s, "q")
+  expect main() == 0 and Stdout.out.contains("Wrote 3 labels to labels.txt.")
+  expect Fs.files["labels.txt"].contains("TRAY 3 OF 3")
+    and Fs.files["labels.txt"].contains("43215: 50")
+}
+
+test "the labels never replace the sheet" {
+  run_as_written()
+  start_with([(43215, 148)])
+  Env.arguments = ["sheet.json", "--labels", "./sheet.json"]
+  Stdin.after(1s, "ly")
+  Stdin.after(2s, "q")
+  expect main() == 0 and is_saved([(43215, 148)]) and Stdout.out.contains("that file is the sheet")
+}
+
+test "labels that can't be written are reported" {
+  run_as_written()
+  start_with([(43215, 148)])
+  Fs.free_bytes = 0
+  Stdin.after(1s, "ly")
+  Stdin.after(2s, "q")
+  expect main() == 0
+    and Stdout.out.contains("Can't write the labels")
+    and not Fs.files.has("labels.txt")
+}

@@ -8,7 +8,7 @@ import ./summary
 import ./tables
 
 // This runs again after every key, so the state changes only inside a handler.
-pub fn show(edit app: App) {
+pub fn show(edit app: App, labels_name: Str) {
   // A notice lasts until the next key.
   ui.intercept_keys(_ => {
     app.notice = :nothing
@@ -16,7 +16,13 @@ pub fn show(edit app: App) {
   })
 
   shown = copy app.plan
-  if shown is some(current) { sheet_screen(edit app, current) }
+  if shown is some(current) {
+    sheet_screen(edit app, current)
+    if app.labels is :asking {
+      dialogs.confirm_labels(edit app, current.tray_count(), labels_name)
+    }
+  }
+
   if app.form?.purpose is some(purpose) { dialogs.show_form(edit app, purpose) }
 }
 
@@ -36,6 +42,7 @@ fn sheet_screen(edit app: App, plan: Plan) {
   }
 
   if ui.is_pressed(:char('r'), help: "rates") { app.form = form.for_setup(plan.sheet) }
+  if ui.is_pressed(:char('l'), help: "labels") { app.ask_for_labels() }
   if not app.earlier.is_empty() and ui.is_pressed(:char('u'), help: "undo") { app.undo() }
   if ui.is_pressed(:char('q'), help: "quit") { ui.quit() }
   ui.key_help()

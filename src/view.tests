@@ -12,8 +12,9 @@ fn type_into(edit app: App, groups: [Str]) -> Text {
   var session = ui.Session.new((80, 24)), screen = ""
   for keys in groups {
     session.send_keys(keys)
-    screen =
-      session.render((edit provider) => with ui.View = edit provider { show(edit app) }).text()
+    screen = session
+      .render((edit provider) => with ui.View = edit provider { show(edit app, "labels.txt") })
+      .text()
   }
 
   screen
@@ -158,4 +159,15 @@ test "the trays are listed by number" {
   expect has_line(screen, "2 5-digit 43215 50 10.5 in 43215")
   expect has_line(screen, "3 3-digit 432xx 100 21 in 2 from 43201 to 43203")
   expect has_line(screen, "Tray 3 holds 43201: 80, 43203: 20")
+}
+
+test "labels are written only after y" {
+  var app = app_with([(43215, 150)])
+  expect type_into(edit app, ["l"]).contains("Write 2 labels to labels.txt?")
+  _ = type_into(edit app, [escape, "y"])
+  expect app.labels is :idle
+  _ = type_into(edit app, ["ly"])
+  expect app.labels is :confirmed
+  app = app_with([(43215, 0)])
+  expect type_into(edit app, ["l"]).contains("no trays to label") and app.labels is :idle
 }

@@ -7,9 +7,11 @@ pub fn dollars(amount: Usd) -> Text { "${amount.text().with_commas()}" }
 
 pub fn inches(length: Inches) -> Text { "{length.text().without_trailing_zeros()} in" }
 
-pub fn pieces(count: Int) -> Text {
-  if count == 1 { "1 piece" } else { "{count.with_commas()} pieces" }
+pub fn counted(count: Int, noun: Str) -> Text {
+  if count == 1 { "1 {noun}" } else { "{count.with_commas()} {noun}s" }
 }
+
+pub fn pieces(count: Int) -> Text { counted(count, "piece") }
 
 pub fn area(destination: Destination) -> Text {
   match destination {
