@@ -1,3 +1,4 @@
+import sim
 import system { FakeDisk }
 import ./model { Sample, sheet_of }
 
@@ -33,4 +34,23 @@ test "a save doesn't replace what another run has saved" {
   first.save("sheet.json", sheet_of([(43215, 2)]))
   expect second.save("sheet.json", sheet_of([(43215, 3)])) fails Problem { .. }
   expect open("sheet.json").1 == sheet_of([(43215, 2)])
+}
+
+test "whatever fails, the file holds a whole sheet, and no acknowledged save is lost" {
+  var file = open("sheet.json").0, acknowledged = 1
+  file.save("sheet.json", sheet_of([(43215, 1)]))
+  simulate(
+    () => for count in 2..=4 {
+      file.save("sheet.json", sheet_of([(43215, count)])) catch _ { continue }
+      acknowledged = count
+    }
+  )
+
+  found = open("sheet.json").1
+  expect [1, 2, 3, 4].any(count => count >= acknowledged and found == sheet_of([(43215, count)]))
+
+  // A failed save of its own isn't mistaken for someone else's.
+  file.save("sheet.json", sheet_of([(43215, 5)]))
+  Disk.restart(Sim.below(9))
+  expect open("sheet.json").1 == sheet_of([(43215, 5)])
 }

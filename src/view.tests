@@ -171,3 +171,45 @@ test "labels are written only after y" {
   app = app_with([(43215, 0)])
   expect type_into(edit app, ["l"]).contains("no trays to label") and app.labels is :idle
 }
+
+// Whole edits as well as single keys, since random letters seldom get through a dialog.
+table Keys | text: Str {
+  add_near | "a43216\r149\r\x1b"
+  add_far  | "a99999\r9999999\r\x1b"
+  open_add | "a"
+  count    | "75\r"
+  zero     | "0\r"
+  thinnest | "t.0001\r"
+  thickest | "t21\r"
+  rates    | "r"
+  top_up   | "+"
+  delete   | "d"
+  undo     | "u"
+  labels   | "l"
+  enter    | "\r"
+  tab      | "\t"
+  escape   | "\x1b"
+  up       | "\x1b[A"
+  down     | "\x1b[B"
+  right    | "\x1b[C"
+  left     | "\x1b[D"
+  end      | "\x1b[F"
+}
+
+test "after any keys, on any screen, undoing gets back to the start" (
+  steps: List<Keys>,
+  columns: u8,
+  rows: model.Digit,
+) {
+  start = sheet_of([(43215, 140), (43220, 60), (43221, 60), (44101, 149)])
+  var app = App.new(start), session = ui.Session.new((Int(columns), rows * 4))
+  for step in steps.first_items(40) {
+    session.send_keys(step.text)
+    _ = session.render((edit provider) => with ui.View = edit provider {
+      show(edit app, "labels.txt")
+    })
+  }
+
+  while not app.earlier.is_empty() { app.undo() }
+  expect sheet(app) == start
+}

@@ -1,0 +1,62 @@
+// These tests run the real main on a simulated machine, under its limits.
+import extra/tui
+import server/scenarios { HostProcess, becomes_true, read_file, set_disk_fault, start_command }
+import ./main
+import ./model { sheet_of }
+import ./sheet_file
+
+fn with_sheet(scene: fn()) {
+  text = sheet_file.encode(sheet_of([(43215, 148)]))
+  scenarios.run(main.main, autostart: false, files: [("sheet.json", text.bytes)], scene)
+}
+
+fn shows(process: HostProcess, text: Str) -> Bool {
+  var pane = tui.Pane.new(80, 24, 0)
+  _ = pane.push(process.terminal_output().bytes)
+  pane.frame(0).text().contains(text)
+}
+
+fn open_sheet() -> HostProcess {
+  process = start_command("sheet.json", has_terminal: true)
+  expect becomes_true(1s, () => shows(process, "43215"))
+  process
+}
+
+fn is_saved(count: Int) -> Bool {
+  read_file("sheet.json") == sheet_file.encode(sheet_of([(43215, count)]))
+}
+
+test "an edit that's on the screen outlasts a kill" with scenarios {
+  with_sheet(() => {
+    process = open_sheet()
+    process.type_text("+")
+    expect becomes_true(1s, () => shows(process, "Added 2 pieces"))
+    process.signal(:kill)
+    expect is_saved(150)
+  })
+}
+
+test "a save is tried again until the disk has room" with scenarios {
+  with_sheet(() => {
+    process = open_sheet()
+    set_disk_fault(:full)
+    process.type_text("+")
+    expect becomes_true(1s, () => shows(process, "NOT SAVED")) and is_saved(148)
+    set_disk_fault(:ok)
+    expect becomes_true(3s, () => not shows(process, "NOT SAVED")) and is_saved(150)
+    process.type_text("q")
+    expect process.wait_for_exit(1s) == 0
+  })
+}
+
+test "of two clerks who edit at once, one is saved and the other is told" with scenarios {
+  with_sheet(() => {
+    (first, second) = (open_sheet(), open_sheet())
+    first.type_text("111\rq")
+    second.type_text("222\rq")
+    exit_codes = (first.wait_for_exit(5s), second.wait_for_exit(5s))
+    expect exit_codes == (0, 1) or exit_codes == (1, 0)
+    (saved, told, unsaved) = if exit_codes.0 == 0 { (111, second, 222) } else { (222, first, 111) }
+    expect is_saved(saved) and told.terminal_output().contains("\"pieces\": {unsaved}")
+  })
+}
