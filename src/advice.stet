@@ -1,5 +1,5 @@
 // Tells the clerk what a few more pieces would do.
-import ./grouping { region_of }
+import ./grouping { Destination, region_of }
 import ./mailing { Lot }
 import ./near_misses
 import ./plan { Plan }
@@ -42,19 +42,24 @@ pub fn Advice.note(self, lot: Lot) -> Text {
 pub fn Advice.explanation(self, plan: Plan) -> Text {
   match self {
     :has_own_trays => "This code has trays of its own, at the lowest rate."
-    :near_miss(priced) | :false_saving(priced) | :no_saving(priced) => explain(plan, priced)
+    :near_miss(miss) => "{explain(plan, miss)} Press + to add them."
+    :false_saving(priced) | :no_saving(priced) => explain(plan, priced)
   }
 }
 
-pub fn explain(plan: Plan, priced: TopUp) -> Text {
+fn explain(plan: Plan, priced: TopUp) -> Text {
   effect = priced.effect(plan.sheet.mailing, plan.sheet.tariff)
-  loss = if effect.stranded_pieces == 0 {
-    ""
+  region = Destination.region(priced.region)
+  adds_to_region = priced.targets.any(target => target.count < plan.sheet.tariff.code_minimum)
+  side_effect = if effect.stranded_pieces > 0 {
+    ", but drop {words.pieces(effect.stranded_pieces)} from {words.area(region)} to mixed"
+  } else if adds_to_region and not effect.new_groups.has(region) {
+    " and keep {words.group(region)}"
   } else {
-    ", but drop {words.pieces(effect.stranded_pieces)} from {words.area(:region(priced.region))} to mixed"
+    ""
   }
 
-  "{additions(plan, priced)} would form {new_groups(plan, priced)}{loss}. {outcome(plan, priced)}"
+  "{additions(plan, priced)} would form {new_groups(plan, priced)}{side_effect}. {outcome(plan, priced)}"
 }
 
 fn outcome(plan: Plan, priced: TopUp) -> Text {

@@ -12,7 +12,7 @@ test "a near miss says what to add, and what the whole mailing would cost" {
   expect told([(43215, 148), (44101, 20)])
     == (
       "+2 saves $8.284",
-      "+2 to 43215 would form 5-digit 43215. The whole mailing would cost $64.460, which is $8.284 less.",
+      "+2 to 43215 would form 5-digit 43215. The whole mailing would cost $64.460, which is $8.284 less. Press + to add them.",
     )
 }
 
@@ -25,7 +25,9 @@ test "a near miss can be the region's" {
 test "a near miss that needs two codes says so" {
   (note, explanation) = told([(43215, 148), (43220, 75), (43221, 74)])
   expect note == "+2 of 3 saves $4.029"
-    and explanation.starts_with("+2 to 43215, +1 to 43221 would")
+    and explanation.starts_with(
+      "+2 to 43215, +1 to 43221 would form 5-digit 43215 and keep 3-digit 432xx."
+    )
 }
 
 test "a false saving is flagged, with the pieces that would pay for it" {

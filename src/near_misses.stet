@@ -7,7 +7,7 @@ import ./mailing { Lot, Mailing }
 import ./tariff { Tariff }
 import ./top_up { TopUp }
 
-// Returns the largest saving first. Each is priced by itself, so their savings don't add up.
+// Returns the largest saving first. Each is priced by itself, so two in one region may not add up.
 pub fn find(mailing: Mailing, tariff: Tariff) -> List<TopUp> {
   claim every miss in result {
     miss.saving > 0 and top_up.is_exact(miss, mailing.lots, tariff)

@@ -1,7 +1,7 @@
 // The tables, and the keys that act on their rows.
 import extra/term_ui as ui
 import extra/tui { Style }
-import ./advice
+import ./advice { Advice }
 import ./app { App }
 import ./form
 import ./labels
@@ -101,12 +101,13 @@ pub fn near_misses(edit app: App, plan: Plan) {
 
   miss = misses.get(app.selected_miss)
     else return detail("No group is close enough to a minimum for extra pieces to pay.")
-  detail(advice.explain(plan, miss))
+  detail(Advice.near_miss(miss).explanation(plan))
   offer_top_up(edit app, miss)
 }
 
+// The explanation mentions this key, since the line of help has no room for it.
 fn offer_top_up(edit app: App, miss: TopUp) {
-  if ui.is_pressed(:char('+'), help: "top up") { app.add_pieces(miss) }
+  if ui.is_pressed(:char('+')) { app.add_pieces(miss) }
 }
 
 pub fn trays(edit app: App, plan: Plan) {
@@ -140,8 +141,8 @@ fn code_range(lots: [Lot]) -> Text {
   "{lots.size.with_commas()} from {first} to {lots[lots.size - 1].code.zero_pad(5)}"
 }
 
-// Says more about the selected row. Its height is fixed, so that the table doesn't jump.
+// Says more about the selected row. Most texts get the same height, so that the table doesn't jump.
 fn detail(text: Str) {
   ui.separator()
-  ui.column(height: :fixed(3), () => ui.text(text))
+  ui.column(height: if text.size <= 200 { :fixed(3) } else { :at_most(8) }, () => ui.text(text))
 }

@@ -213,3 +213,9 @@ test "after any keys, on any screen, undoing gets back to the start" (
   while not app.earlier.is_empty() { app.undo() }
   expect sheet(app) == start
 }
+
+test "every key's help fits in 80 columns" {
+  var app = app_with([(43215, 100)])
+  screen = type_into(edit app, ["149\r"])
+  expect screen.contains("u undo  q quit") and screen.contains("Press + to add them.")
+}
