@@ -19,6 +19,7 @@ SavedSheet is Json { is_saved = true }
 pub data Problem { message: Text }
 
 pub fn encode(sheet: Sheet) -> Text {
+  // allow(slow-guard): it only reads five digits.
   counts = sheet.mailing.lots.map(lot => SavedLot { code: lot.code.zero_pad(5), pieces: lot.count })
   json.pretty(json.encode(SavedSheet { tariff: sheet.tariff, sizes: sheet.sizes, counts })) + "\n"
 }

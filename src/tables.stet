@@ -1,6 +1,6 @@
 // The tables, and the keys that act on their rows.
 import extra/term_ui as ui
-import extra/tui { Style }
+import extra/tui { Color, Style }
 import ./advice { Advice }
 import ./app { App }
 import ./form
@@ -75,11 +75,15 @@ fn code_cell(plan: Plan, lot: Lot, column: Size) {
     4 => ui.label(words.dollars(rate * lot.count), align: :right)
     else => {
       given = advice.for_code(plan, lot)
-      ui.label(given.note(lot), style: Style {
-        color: if given is :near_miss(_) { :green } else { :yellow },
-      })
+      ui.label(given.note(lot), style: Style { color: note_color(given) })
     }
   }
+}
+
+table note_color(given: Advice) -> Color {
+  :near_miss(_)    => :green
+  :false_saving(_) => :yellow
+  else             => :usual
 }
 
 pub fn near_misses(edit app: App, plan: Plan) {
