@@ -21,11 +21,8 @@ pub fn show(plan: Plan) {
 
   total = Subtotal { pieces, trays: plan.tray_count(), postage: plan.postage }
   rows.push(["Total", "", ""] + figures(total))
-  ui.row(gap: 2, () => {
-    for column in 0..titles.size { show_column(rows, column) }
-    ui.spacer()
-    show_sizes(plan)
-  })
+  title_line(plan)
+  ui.row(gap: 3, () => for column in 0..titles.size { show_column(rows, column) })
 }
 
 fn minimum(plan: Plan, level: Level) -> Text {
@@ -50,11 +47,12 @@ fn show_column(rows: [List<Text>], column: Size) {
   )
 }
 
-fn show_sizes(plan: Plan) {
+fn title_line(plan: Plan) {
   sizes = plan.sheet.sizes
-  ui.column(width: :fit, () => {
-    ui.label("Tray depth  {words.inches(sizes.tray_depth)}")
-    ui.label("Thickness   {words.inches(sizes.piece_thickness)}")
-    ui.label("Full tray   {sizes.capacity().with_commas()}")
+  ui.row(gap: 2, () => {
+    ui.label("Tray Sheet", style: ui.theme().focus)
+    ui.label(
+      "Depth {words.inches(sizes.tray_depth)}, thickness {words.inches(sizes.piece_thickness)}, {sizes.capacity().with_commas()} to a tray"
+    )
   })
 }

@@ -219,3 +219,10 @@ test "every key's help fits in 80 columns" {
   screen = type_into(edit app, ["149\r"])
   expect screen.contains("u undo  q quit") and screen.contains("Press + to add them.")
 }
+
+test "a large mailing's totals aren't cut short in 80 columns" {
+  var app = app_with([(43215, 9_999_999), (43220, 9_999_999)])
+  screen = type_into(edit app, ["t0.0125\r"])
+  expect has_line(screen, "Total 19,999,998 11,906 $7,439,999.256")
+  expect screen.contains("Depth 21 in, thickness 0.0125 in, 1,680 to a tray")
+}
