@@ -1,43 +1,17 @@
-// Types into the built program, PROGRAM, on a terminal of its own, and checks what it draws.
-//
-// Keep this to starting, a key or two and quitting. Test whole screens with a ui.Session.
-import exec
-import net
-import settings
-import tasks
-import extra/tui
-
-// Plays the program's output on `screen`, which is a terminal emulator, until that shows `text`.
-fn wait_for(terminal: net.Conn, edit screen: tui.Pane, text: Str) {
-  while not screen.frame(0).text().contains(text) {
-    output = tasks.limit_waits(10s, () => terminal.next()) catch _ { none }
-    _ = screen.push(output else panic("it didn't show {text}, but {screen.frame(0).text()}"))
-  }
-}
+// A clerk's whole job, on the built program: rates, counts, a top-up, and labels in a second run.
+import io
+import ./clerk
 
 fn main() {
-  program = settings.program("PROGRAM") else panic("PROGRAM isn't set")
-  options = exec.Start {
-    input: :terminal,
-    output: :terminal,
-    rows: 24,
-    columns: 80,
-    input_permit: exec.any_input(),
-  }
+  var first = clerk.start("5-digit rate")
+  first.press(".372\r150\r.407\r150\r.433\r21\r.21\r", "Press a to add")
+  first.press("a43215\r148\r", "Added 43215")
+  first.press("\x1b", "d delete")
+  first.press("+", "saved $8.284")
+  first.quit()
 
-  :started(child) = exec.start("{program} sheet.json", options) else panic("it didn't start")
-  terminal = Exec.stream(child, :input) else panic("it has no terminal")
-  var screen = tui.Pane.new(80, 24, 0)
-  wait_for(terminal, edit screen, "5-digit rate")
-  terminal.add(".372\r150\r.407\r150\r.433\r21\r.21\r".bytes)
-  wait_for(terminal, edit screen, "Pieces")
-  terminal.add("a43215\r1200\r".bytes)
-  wait_for(terminal, edit screen, "Added 43215")
-  terminal.add("\x1b".bytes)
-  wait_for(terminal, edit screen, "delete")
-  terminal.add("q".bytes)
-
-  // Read to the end, since it can't end while the terminal's buffer is full.
-  while tasks.limit_waits(10s, () => terminal.next()) is not none {}
-  if not exec.wait_for_end(child) is :exited(0) { panic("it didn't end cleanly") }
+  var second = clerk.start("$55.800")
+  second.press("ly", "Wrote 2 labels")
+  second.quit()
+  if not io.read_text("labels.txt").contains("TRAY 2 OF 2") { panic("the last label is missing") }
 }

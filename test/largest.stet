@@ -1,0 +1,68 @@
+// Runs the built program on sheets that list every postal code there is.
+import io
+import ./clerk
+
+const codes = 100_000
+const letter_rates = `"code_rate": 0.372, "region_rate": 0.407, "mixed_rate": 0.433`
+const highest_rates = `"code_rate": 99.999, "region_rate": 99.999, "mixed_rate": 99.999`
+
+fn write_sheet(pieces: Int, minimums: (Int, Int), rates: Str, thickness: Str) {
+  counts = List.filled_by(
+    codes,
+    at => "\{\"code\": \"{(codes - 1 - at).zero_pad(5)}\", \"pieces\": {pieces}}",
+  )
+  io.save(
+    "sheet.json",
+    """
+      \{
+        "tariff": \{{rates}, "code_minimum": {minimums.0}, "region_minimum": {minimums.1}},
+        "sizes": \{"tray_depth": 21, "piece_thickness": {thickness}},
+        "counts": [{counts.join(",")}]
+      }
+      """,
+  )
+}
+
+fn pieces_on_labels() -> Int {
+  text = io.read_text("labels.txt")
+  words = text.words().list()
+  var total = 0
+  for at, word in words {
+    if word.ends_with(":") {
+      total += (words[at + 1].to_int() else panic("a count follows a code"))
+    }
+  }
+
+  total
+}
+
+fn every_code_is_a_near_miss() {
+  write_sheet(149, (150, 150), letter_rates, "0.04")
+  var user = clerk.start("Near misses (100,000)")
+  user.press("+", "Near misses (99,999)")
+  user.press("ly", "Wrote 29,001 labels")
+  user.quit()
+  if pieces_on_labels() != 149 * codes + 1 { panic("the labels don't list every piece") }
+}
+
+// This is the slowest search. Any code that leaves breaks its region, which takes 98 codes to
+// refill.
+fn every_code_breaks_its_region() {
+  write_sheet(98, (100, 9800), letter_rates, "0.04")
+  var user = clerk.start("Near misses (1,000)")
+  user.press("+", "Added 200 pieces")
+  user.quit()
+}
+
+fn every_figure_is_at_its_limit() {
+  write_sheet(9_999_999, (150, 150), highest_rates, "21")
+  var user = clerk.start("$99,998,990,000,100.000")
+  user.press("\x1b[C\x1b[C\x1b[F", "Tray 999,999,900,000 holds 99999: 1")
+  user.quit()
+}
+
+fn main() {
+  every_code_is_a_near_miss()
+  every_code_breaks_its_region()
+  every_figure_is_at_its_limit()
+}
