@@ -12,3 +12,20 @@
 4. A saving that I'm shown is exactly what the whole mailing's postage drops by, after paying for the extra pieces and for what the wider group loses.
 5. The labels are numbered from 1 with no gaps, one for each tray.
 6. What I've typed isn't lost or overwritten without my being told.
+
+## Other rules
+- A postal code is any five digits. It isn't checked against the codes that exist.
+- A count is 0 to 9,999,999, and a minimum 1 to 9,999,999. A rate is under $100, to a tenth of a cent. A depth or a thickness is in inches, above 0 and under 1,000, to four places. Anything else is refused, and never rounded.
+- Postage is shown to a tenth of a cent, and isn't rounded either.
+- The mixed group has no minimum.
+- A narrower group's rate may equal a wider one's, but can't be above it. A piece can't be thicker than the tray is deep.
+- Adding a code that's already listed is refused. A code with no pieces stays listed, and is in no tray.
+- A near miss is any top-up that the search finds to lower the total, however many pieces it takes. Breaking even doesn't count.
+- A top-up adds only to codes that are on the sheet. To fill a region it starts with the smallest, and keeps each below the 5-digit minimum.
+- If a code's leaving would break its region, the best of three is offered: losing the region's discount, filling the region again, or topping up its other codes as well.
+- Each near miss is priced by itself, so two in one region may not add up.
+- The 5-digit trays come first, then the 3-digit ones, then the mixed. Within each, pieces go in order of code, and a code may run over into the next tray.
+- The labels file is written only when the clerk confirms, and doesn't follow later edits. It can't be the sheet's own file.
+- Undo reaches back to the start of the run.
+- A sheet file that can't be read is left alone, and the program exits with 1.
+- A sheet file that another program has changed is never saved over. After that or any other failed save, the screen says NOT SAVED and the save is tried every 2 s. If it's still unsaved at the end, the sheet is printed, and the program exits with 1.

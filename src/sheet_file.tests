@@ -4,6 +4,8 @@ import ./model { Sample, sheet_of }
 
 with Fs, Disk, FileInfo, FileControl = FakeDisk.new()
 
+const example: [u8] = embed "../examples/ohio.json"
+
 fn problem_with(text: Str) -> Text {
   _ = decode(text) catch e { return e.message }
   ""
@@ -13,6 +15,8 @@ test "a sheet reads back as it was saved" (sample: Sample, sizes: Sizes) {
   sheet = Sheet { tariff: sample.tariff(), sizes, mailing: sample.mailing() }
   expect decode(encode(sheet)) == sheet
 }
+
+test "the example sheet can be read" { expect decode(example).mailing.lots.size == 20 }
 
 test "a file that was edited by hand is held to the same rules as typing" {
   text = encode(sheet_of([(501, 7), (43215, 9)]))
