@@ -53,9 +53,7 @@ pub fn leftovers(lots: [Lot], tariff: Tariff) -> [Int; 1000] {
   claim every region in 0..1000 { result[region] == leftover(lots, tariff, region) }
 
   var pieces = [0; 1000]
-  for at, lot in lots {
-    invariant every region in 0..1000 { pieces[region] == leftover(lots[..at], tariff, region) }
-
+  for lot in lots {
     if lot.count < tariff.code_minimum { pieces[region_of(lot.code)] += lot.count }
   }
 

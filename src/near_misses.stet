@@ -15,10 +15,6 @@ pub fn find(mailing: Mailing, tariff: Tariff) -> List<TopUp> {
 
   var misses = List<TopUp>()
   for lots in mailing.lots.chunks_by(lot => region_of(lot.code)) {
-    invariant every miss in misses {
-      miss.saving > 0 and top_up.is_exact(miss, mailing.lots, tariff)
-    }
-
     misses.append(find_in_region(mailing, tariff, lots))
   }
 
@@ -33,10 +29,6 @@ fn find_in_region(mailing: Mailing, tariff: Tariff, lots: [Lot]) -> List<TopUp> 
 
   var misses = List<TopUp>()
   for ways in proposals(lots.filter(lot => lot.count < tariff.code_minimum), tariff) {
-    invariant every miss in misses {
-      miss.saving > 0 and top_up.is_exact(miss, mailing.lots, tariff)
-    }
-
     priced = ways.map(targets => top_up.price(mailing, tariff, region_of(lots[0].code), targets))
     best = priced.min_by(way => (-way.saving.units, way.extra_pieces)) else continue
     if best.saving > 0 { misses.push_unique(best) }

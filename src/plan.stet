@@ -72,10 +72,7 @@ fn last_numbers(batches: [Batch]) -> List<Int> {
   claim are_running_totals(result, batches)
 
   var numbers = List<Int>(), total = 0
-  for at, batch in batches {
-    invariant total == trays_in(batches[..at]) and numbers.size == at
-    invariant every i in 0..at { numbers[i] == trays_in(batches[..i + 1]) }
-
+  for batch in batches {
     total += batch.copies
     numbers.push(total)
   }

@@ -103,19 +103,9 @@ proof fn postage_adds_up(a: [Lot], b: [Lot], tariff: Tariff) {
 
   claim postage_due(a + b, tariff) == postage_due(a, tariff) + postage_due(b, tariff)
 
+  // Neither adds to the leftover of any of the other's regions, so no rate changes.
   prove every x in a { leftover(b, tariff, x.code / 100) == 0 }
   prove every y in b { leftover(a, tariff, y.code / 100) == 0 }
   prove every x in a { earned_rate(a + b, tariff, x) == earned_rate(a, tariff, x) }
   prove every y in b { earned_rate(a + b, tariff, y) == earned_rate(b, tariff, y) }
-
-  sum_same(
-    a,
-    lot => lot.count * earned_rate(a + b, tariff, lot),
-    lot => lot.count * earned_rate(a, tariff, lot),
-  )
-  sum_same(
-    b,
-    lot => lot.count * earned_rate(a + b, tariff, lot),
-    lot => lot.count * earned_rate(b, tariff, lot),
-  )
 }

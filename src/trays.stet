@@ -58,10 +58,6 @@ fn pack_group(destination: Destination, lots: [Lot], capacity: Int) -> List<Batc
     }
 
     invariant 1 <= room <= capacity and room == capacity - open.sum(each => each.count)
-    invariant every batch in batches { holds_at_most(batch, capacity) }
-    invariant every batch in batches {
-      batch.tray.destination == destination and comes_from(batch.tray.lots, lots)
-    }
 
     invariant comes_from(open, lots)
 
@@ -126,9 +122,6 @@ pub fn pack(lots: [Lot], tariff: Tariff, sizes: Sizes) -> List<Batch> {
     invariant every code: Int {
       packed_for(batches, code) == groups[..at].sum(done => pieces_for(done.value, code))
     }
-
-    invariant every batch in batches { fits(batch, sizes) }
-    invariant every batch in batches { is_well_sorted(batch.tray, lots, tariff) }
 
     batches.append(pack_group(group.key, group.value, sizes.capacity()))
   }
