@@ -32,7 +32,7 @@ pub fn Advice.note(self, lot: Lot) -> Text {
     :false_saving(priced) =>
       "+{priced.extra_pieces.with_commas()} breaks {words.area(:region(priced.region))}"
     :near_miss(miss) => {
-      here = mailing.raised(lot, miss.targets).count - lot.count
+      here = miss.addition_to(lot).count
       share = if here == miss.extra_pieces { "" } else { " of {miss.extra_pieces.with_commas()}" }
       "+{here.with_commas()}{share} saves {words.dollars(miss.saving)}"
     }
@@ -69,12 +69,8 @@ fn outcome(plan: Plan, priced: TopUp) -> Text {
 }
 
 pub fn additions(plan: Plan, priced: TopUp) -> Text {
-  priced.targets
-    .map(target => {
-      count =
-        plan.sheet.mailing.count_for(target.code) else panic("only listed codes are topped up")
-      "+{(target.count - count).with_commas()} to {target.code.zero_pad(5)}"
-    })
+  priced.additions(plan.sheet.mailing)
+    .map(added => "+{added.count.with_commas()} to {added.code.zero_pad(5)}")
     .join(", ")
 }
 

@@ -1,4 +1,4 @@
-import ./model { sheet_of }
+import ./model { Sample, add_by_hand, additions_in, in_dollars, postage_by_hand, sheet_of }
 
 // Returns the note and the explanation for the lowest code.
 fn told(counts: [(Int, Int)]) -> (Text, Text) {
@@ -42,4 +42,28 @@ test "other codes get no note" {
   expect told([(43215, 150)]).0 == ""
   (note, explanation) = told([(43215, 20)])
   expect note == "" and explanation.ends_with("$47.140 more.")
+}
+
+test "adding by hand what a row says to add gives the total that it quotes" (sample: Sample) {
+  planned = Plan.of(sample.sheet())
+  (lots, prices) = (sample.mailing().lots, sample.tariff())
+  before = postage_by_hand(lots, prices)
+  for lot in lots.filter(each => each.count < prices.code_minimum) {
+    explanation = for_code(planned, lot).explanation(planned)
+    added = additions_in(explanation)
+    expect added.has(lot.code)
+    expect added.all((code, count) => count > 0 and lots.any(each => each.code == code))
+
+    after = postage_by_hand(add_by_hand(lots, added), prices)
+    expect explanation.contains(
+      if after < before {
+        "cost {in_dollars(after)}, which is {in_dollars(before - after)} less."
+      } else if after > before {
+        "cost {in_dollars(after)}, which is {in_dollars(after - before)} more."
+      } else {
+        "cost the same."
+      }
+    )
+    expect explanation.contains("Press +") == (after < before)
+  }
 }

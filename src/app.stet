@@ -1,7 +1,7 @@
 // The state of the interface, and what the clerk can do to it. This module knows nothing about the
 // screen or about files.
 import ./form { Field, Form, Mistake }
-import ./mailing { Lot, Mailing }
+import ./mailing { Lot, Mailing, has_added }
 import ./plan { Plan, Sheet }
 import ./top_up { TopUp }
 import ./words
@@ -126,6 +126,21 @@ pub fn App.remove(edit self, lot: Lot) {
 }
 
 pub fn App.add_pieces(edit self, miss: TopUp) {
+  // It adds the pieces that were listed and changes nothing else, and the total falls by the
+  // saving.
+  claim if old @plan is some(before)
+      and top_up.is_exact(miss, before.sheet.mailing.lots, before.sheet.tariff) {
+    @plan is some(after)
+      and has_added(
+        after.sheet.mailing.lots,
+        before.sheet.mailing.lots,
+        miss.additions(before.sheet.mailing),
+      )
+      and after.sheet.tariff == before.sheet.tariff
+      and after.sheet.sizes == before.sheet.sizes
+      and before.postage.units - after.postage.units == miss.saving.units
+  }
+
   @change(sheet => sheet.mailing.raise_to(miss.targets))
   @notice =
     :done("Added {words.pieces(miss.extra_pieces)}, and saved {words.dollars(miss.saving)}.")

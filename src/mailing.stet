@@ -25,6 +25,14 @@ pub spec fn pieces_for(lots: [Lot], code: Int) -> Int {
   lots.sum(lot => if lot.code == code { lot.count } else { 0 })
 }
 
+// `after` has the same codes as `before`, and each has gained just the pieces in `added`.
+pub spec fn has_added(after: [Lot], before: [Lot], added: [Lot]) -> Bool {
+  after.size == before.size and every i in 0..before.size {
+    after[i].code == before[i].code
+      and after[i].count == before[i].count + pieces_for(added, before[i].code)
+  }
+}
+
 pub fn Mailing.new() -> Mailing { Mailing {} }
 
 // Returns where the code is listed, or where it would go.
@@ -56,6 +64,9 @@ pub fn Mailing.remove(edit self, code: Code) { @lots.retain(lot => lot.code != c
 // Returns the lot with its count brought up to its code's target, if it has one.
 pub fn raised(lot: Lot, targets: [Lot]) -> Lot {
   claim result.code == lot.code and result.count >= lot.count
+  claim result == lot or targets.has(result)
+  claim (result != lot)
+    == any target in targets { target.code == lot.code and target.count > lot.count }
 
   targets.first_where(target => target.code == lot.code and target.count > lot.count) else lot
 }
@@ -64,4 +75,12 @@ pub fn Mailing.raise_to(edit self, targets: [Lot]) {
   claim @lots == (old @lots).map(lot => raised(lot, targets))
 
   @lots = @lots.map(lot => raised(lot, targets))
+}
+
+pub proof fn listed_once(lots: [Lot], at: Int) {
+  require is_in_order(lots), 0 <= at < lots.size
+
+  claim pieces_for(lots, lots[at].code) == lots[at].count
+
+  sum_differs_at(lots, at, lot => if lot.code == lots[at].code { lot.count } else { 0 }, _ => 0)
 }

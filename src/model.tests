@@ -57,6 +57,10 @@ pub fn Sample.tariff(self) -> Tariff {
   }
 }
 
+pub fn Sample.sheet(self) -> Sheet {
+  Sheet { ..sheet_of([]), tariff: @tariff(), mailing: @mailing() }
+}
+
 // One piece of mail. `group` is the digits that its group shares, which is none for the mixed one.
 pub data Piece { code: Text, group: Text }
 
@@ -96,4 +100,25 @@ pub fn postage_by_hand(lots: [Lot], prices: Tariff) -> Usd {
   }
 
   total
+}
+
+pub fn add_by_hand(lots: [Lot], added: Map<Int, Int>) -> List<Lot> {
+  lots.map(lot => Lot { code: lot.code, count: lot.count + (added.get(lot.code) else 0) })
+}
+
+// Returns the pieces for each code that a text such as "+2 to 43215, +1 to 43221" says to add.
+pub fn additions_in(text: Str) -> Map<Int, Int> {
+  all_words = text.words().list()
+  var added = Map<Int, Int>()
+  for at, word in all_words {
+    count = word.strip_prefix("+")?.replace(",", "").to_int() else continue
+    code = all_words[at + 2].trim_suffix(",").to_int() else panic("a code follows")
+    added.get_or_insert(code, 0) += count
+  }
+
+  added
+}
+
+pub fn in_dollars(amount: Usd) -> Text {
+  "${(amount.units / 1000).with_commas()}.{(amount.units % 1000).zero_pad(3)}"
 }

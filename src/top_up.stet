@@ -1,11 +1,17 @@
 // Works out what adding some pieces would do to a mailing's postage.
 import ./grouping { Destination, Region, earned_rate, leftover, postage_due, region_of }
-import ./mailing { Lot, Mailing, raised }
+import ./mailing { Lot, Mailing, has_added, is_in_order, listed_once, pieces_for, raised }
 import ./tariff { Tariff, Usd }
 
 // Extra pieces for some codes in one region. `targets` has the counts that those codes would reach.
 // `saving` is negative if the postage would rise.
-pub data TopUp { region: Region, targets: List<Lot>, extra_pieces: Int, saving: Usd }
+pub type TopUp {
+  pub readonly region: Region,
+  pub readonly targets: List<Lot>,
+  pub readonly extra_pieces: Int,
+  pub readonly saving: Usd,
+}
+  claim every target in @targets { target.code / 100 == @region }
 
 // The figures are what comes of adding the pieces and regrouping the whole mailing.
 pub spec fn is_exact(top_up: TopUp, lots: [Lot], tariff: Tariff) -> Bool {
@@ -30,7 +36,7 @@ fn span(mailing: Mailing, region: Region) -> (Size, Size) {
 pub fn price(mailing: Mailing, tariff: Tariff, region: Region, take targets: List<Lot>) -> TopUp {
   require targets.all(target => region_of(target.code) == region)
 
-  claim result.targets == old targets
+  claim result.region == region and result.targets == old targets
   claim is_exact(result, mailing.lots, tariff)
 
   (start, end) = span(mailing, region)
@@ -40,6 +46,66 @@ pub fn price(mailing: Mailing, tariff: Tariff, region: Region, take targets: Lis
   extra_pieces = after.sum(lot => Int(lot.count)) - before.sum(lot => Int(lot.count))
   saving = grouping.postage(before, tariff) - grouping.postage(after, tariff)
   TopUp { region, targets, extra_pieces, saving }
+}
+
+// Returns the pieces that one of the mailing's lots would gain.
+pub fn TopUp.addition_to(self, lot: Lot) -> Lot {
+  Lot { code: lot.code, count: raised(lot, @targets).count - lot.count }
+}
+
+// Returns the pieces that the clerk is told to add.
+pub fn TopUp.additions(self, mailing: Mailing) -> List<Lot> {
+  claim is_in_order(result) and every added in result { added.count > 0 }
+  claim every added in result {
+    any lot in mailing.lots { lot.code == added.code }
+  }
+
+  claim every lot in mailing.lots { pieces_for(result, lot.code) == @addition_to(lot).count }
+  claim result.sum(added => added.count) == mailing.lots.sum(lot => @addition_to(lot).count)
+
+  (start, end) = span(mailing, @region)
+  gains = mailing.lots[start..end].map(lot => @addition_to(lot))
+  prove is_in_order(gains)
+  prove every code: Int {
+    pieces_for(gains.filter(gain => gain.count > 0), code) == pieces_for(gains, code)
+  }
+
+  prove every i in start..end {
+    pieces_for(gains, mailing.lots[i].code) == @addition_to(mailing.lots[i]).count
+  } by {
+    listed_once(gains, i - start)
+  }
+
+  prove every lot in mailing.lots {
+    if lot.code / 100 != @region { pieces_for(gains, lot.code) == 0 }
+  }
+
+  prove mailing.lots == mailing.lots[..start] + mailing.lots[start..end] + mailing.lots[end..]
+  prove mailing.lots[..start].sum(lot => @addition_to(lot).count) == 0
+  prove mailing.lots[end..].sum(lot => @addition_to(lot).count) == 0
+  prove gains.sum(gain => gain.count)
+    == mailing.lots[start..end].sum(lot => @addition_to(lot).count)
+  prove gains.filter(gain => gain.count > 0).sum(gain => gain.count)
+    == gains.sum(gain => gain.count)
+  gains.filter(gain => gain.count > 0)
+}
+
+// If the clerk adds just the pieces that are listed, by hand or with a key, the postage falls by
+// the saving that's shown. This doesn't mention `raised`, so a slip there can't go unnoticed.
+pub proof fn what_is_listed_was_priced(
+  top_up: TopUp,
+  mailing: Mailing,
+  tariff: Tariff,
+  after: [Lot],
+) {
+  require is_exact(top_up, mailing.lots, tariff)
+
+  claim top_up.additions(mailing).sum(added => added.count) == top_up.extra_pieces
+  claim if has_added(after, mailing.lots, top_up.additions(mailing)) {
+    postage_due(mailing.lots, tariff) - postage_due(after, tariff) == top_up.saving.units
+  } by {
+    prove after == mailing.lots.map(lot => raised(lot, top_up.targets))
+  }
 }
 
 // How a top-up changes the groups. `stranded_pieces` are those that would fall from the region's
