@@ -15,13 +15,13 @@ pub type Advice =
 
 pub fn for_code(plan: Plan, lot: Lot) -> Advice {
   if plan.best_near_miss(lot.code) is some(miss) { return :near_miss(miss) }
-  level = plan.destination(lot).level()
-  if level is :code { return :has_own_trays }
+  row = plan.row(lot)
+  if row.destination is :code(_) { return :has_own_trays }
 
   tariff = plan.sheet.tariff
   target = near_misses.at_code_minimum(lot, tariff)
   priced = top_up.price(plan.sheet.mailing, tariff, region_of(lot.code), [target])
-  looks_cheaper = tariff.code_rate * target.count < tariff.rate(level) * lot.count
+  looks_cheaper = tariff.code_rate * target.count < row.postage
   if looks_cheaper { :false_saving(priced) } else { :no_saving(priced) }
 }
 

@@ -1,15 +1,10 @@
 // The text of the tray labels.
-import ./plan { Plan }
+import ./plan { Label, Plan }
 import ./trays { Tray }
 import ./words
 
 // Wide enough for the longest line that any sheet can give.
 const width = 44
-
-// How much of the tray's depth its pieces take up.
-pub fn filled(plan: Plan, tray: Tray) -> Text {
-  words.inches(plan.sheet.sizes.piece_thickness * tray.pieces())
-}
 
 // One entry for each code in the tray, such as "43215: 80".
 pub fn contents(tray: Tray) -> List<Text> {
@@ -17,12 +12,11 @@ pub fn contents(tray: Tray) -> List<Text> {
 }
 
 pub fn label(plan: Plan, number: Int) -> Text {
-  tray = plan.tray(number)
-  rate = plan.sheet.tariff.rate(tray.destination.level())
+  Label { tray, rate, pieces, depth_used } = plan.label(number)
   heading = [
     "TRAY {number.with_commas()} OF {plan.tray_count().with_commas()}",
     words.group(tray.destination).upper_ascii(),
-    "{words.pieces(tray.pieces())} at {words.dollars(rate)}, {filled(plan, tray)}",
+    "{words.pieces(pieces)} at {words.dollars(rate)}, {words.inches(depth_used)}",
   ]
 
   edge = "+{"-".repeat(width + 2)}+\n"

@@ -1,4 +1,4 @@
-import ./model { Digit, Sample, sheet_of }
+import ./model { Digit, Sample, group_name, in_dollars, in_inches, sheet_of }
 import ./plan { Sheet }
 import ./tariff
 import ./trays { Inches, Sizes }
@@ -56,4 +56,23 @@ test "the labels count up from 1, and list every piece once" (sample: Sample, sp
 
   sent = sample.mailing().lots.filter(lot => lot.count > 0)
   expect listed == Map.of(sent, lot => (lot.code.zero_pad(5), Int(lot.count)))
+}
+
+test "each label says what packing by hand puts in its tray" (sample: Sample) {
+  sheet = sample.sheet()
+  packed = model.pack_by_hand(sheet)
+  var expected = List<Text>()
+  for at, pieces in packed {
+    group = pieces[0].group
+    expected.push("TRAY {at + 1} OF {packed.size} {group_name(group).upper_ascii()}")
+    expected.push(
+      "{pieces.size.with_noun("piece", "pieces")} at {in_dollars(model.rate_for(group, sheet.tariff))},"
+    )
+    expected.push(in_inches(sheet.sizes.piece_thickness * pieces.size))
+    for run in pieces.chunks_by(piece => piece.code) { expected.push("{run[0].code}: {run.size}") }
+  }
+
+  inside_boxes =
+    all_text(sheet).words().filter(word => word != "|" and not word.starts_with("+-")).join(" ")
+  expect inside_boxes == expected.join(" ")
 }

@@ -2,7 +2,7 @@
 import ./mailing { Lot, Mailing }
 import ./plan { Sheet }
 import ./tariff { Tariff, Usd }
-import ./trays { Sizes }
+import ./trays { Inches, Sizes }
 
 pub const letters = Tariff {
   code_rate: 0.372,
@@ -35,6 +35,7 @@ pub data Sample {
   counts: List<(Quarter, Quarter, Digit)>,
   minimums: (Digit, Digit),
   rate_steps: (Digit, Digit, Digit),
+  sizes: (Digit, Quarter, Quarter),
 }
 
 pub fn Sample.mailing(self) -> Mailing {
@@ -57,8 +58,16 @@ pub fn Sample.tariff(self) -> Tariff {
   }
 }
 
+// A tray holds 1 to 10 pieces, and may have a little room left over.
 pub fn Sample.sheet(self) -> Sheet {
-  Sheet { ..sheet_of([]), tariff: @tariff(), mailing: @mailing() }
+  (spare, thickness, slack) = @sizes
+  piece = [4, 125, 2500, 10_001][thickness]
+  sizes = Sizes {
+    tray_depth: Inches.units((spare + 1) * piece + slack),
+    piece_thickness: Inches.units(piece),
+  }
+
+  Sheet { tariff: @tariff(), sizes, mailing: @mailing() }
 }
 
 // One piece of mail. `group` is the digits that its group shares, which is none for the mixed one.
@@ -89,17 +98,29 @@ pub fn sort_by_hand(lots: [Lot], prices: Tariff) -> List<Piece> {
   sorted
 }
 
+pub fn rate_for(group: Str, prices: Tariff) -> Usd {
+  match group.size {
+    5 => prices.code_rate
+    3 => prices.region_rate
+    else => prices.mixed_rate
+  }
+}
+
 pub fn postage_by_hand(lots: [Lot], prices: Tariff) -> Usd {
-  var total: Usd = 0
-  for piece in sort_by_hand(lots, prices) {
-    total += match piece.group.size {
-      5 => prices.code_rate
-      3 => prices.region_rate
-      else => prices.mixed_rate
-    }
+  sort_by_hand(lots, prices).sum(piece => rate_for(piece.group, prices))
+}
+
+// Puts the pieces in trays one at a time.
+pub fn pack_by_hand(sheet: Sheet) -> List<List<Piece>> {
+  var packed = List<List<Piece>>()
+  for piece in sort_by_hand(sheet.mailing.lots, sheet.tariff) {
+    fits = packed.last() is some(open)
+      and open[0].group == piece.group
+      and sheet.sizes.piece_thickness * (open.size + 1) <= sheet.sizes.tray_depth
+    if fits { packed[packed.size - 1].push(piece) } else { packed.push([piece]) }
   }
 
-  total
+  packed
 }
 
 pub fn add_by_hand(lots: [Lot], added: Map<Int, Int>) -> List<Lot> {
@@ -122,3 +143,16 @@ pub fn additions_in(text: Str) -> Map<Int, Int> {
 pub fn in_dollars(amount: Usd) -> Text {
   "${(amount.units / 1000).with_commas()}.{(amount.units % 1000).zero_pad(3)}"
 }
+
+pub fn in_inches(length: Inches) -> Text { "{F64(length.units) / 10_000.0} in" }
+
+pub fn group_name(group: Str) -> Text {
+  match group.size {
+    5 => "5-digit {group}"
+    3 => "3-digit {group}xx"
+    else => "Mixed"
+  }
+}
+
+// Returns the words with one space between them.
+pub fn squeezed(text: Str) -> Text { text.words().list().join(" ") }

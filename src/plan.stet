@@ -2,9 +2,9 @@
 import ./grouping { Destination }
 import ./mailing { Code, Lot, Mailing }
 import ./near_misses
-import ./tariff { Level, Tariff, Usd }
+import ./tariff { Level, Rate, Tariff, Usd }
 import ./top_up { TopUp }
-import ./trays { Batch, Sizes, Tray }
+import ./trays { Batch, Inches, Sizes, Tray }
 
 // All that the clerk supplies.
 pub data Sheet { tariff: Tariff, sizes: Sizes, mailing: Mailing }
@@ -89,11 +89,21 @@ fn first_for_each_code(misses: [TopUp]) -> Map<Code, Size> {
   first
 }
 
-// Returns the group that one of the sheet's lots is in.
-pub fn Plan.destination(self, lot: Lot) -> Destination {
-  claim grouping.belongs(@sheet.mailing.lots, @sheet.tariff, lot, result)
+// The figures that the table shows for one of the sheet's lots.
+pub data Row { destination: Destination, rate: Rate, postage: Usd }
 
-  grouping.destination(lot, @sheet.tariff, @leftovers)
+pub fn Plan.row(self, lot: Lot) -> Row {
+  claim grouping.belongs(@sheet.mailing.lots, @sheet.tariff, lot, result.destination)
+  claim result.rate.units == grouping.earned_rate(@sheet.mailing.lots, @sheet.tariff, lot)
+  claim result.postage.units == lot.count * result.rate.units
+
+  destination = grouping.destination(lot, @sheet.tariff, @leftovers)
+  rate = @sheet.tariff.rate(destination.level())
+  Row { destination, rate, postage: rate * lot.count }
+}
+
+pub proof fn rows_add_up_to_the_total(plan: Plan) {
+  claim plan.sheet.mailing.lots.sum(lot => plan.row(lot).postage.units) == plan.postage.units
 }
 
 pub fn Plan.best_near_miss(self, code: Code) -> TopUp? { @near_misses[try @best_miss.get(code)] }
@@ -114,6 +124,37 @@ pub fn Plan.tray(self, number: Int) -> Tray {
   }
 
   @batches[@last_numbers.partition_point(last => last < number)].tray
+}
+
+// The figures on one tray's label, which the list of trays shows too.
+pub data Label { tray: Tray, rate: Rate, pieces: Int, depth_used: Inches }
+
+pub fn Plan.label(self, number: Int) -> Label {
+  require 1 <= number <= @tray_count()
+
+  claim result.tray == @tray(number)
+
+  // Every code in the tray has earned the label's group and rate.
+  claim every lot in result.tray.lots {
+    any source in @sheet.mailing.lots {
+      source.code == lot.code
+        and grouping.belongs(@sheet.mailing.lots, @sheet.tariff, source, result.tray.destination)
+        and result.rate.units == grouping.earned_rate(@sheet.mailing.lots, @sheet.tariff, source)
+    }
+  }
+
+  claim result.pieces == result.tray.lots.sum(lot => lot.count)
+  claim result.depth_used.units == result.pieces * @sheet.sizes.piece_thickness.units
+  claim 0 < result.depth_used.units <= @sheet.sizes.tray_depth.units
+
+  tray = @tray(number)
+  pieces = tray.pieces()
+  Label {
+    rate: @sheet.tariff.rate(tray.destination.level()),
+    pieces,
+    depth_used: @sheet.sizes.piece_thickness * pieces,
+    tray,
+  }
 }
 
 pub data Subtotal { pieces: Int = 0, trays: Int = 0, postage: Usd = 0 }

@@ -65,14 +65,13 @@ pub fn codes(edit app: App, plan: Plan) {
 }
 
 fn code_cell(plan: Plan, lot: Lot, column: Size) {
-  destination = plan.destination(lot)
-  rate = plan.sheet.tariff.rate(destination.level())
+  row = plan.row(lot)
   match column {
     0 => ui.label(lot.code.zero_pad(5))
     1 => ui.label(lot.count.with_commas(), align: :right)
-    2 => ui.label(words.group(destination))
-    3 => ui.label(words.dollars(rate), align: :right)
-    4 => ui.label(words.dollars(rate * lot.count), align: :right)
+    2 => ui.label(words.group(row.destination))
+    3 => ui.label(words.dollars(row.rate), align: :right)
+    4 => ui.label(words.dollars(row.postage), align: :right)
     else => {
       given = advice.for_code(plan, lot)
       ui.label(given.note(lot), style: Style { color: note_color(given) })
@@ -129,13 +128,13 @@ pub fn trays(edit app: App, plan: Plan) {
 }
 
 fn tray_cell(plan: Plan, number: Int, column: Size) {
-  tray = plan.tray(number)
+  label = plan.label(number)
   match column {
     0 => ui.label(number.with_commas(), align: :right)
-    1 => ui.label(words.group(tray.destination))
-    2 => ui.label(tray.pieces().with_commas(), align: :right)
-    3 => ui.label(labels.filled(plan, tray), align: :right)
-    else => ui.label(code_range(tray.lots))
+    1 => ui.label(words.group(label.tray.destination))
+    2 => ui.label(label.pieces.with_commas(), align: :right)
+    3 => ui.label(words.inches(label.depth_used), align: :right)
+    else => ui.label(code_range(label.tray.lots))
   }
 }
 

@@ -1,0 +1,76 @@
+// Each table, as it's drawn, against the slow model.
+import ./model { Sample, group_name, in_dollars, in_inches, rate_for }
+import ./app { Tab }
+import ./plan { Sheet }
+import ./view
+
+// The screen has room for all of any sample's rows.
+fn lines_on(tab: Tab, sheet: Sheet) -> List<Text> {
+  var state = App { ..App.new(sheet), tab }, session = ui.Session.new((200, 160))
+  frame = session.render((edit provider) => with ui.View = edit provider {
+    view.show(edit state, "labels.txt")
+  })
+
+  frame.text().lines().map(line => model.squeezed(line))
+}
+
+fn rows_under(titles: Str, lines: [Text]) -> List<Text> {
+  below = lines[(lines.find_where(line => line == titles) else panic("the table is missing")) + 1..]
+  copy below[..below.find_where(line => line.is_empty()) else panic("the table has no end")]
+}
+
+test "each code's row has the group, rate and postage that sorting by hand gives" (sample: Sample) {
+  sheet = sample.sheet()
+  pieces = model.sort_by_hand(sheet.mailing.lots, sheet.tariff)
+  rows = rows_under("Code Pieces Group Rate Postage Near miss", lines_on(:codes, sheet))
+  expect rows.size == sheet.mailing.lots.size
+  for at, lot in sheet.mailing.lots {
+    code = lot.code.zero_pad(5)
+    if pieces.first_where(piece => piece.code == code) is some(piece) {
+      rate = rate_for(piece.group, sheet.tariff)
+      expect rows[at].starts_with(
+        "{code} {lot.count} {group_name(piece.group)} {in_dollars(rate)} {in_dollars(rate * lot.count)}"
+      )
+    } else {
+      expect rows[at].starts_with("{code} 0 ") and rows[at].contains(" $0.000")
+    }
+  }
+}
+
+test "the trays are listed as they'd be packed by hand" (sample: Sample) {
+  sheet = sample.sheet()
+  var expected = List<Text>()
+  for at, pieces in model.pack_by_hand(sheet) {
+    depth = in_inches(sheet.sizes.piece_thickness * pieces.size)
+    (first, last) = (pieces[0].code, pieces[pieces.size - 1].code)
+    held = if first == last {
+      first
+    } else {
+      "{pieces.chunks_by(piece => piece.code).size} from {first} to {last}"
+    }
+
+    expected.push("{at + 1} {group_name(pieces[0].group)} {pieces.size} {depth} {held}")
+  }
+
+  expect rows_under("Tray Group Pieces Depth used Codes", lines_on(:trays, sheet)) == expected
+}
+
+test "the totals at the top are those of the trays packed by hand" (sample: Sample) {
+  sheet = sample.sheet()
+  (prices, packed) = (sheet.tariff, model.pack_by_hand(sheet))
+  lines = lines_on(:codes, sheet)
+  for (digits, heading, rate) in [
+    (5, "5-digit {prices.code_minimum}", prices.code_rate),
+    (3, "3-digit {prices.region_minimum}", prices.region_rate),
+    (0, "Mixed -", prices.mixed_rate),
+  ] {
+    at_level = packed.filter(tray => tray[0].group.size == digits)
+    pieces = at_level.sum(tray => Int(tray.size))
+    expect lines.has(
+      "{heading} {in_dollars(rate)} {pieces} {at_level.size} {in_dollars(rate * pieces)}"
+    )
+  }
+
+  total = model.postage_by_hand(sheet.mailing.lots, prices)
+  expect lines.has("Total {packed.sum(tray => Int(tray.size))} {packed.size} {in_dollars(total)}")
+}
