@@ -50,10 +50,9 @@ pub fn Advice.explanation(self, plan: Plan) -> Text {
 fn explain(plan: Plan, priced: TopUp) -> Text {
   effect = priced.effect(plan.sheet.mailing, plan.sheet.tariff)
   region = Destination.region(priced.region)
-  adds_to_region = priced.targets.any(target => target.count < plan.sheet.tariff.code_minimum)
   side_effect = if effect.stranded_pieces > 0 {
     ", but drop {words.pieces(effect.stranded_pieces)} from {words.area(region)} to mixed"
-  } else if adds_to_region and not effect.new_groups.has(region) {
+  } else if effect.keeps_region {
     " and keep {words.group(region)}"
   } else {
     ""

@@ -1,4 +1,7 @@
-import ./model { Sample, add_by_hand, additions_in, in_dollars, postage_by_hand, sheet_of }
+import ./model {
+  CloseCall, Sample, add_by_hand, additions_in, in_dollars, postage_by_hand, sheet_of, sort_by_hand,
+}
+import ./plan { Sheet }
 
 // Returns the note and the explanation for the lowest code.
 fn told(counts: [(Int, Int)]) -> (Text, Text) {
@@ -66,4 +69,85 @@ test "adding by hand what a row says to add gives the total that it quotes" (sam
     )
     expect explanation.contains("Press +") == (after < before)
   }
+}
+
+fn groups_by_hand(lots: [Lot], sheet: Sheet) -> List<Text> {
+  Set.of(sort_by_hand(lots, sheet.tariff).map(piece => model.group_name(piece.group))).keys()
+}
+
+fn is_mixed_by_hand(lots: [Lot], sheet: Sheet, code: Int) -> Bool {
+  sort_by_hand(lots, sheet.tariff).has(model.Piece { code: code.zero_pad(5), group: "" })
+}
+
+// Adds what the row says to add, sorts by hand before and after, and compares that with its words.
+fn check_words_about_groups(sheet: Sheet, lot: Lot) {
+  planned = Plan.of(sheet)
+  advice = for_code(planned, lot)
+  sentence = advice.explanation(planned).cut('.').0
+  added = additions_in(sentence)
+  before = sheet.mailing.lots
+  after = add_by_hand(before, added)
+  (old_groups, all_groups) = (groups_by_hand(before, sheet), groups_by_hand(after, sheet))
+  area = "{(lot.code / 100).zero_pad(3)}xx"
+  region = "3-digit {area}"
+
+  dropped = before
+    .filter(
+      each => is_mixed_by_hand(after, sheet, each.code)
+        and not is_mixed_by_hand(before, sheet, each.code)
+    )
+    .sum(each => Int(each.count))
+  var to_own_trays = copy added
+  to_own_trays.retain((code, _) => all_groups.has("5-digit {code.zero_pad(5)}"))
+  is_kept = old_groups.has(region)
+    and all_groups.has(region)
+    and not groups_by_hand(add_by_hand(before, to_own_trays), sheet).has(region)
+
+  var named = sentence.cut_text(" would form ").1 else panic("it names no group")
+  if dropped > 0 {
+    ending = ", but drop {dropped.with_noun("piece", "pieces")} from {area} to mixed"
+    expect named.ends_with(ending)
+    named = named.trim_suffix(ending)
+  } else if is_kept {
+    ending = " and keep {region}"
+    expect named.ends_with(ending)
+    named = named.trim_suffix(ending)
+  }
+
+  formed = all_groups.filter(group => group != "Mixed" and not old_groups.has(group))
+  expect named.split_text(", ").map(group => "{group}").sorted() == formed.sorted()
+
+  prices = sheet.tariff
+  saving = postage_by_hand(before, prices) - postage_by_hand(after, prices)
+  paid = (if old_groups.has(region) { prices.region_rate } else { prices.mixed_rate }) * lot.count
+  (here, in_all) = (added[lot.code], added.values().sum())
+  if saving > 0 {
+    expect advice.note(lot)
+      == if here == in_all {
+        "+{here} saves {in_dollars(saving)}"
+      } else {
+        "+{here} of {in_all} saves {in_dollars(saving)}"
+      }
+  } else if prices.code_rate * prices.code_minimum < paid {
+    expect advice.note(lot) == "+{in_all} breaks {area}"
+    expect dropped > 0 and old_groups.has(region) and not all_groups.has(region)
+  } else {
+    expect advice.note(lot) == ""
+  }
+}
+
+fn check_each_row(sheet: Sheet) {
+  for lot in sheet.mailing.lots {
+    if lot.count < sheet.tariff.code_minimum { check_words_about_groups(sheet, lot) }
+  }
+}
+
+test "the groups that a row says would form are those that do" (sample: Sample) {
+  check_each_row(sample.sheet())
+}
+
+test "a row says breaks, drop or keep just when that's what happens to its region" (
+  close: CloseCall,
+) {
+  check_each_row(close.sheet())
 }

@@ -35,6 +35,15 @@ pub spec fn earned_level(lots: [Lot], tariff: Tariff, lot: Lot) -> Level {
   if leftover(lots, tariff, lot.code / 100) >= tariff.region_minimum { :region } else { :mixed }
 }
 
+// The mailing has enough pieces for this group.
+pub spec fn qualifies(lots: [Lot], tariff: Tariff, group: Destination) -> Bool {
+  match group {
+    :code(code) => any lot in lots { lot.code == code and lot.count >= tariff.code_minimum }
+    :region(region) => leftover(lots, tariff, region) >= tariff.region_minimum
+    :mixed => true
+  }
+}
+
 // In tenths of a cent.
 pub spec fn postage_due(lots: [Lot], tariff: Tariff) -> Int {
   lots.sum(lot => lot.count * earned_rate(lots, tariff, lot))

@@ -70,6 +70,28 @@ pub fn Sample.sheet(self) -> Sheet {
   Sheet { tariff: @tariff(), sizes, mailing: @mailing() }
 }
 
+pub type FewCounts = List<Digit> where 1 <= it.size <= 5
+
+// One region, whose minimum is just under what it has, and none of whose codes has its own trays.
+// A code that leaves will often break it, which is rare in a Sample.
+pub data CloseCall { counts: FewCounts, surplus: Quarter, rate_steps: (Digit, Digit, Digit) }
+
+pub fn CloseCall.sheet(self) -> Sheet {
+  (lowest, to_region, to_mixed) = @rate_steps
+  prices = Tariff {
+    code_rate: Usd.units(lowest + 1),
+    code_minimum: 10,
+    region_rate: Usd.units(lowest + to_region + 2),
+    region_minimum: max(@counts.sum(count => Int(count)) - @surplus, 1),
+    mixed_rate: Usd.units(lowest + to_region + to_mixed * 3 + 3),
+  }
+
+  Sheet {
+    ..sheet_of(List.filled_by(@counts.size, at => (43200 + at, Int(@counts[at])))),
+    tariff: prices,
+  }
+}
+
 // One piece of mail. `group` is the digits that its group shares, which is none for the mixed one.
 pub data Piece { code: Text, group: Text }
 

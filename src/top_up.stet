@@ -1,5 +1,7 @@
 // Works out what adding some pieces would do to a mailing's postage.
-import ./grouping { Destination, Region, earned_rate, leftover, postage_due, region_of }
+import ./grouping {
+  Destination, Region, earned_level, earned_rate, leftover, postage_due, qualifies, region_of,
+}
 import ./mailing { Lot, Mailing, has_added, is_in_order, listed_once, pieces_for, raised }
 import ./tariff { Tariff, Usd }
 
@@ -13,9 +15,13 @@ pub type TopUp {
 }
   claim every target in @targets { target.code / 100 == @region }
 
+pub spec fn topped_up(lots: [Lot], targets: [Lot]) -> [Lot] {
+  lots.map(lot => raised(lot, targets))
+}
+
 // The figures are what comes of adding the pieces and regrouping the whole mailing.
 pub spec fn is_exact(top_up: TopUp, lots: [Lot], tariff: Tariff) -> Bool {
-  after = lots.map(lot => raised(lot, top_up.targets))
+  after = topped_up(lots, top_up.targets)
   top_up.saving.units == postage_due(lots, tariff) - postage_due(after, tariff)
     and top_up.extra_pieces == after.sum(lot => lot.count) - lots.sum(lot => lot.count)
 }
@@ -108,25 +114,102 @@ pub proof fn what_is_listed_was_priced(
   }
 }
 
-// How a top-up changes the groups. `stranded_pieces` are those that would fall from the region's
-// group to the mixed one.
-pub data Effect { new_groups: List<Destination>, stranded_pieces: Int }
+// How a top-up changes the groups.
+pub data Effect {
+  new_groups: List<Destination>,
+  // These would fall from the region's group to the mixed one.
+  stranded_pieces: Int,
+  // The region would lose its group, but for the pieces that are added to it.
+  keeps_region: Bool,
+}
 
 pub fn TopUp.effect(self, mailing: Mailing, tariff: Tariff) -> Effect {
+  spec whole = topped_up(mailing.lots, @targets)
+  claim every group: Destination {
+    result.new_groups.has(group)
+      == (qualifies(whole, tariff, group) and not qualifies(mailing.lots, tariff, group))
+  }
+
+  claim result.stranded_pieces
+    == mailing.lots.sum(lot => stranded(mailing.lots, tariff, @targets, lot))
+  claim result.keeps_region
+    == (qualifies(mailing.lots, tariff, :region(@region))
+      and qualifies(whole, tariff, :region(@region))
+      and mailing.lots.sum(lot => staying(self, tariff, lot)) < tariff.region_minimum)
+
   (start, end) = span(mailing, @region)
   before = mailing.lots[start..end]
   after = before.map(lot => raised(lot, @targets))
   leftovers_before = grouping.leftovers(before, tariff)
   leftovers_after = grouping.leftovers(after, tariff)
-  var new_groups = List<Destination>(), stranded_pieces = 0
+  prove after == whole[start..end]
+  proof leftover_is_local(mailing.lots, tariff, @region, start, end)
+  proof leftover_is_local(whole, tariff, @region, start, end)
+  var new_groups = List<Destination>(), stranded_pieces = 0, staying_pieces = 0
   for at, lot in before {
+    invariant stranded_pieces
+      == before[..at].sum(done => stranded(mailing.lots, tariff, @targets, done))
+    invariant staying_pieces == before[..at].sum(done => staying(self, tariff, done))
+    invariant every group in new_groups {
+      qualifies(whole, tariff, group) and not qualifies(mailing.lots, tariff, group)
+    }
+
+    invariant every i in 0..at {
+      moved_to = grouping.destination(after[i], tariff, leftovers_after)
+      moved_to is :mixed
+        or moved_to == grouping.destination(before[i], tariff, leftovers_before)
+        or new_groups.has(moved_to)
+    }
+
     from = grouping.destination(lot, tariff, leftovers_before)
     to = grouping.destination(after[at], tariff, leftovers_after)
+    if to is not :code(_) { staying_pieces += lot.count }
     if to == from { continue }
     if to is :mixed { stranded_pieces += lot.count } else { new_groups.push_unique(to) }
   }
 
-  Effect { new_groups, stranded_pieces }
+  prove every other: Int {
+    other == @region or leftover(whole, tariff, other) == leftover(mailing.lots, tariff, other)
+  }
+
+  prove mailing.lots == mailing.lots[..start] + before + mailing.lots[end..]
+  prove mailing.lots[..start].sum(lot => stranded(mailing.lots, tariff, @targets, lot)) == 0
+  prove mailing.lots[end..].sum(lot => stranded(mailing.lots, tariff, @targets, lot)) == 0
+  prove mailing.lots[..start].sum(lot => staying(self, tariff, lot)) == 0
+  prove mailing.lots[end..].sum(lot => staying(self, tariff, lot)) == 0
+  prove if leftovers_after[@region] > 0 {
+    any lot in after { lot.count < tariff.code_minimum }
+  }
+
+  keeps_region = staying_pieces
+    < tariff.region_minimum
+    <= min(leftovers_before[@region], leftovers_after[@region])
+  Effect { new_groups, stranded_pieces, keeps_region }
+}
+
+// How many of the lot's pieces the targets would take from a discount to the mixed rate.
+spec fn stranded(lots: [Lot], tariff: Tariff, targets: [Lot], lot: Lot) -> Int {
+  falls = earned_level(lots, tariff, lot) is not :mixed
+    and earned_level(topped_up(lots, targets), tariff, raised(lot, targets)) is :mixed
+  if falls { lot.count } else { 0 }
+}
+
+// How many of the pieces that the lot has now would stay in the leftover of the top-up's region.
+spec fn staying(top_up: TopUp, tariff: Tariff, lot: Lot) -> Int {
+  stays =
+    lot.code / 100 == top_up.region and raised(lot, top_up.targets).count < tariff.code_minimum
+  if stays { lot.count } else { 0 }
+}
+
+proof fn leftover_is_local(lots: [Lot], tariff: Tariff, region: Int, start: Int, end: Int) {
+  require 0 <= start <= end <= lots.size
+  require every i in 0..lots.size { (start <= i < end) == (lots[i].code / 100 == region) }
+
+  claim leftover(lots, tariff, region) == leftover(lots[start..end], tariff, region)
+
+  prove lots == lots[..start] + lots[start..end] + lots[end..]
+  prove leftover(lots[..start], tariff, region) == 0
+  prove leftover(lots[end..], tariff, region) == 0
 }
 
 proof fn only_the_region_changes(

@@ -6,7 +6,8 @@ test "the extra pieces' own postage comes off the saving" {
   counts = mailing_of([(43215, 148), (44101, 20)])
   priced = price(counts, letters, 432, up_to_150)
   expect priced.extra_pieces == 2 and priced.saving == 8.284  // 148 * 0.433 - 150 * 0.372
-  expect priced.effect(counts, letters) == Effect { new_groups: [:code(43215)], stranded_pieces: 0 }
+  expect priced.effect(counts, letters)
+    == Effect { new_groups: [:code(43215)], stranded_pieces: 0, keeps_region: false }
 }
 
 test "so does the discount that the wider group loses" {
@@ -15,7 +16,7 @@ test "so does the discount that the wider group loses" {
   priced = price(counts, letters, 432, up_to_150)
   expect priced.saving == -1.940
   expect priced.effect(counts, letters)
-    == Effect { new_groups: [:code(43215)], stranded_pieces: 120 }
+    == Effect { new_groups: [:code(43215)], stranded_pieces: 120, keeps_region: false }
 }
 
 test "a saving is what sorting the whole mailing by hand again gives" (
