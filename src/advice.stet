@@ -14,6 +14,18 @@ pub type Advice =
   | no_saving(TopUp)
 
 pub fn for_code(plan: Plan, lot: Lot) -> Advice {
+  // The row shows the near miss that + takes.
+  claim if result is :near_miss(shown) {
+    plan.best_near_miss(lot.code) == shown
+  } else {
+    plan.best_near_miss(lot.code) is none
+  }
+
+  claim if result is :near_miss(shown) | :false_saving(shown) | :no_saving(shown) {
+    top_up.adds_to(shown, lot.code)
+      and top_up.is_exact(shown, plan.sheet.mailing.lots, plan.sheet.tariff)
+  }
+
   if plan.best_near_miss(lot.code) is some(miss) { return :near_miss(miss) }
   row = plan.row(lot)
   if row.destination is :code(_) { return :has_own_trays }

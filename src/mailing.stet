@@ -61,6 +61,13 @@ pub fn Mailing.set(edit self, lot: Lot) {
 
 pub fn Mailing.remove(edit self, code: Code) { @lots.retain(lot => lot.code != code) }
 
+// Each target is for a code that's listed, and is above its count.
+pub spec fn are_above(targets: [Lot], lots: [Lot]) -> Bool {
+  every target in targets {
+    any lot in lots { lot.code == target.code and lot.count < target.count }
+  }
+}
+
 // Returns the lot with its count brought up to its code's target, if it has one.
 pub fn raised(lot: Lot, targets: [Lot]) -> Lot {
   claim result.code == lot.code and result.count >= lot.count

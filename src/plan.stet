@@ -1,9 +1,9 @@
 // A sheet, with everything that's worked out from it. The screen and the labels read only this.
 import ./grouping { Destination }
-import ./mailing { Code, Lot, Mailing }
+import ./mailing { Code, Lot, Mailing, are_above }
 import ./near_misses
 import ./tariff { Level, Rate, Tariff, Usd }
-import ./top_up { TopUp }
+import ./top_up { TopUp, adds_to }
 import ./trays { Batch, Inches, Sizes, Tray }
 
 // All that the clerk supplies.
@@ -41,6 +41,10 @@ pub type Plan {
   claim every miss in @near_misses {
     miss.saving > 0 and top_up.is_exact(miss, @sheet.mailing.lots, @sheet.tariff)
   }
+
+  claim every miss in @near_misses { are_above(miss.targets, @sheet.mailing.lots) }
+  claim near_misses.are_ranked(@near_misses)
+  claim are_first_for_each_code(@best_miss, @near_misses)
 
   claim are_running_totals(@last_numbers, @batches)
 
@@ -80,7 +84,16 @@ fn last_numbers(batches: [Batch]) -> List<Int> {
   numbers
 }
 
+spec fn are_first_for_each_code(first: Map<Code, Size>, misses: [TopUp]) -> Bool {
+  (every code, at in first { at < misses.size and adds_to(misses[at], code) })
+    and every at, miss in misses {
+      every target in miss.targets { first.get(target.code) is some(found) and found <= at }
+    }
+}
+
 fn first_for_each_code(misses: [TopUp]) -> Map<Code, Size> {
+  claim are_first_for_each_code(result, misses)
+
   var first = Map<Code, Size>()
   for at, miss in misses {
     for target in miss.targets { _ = first.get_or_insert(target.code, at) }
@@ -106,7 +119,15 @@ pub proof fn rows_add_up_to_the_total(plan: Plan) {
   claim plan.sheet.mailing.lots.sum(lot => plan.row(lot).postage.units) == plan.postage.units
 }
 
-pub fn Plan.best_near_miss(self, code: Code) -> TopUp? { @near_misses[try @best_miss.get(code)] }
+// Of the listed near misses that add to the code, returns the one that saves the most.
+pub fn Plan.best_near_miss(self, code: Code) -> TopUp? {
+  claim if result is some(best) { @near_misses.has(best) and adds_to(best, code) }
+  claim every miss in @near_misses {
+    if adds_to(miss, code) { result is some(best) and best.saving >= miss.saving }
+  }
+
+  @near_misses[try @best_miss.get(code)]
+}
 
 pub fn Plan.tray_count(self) -> Int {
   claim result == trays_in(@batches)
@@ -123,7 +144,11 @@ pub fn Plan.tray(self, number: Int) -> Tray {
     result == @batches[i].tray and trays_in(@batches[..i]) < number <= trays_in(@batches[..i + 1])
   }
 
-  @batches[@last_numbers.partition_point(last => last < number)].tray
+  at = @last_numbers.partition_point(last => last < number)
+  prove at < @batches.size and number <= @last_numbers[at]
+  prove if at > 0 { @last_numbers[at - 1] < number }
+  prove trays_in(@batches[..at]) < number <= trays_in(@batches[..at + 1])
+  @batches[at].tray
 }
 
 // The figures on one tray's label, which the list of trays shows too.

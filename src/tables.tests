@@ -1,17 +1,26 @@
 // Each table, as it's drawn, against the slow model.
-import ./model { Sample, group_name, in_dollars, in_inches, rate_for }
+import ./model {
+  CloseCall, Sample, add_by_hand, additions_in, group_name, in_dollars, in_inches, rate_for,
+}
 import ./app { Tab }
 import ./plan { Sheet }
+import ./tariff { Usd }
 import ./view
 
-// The screen has room for all of any sample's rows.
-fn lines_on(tab: Tab, sheet: Sheet) -> List<Text> {
-  var state = App { ..App.new(sheet), tab }, session = ui.Session.new((200, 160))
+// Returns the lines on a screen that has room for all of any sample's rows.
+fn press(edit state: App, keys: Str) -> List<Text> {
+  var session = ui.Session.new((200, 160))
+  session.send_keys(keys)
   frame = session.render((edit provider) => with ui.View = edit provider {
     view.show(edit state, "labels.txt")
   })
 
   frame.text().lines().map(line => model.squeezed(line))
+}
+
+fn lines_on(tab: Tab, sheet: Sheet) -> List<Text> {
+  var state = App { ..App.new(sheet), tab }
+  press(edit state, "")
 }
 
 fn rows_under(titles: Str, lines: [Text]) -> List<Text> {
@@ -73,4 +82,65 @@ test "the totals at the top are those of the trays packed by hand" (sample: Samp
 
   total = model.postage_by_hand(sheet.mailing.lots, prices)
   expect lines.has("Total {packed.sum(tray => Int(tray.size))} {packed.size} {in_dollars(total)}")
+}
+
+const down = "\x1b[B"
+
+fn near_miss_rows(sheet: Sheet) -> List<Text> {
+  rows_under("Saving Add To form", lines_on(:near_misses, sheet))
+}
+
+fn saving_by_hand(sheet: Sheet, added: Map<Int, Int>) -> Usd {
+  model.postage_by_hand(sheet.mailing.lots, sheet.tariff)
+    - model.postage_by_hand(add_by_hand(sheet.mailing.lots, added), sheet.tariff)
+}
+
+// Selects a row and presses +, which has to add these pieces, as the lines under the table said.
+fn check_plus(sheet: Sheet, tab: Tab, row: Int, added: Map<Int, Int>) {
+  var state = App { ..App.new(sheet), tab }
+  explained = press(edit state, down.repeat(row)).first_where(line => line.starts_with("+")) else ""
+  lines = press(edit state, "+")
+  expect state.plan?.sheet.mailing.lots == add_by_hand(sheet.mailing.lots, added)
+  if added.is_empty() { return }
+  expect additions_in(explained) == added
+  expect lines.has(
+    "Added {added.values().sum().with_noun("piece", "pieces")}, and saved {in_dollars(saving_by_hand(sheet, added))}."
+  )
+}
+
+test "each listed near miss saves what it says, the largest first, and + takes it" (
+  sample: Sample,
+  close: CloseCall,
+) {
+  for sheet in [sample.sheet(), close.sheet()] {
+    var savings = List<Usd>()
+    for at, row in near_miss_rows(sheet) {
+      saving = saving_by_hand(sheet, additions_in(row))
+      expect saving > 0 and row.starts_with("{in_dollars(saving)} +")
+      savings.push(saving)
+      check_plus(sheet, :near_misses, at, additions_in(row))
+    }
+
+    expect savings.reversed().is_sorted()
+  }
+}
+
+test "a code's row shows the first listed near miss that adds to it, and + takes that" (
+  sample: Sample,
+  close: CloseCall,
+) {
+  for sheet in [sample.sheet(), close.sheet()] {
+    listed = near_miss_rows(sheet).map(row => additions_in(row))
+    rows = rows_under("Code Pieces Group Rate Postage Near miss", lines_on(:codes, sheet))
+    for at, lot in sheet.mailing.lots {
+      best = listed.first_where(added => added.has(lot.code)) else Map()
+      if best.is_empty() {
+        expect not rows[at].contains("saves")
+      } else {
+        expect rows[at].ends_with(" saves {in_dollars(saving_by_hand(sheet, best))}")
+      }
+
+      check_plus(sheet, :codes, at, best)
+    }
+  }
 }

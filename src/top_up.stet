@@ -15,6 +15,10 @@ pub type TopUp {
 }
   claim every target in @targets { target.code / 100 == @region }
 
+pub spec fn adds_to(top_up: TopUp, code: Int) -> Bool {
+  any target in top_up.targets { target.code == code }
+}
+
 pub spec fn topped_up(lots: [Lot], targets: [Lot]) -> [Lot] {
   lots.map(lot => raised(lot, targets))
 }
