@@ -1,4 +1,5 @@
 import ./model { Sample, letters, mailing_of }
+import ./tariff { Usd }
 
 // Returns each near miss's new counts, and its saving as text.
 fn found(counts: [(Int, Int)], prices: Tariff = letters) -> List<(List<(Int, Int)>, Text)> {
@@ -69,5 +70,44 @@ test "no addition to one code saves more than the best near miss in its region" 
       after.set(Lot { code: lot.code, count: lot.count + extra })
       expect postage - model.postage_by_hand(after.lots, prices) <= best
     }
+  }
+}
+
+// Every way to give that many codes of one region 0 to `most` pieces each.
+fn all_regions(codes: Int, most: Int) -> List<List<(Int, Int)>> {
+  var regions: List<List<(Int, Int)>> = [[]]
+  for at in 0..codes {
+    regions = regions.flat_map(
+      start => List.filled_by(most + 1, count => start + [(43200 + at, Int(count))])
+    )
+  }
+
+  regions
+}
+
+test "a region has a near miss just when some additions, to any of its codes, would pay" {
+  (codes, code_minimum) = each((2, 7), (3, 4))
+  (code_rate, region_rate, mixed_rate) =
+    each((0, 1, 9), (2, 3, 4), (2, 3, 9), (3, 3, 4), (3, 5, 5), (3, 5, 7))
+  prices = Tariff {
+    code_rate: Usd.units(code_rate),
+    code_minimum,
+    region_rate: Usd.units(region_rate),
+    region_minimum: each(1..=13),
+    mixed_rate: Usd.units(mixed_rate),
+  }
+
+  regions = all_regions(codes, code_minimum + 1).map(counts => mailing_of(counts))
+  costs = regions.map(region => model.postage_by_hand(region.lots, prices))
+  for at, before in regions {
+    var would_pay = false
+    for other, after in regions {
+      if costs[other] < costs[at]
+          and before.lots.all(lot => after.lots[lot.code - 43200].count >= lot.count) {
+        would_pay = true
+      }
+    }
+
+    expect find(before, prices).is_empty() != would_pay
   }
 }
