@@ -191,7 +191,7 @@ pub proof fn only_openings_pay(small: [Lot], tariff: Tariff, targets: [Lot]) {
   }
 }
 
-proof fn costs_at_least(small: [Lot], tariff: Tariff, targets: [Lot], rate: Int) {
+pub proof fn costs_at_least(small: [Lot], tariff: Tariff, targets: [Lot], rate: Int) {
   require rate >= 0
 
   claim own_after(small, tariff, targets) * tariff.code_rate.units
@@ -221,4 +221,12 @@ proof fn leftover_has_a_limit(small: [Lot], tariff: Tariff, targets: [Lot]) {
   if small.size > 0 {
     leftover_has_a_limit(small[..small.size - 1], tariff, targets)
   }
+}
+
+// At worst, what's left goes mixed.
+pub proof fn gain_is_at_least(small: [Lot], tariff: Tariff, targets: [Lot]) {
+  claim gain(small, tariff, targets)
+    >= pieces(small) * leftover_rate(pieces(small), tariff)
+      - own_after(small, tariff, targets) * tariff.code_rate.units
+      - leftover_after(small, tariff, targets) * tariff.mixed_rate.units
 }
