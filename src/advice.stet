@@ -3,6 +3,7 @@ import ./grouping { Destination, region_of }
 import ./mailing { Lot }
 import ./near_misses
 import ./plan { Plan }
+import ./tariff { Tariff }
 import ./top_up { TopUp }
 import ./words
 
@@ -12,6 +13,12 @@ pub type Advice =
   // Topping the code up looks like a saving, until its region's loss is counted.
   | false_saving(TopUp)
   | no_saving(TopUp)
+
+// The region has its minimum now, and would be left with some pieces, but too few.
+spec fn breaks_region(priced: TopUp, lots: [Lot], prices: Tariff) -> Bool {
+  left = grouping.leftover(top_up.topped_up(lots, priced.targets), prices, priced.region)
+  0 < left < prices.region_minimum <= grouping.leftover(lots, prices, priced.region)
+}
 
 pub fn for_code(plan: Plan, lot: Lot) -> Advice {
   // The row shows the near miss that + takes.
@@ -26,6 +33,16 @@ pub fn for_code(plan: Plan, lot: Lot) -> Advice {
       and top_up.is_exact(shown, plan.sheet.mailing.lots, plan.sheet.tariff)
   }
 
+  spec lots = plan.sheet.mailing.lots
+  claim if lots.has(lot) {
+    match result {
+      :has_own_trays => lot.count >= plan.sheet.tariff.code_minimum
+      :near_miss(shown) => shown.saving > 0 and shown.addition_to(lot).count > 0
+      :false_saving(shown) => shown.saving <= 0 and breaks_region(shown, lots, plan.sheet.tariff)
+      :no_saving(shown) => shown.saving <= 0
+    }
+  }
+
   if plan.best_near_miss(lot.code) is some(miss) { return :near_miss(miss) }
   row = plan.row(lot)
   if row.destination is :code(_) { return :has_own_trays }
@@ -33,7 +50,12 @@ pub fn for_code(plan: Plan, lot: Lot) -> Advice {
   tariff = plan.sheet.tariff
   target = near_misses.at_code_minimum(lot, tariff)
   priced = top_up.price(plan.sheet.mailing, tariff, region_of(lot.code), [target])
+  prove if lots.has(lot) { priced.saving <= 0 }
   looks_cheaper = tariff.code_rate * target.count < row.postage
+  prove if lots.has(lot) and looks_cheaper { breaks_region(priced, lots, tariff) } by {
+    near_misses.saving_alone(lot, lots, tariff)
+  }
+
   if looks_cheaper { :false_saving(priced) } else { :no_saving(priced) }
 }
 

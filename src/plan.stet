@@ -2,6 +2,7 @@
 import ./grouping { Destination }
 import ./mailing { Code, Lot, Mailing, are_above }
 import ./near_misses
+import ./region_cost
 import ./tariff { Level, Rate, Tariff, Usd }
 import ./top_up { TopUp, adds_to }
 import ./trays { Batch, Inches, Sizes, Tray }
@@ -41,6 +42,10 @@ pub type Plan {
   claim every miss in @near_misses {
     miss.saving > 0 and top_up.is_exact(miss, @sheet.mailing.lots, @sheet.tariff)
   }
+
+  // No region that could save goes without a near miss, and nor does a code that could by itself.
+  claim near_misses.covers_every_region(@near_misses, @sheet.mailing.lots, @sheet.tariff)
+  claim near_misses.covers_every_code(@near_misses, @sheet.mailing.lots, @sheet.tariff)
 
   claim every miss in @near_misses { are_above(miss.targets, @sheet.mailing.lots) }
   claim near_misses.are_ranked(@near_misses)
@@ -127,6 +132,29 @@ pub fn Plan.best_near_miss(self, code: Code) -> TopUp? {
   }
 
   @near_misses[try @best_miss.get(code)]
+}
+
+// Whatever the clerk adds to the codes of a region that has no near miss, the total doesn't fall.
+pub proof fn no_saving_is_overlooked(plan: Plan, region: Int, after: Mailing) {
+  spec lots = plan.sheet.mailing.lots
+
+  require every miss in plan.near_misses { miss.region != region }
+  require after.lots.size == lots.size
+  require every i in 0..lots.size {
+    after.lots[i].code == lots[i].code
+      and if lots[i].code / 100 == region {
+        after.lots[i].count >= lots[i].count
+      } else {
+        after.lots[i].count == lots[i].count
+      }
+  }
+
+  claim grouping.postage_due(after.lots, plan.sheet.tariff) >= plan.postage.units
+
+  targets = after.lots.filter(lot => lot.code / 100 == region)
+  prove every i in 0..lots.size { mailing.raised(lots[i], targets) == after.lots[i] }
+  prove top_up.topped_up(lots, targets) == after.lots
+  prove region_cost.saving(lots, plan.sheet.tariff, targets) <= 0
 }
 
 pub fn Plan.tray_count(self) -> Int {
