@@ -1,0 +1,204 @@
+// Types into the real main one key at a time. After each key, the saved file has to hold what the
+// model says was typed, and the screen has to show that file.
+import json { Json }
+import extra/term_ui as ui
+import extra/tui
+import server/scenarios { HostProcess, read_file, start_command, wait }
+import ./app { App }
+import ./keys_model { Desk, Key, Paper, Question }
+import ./main
+import ./model { Quarter, sheet_of, squeezed }
+import ./sheet_file
+import ./view
+
+// The file's format, stated again so that a change to it is noticed.
+type Number = Decimal(4)
+data FileLot { code: Text, pieces: Int }
+data File { tariff: Map<Text, Number>, sizes: Map<Text, Number>, counts: List<FileLot> }
+
+File is Json
+
+fn paper_in(text: Str) -> Paper {
+  file = json.decode<File>(text)
+  var settings = Map<Question, Int>()
+  for question in Question.all {
+    number = file.tariff.get(question.name) else file.sizes.get(question.name) else continue
+    settings[question] = number.units / 10.pow(4 - question.places)
+  }
+
+  Paper {
+    settings,
+    counts: Map.of(
+      file.counts,
+      lot => (lot.code.to_int() else panic("a code is digits"), lot.pieces),
+    ),
+  }
+}
+
+const columns = 120
+const rows = 44
+const summary_rows = 6
+
+fn lines_of(screen: Str) -> List<Text> { screen.lines().map(line => squeezed(line)) }
+
+fn reopened(saved: Str) -> List<Text> {
+  var state = App.new(sheet_file.decode(saved)), session = ui.Session.new((columns, rows))
+  frame = session.render((edit provider) => with ui.View = edit provider {
+    view.show(edit state, "labels.txt")
+  })
+
+  lines_of(frame.text())
+}
+
+fn code_rows(lines: [Text]) -> List<Text> {
+  lines.filter(
+    line => line.size > 6
+      and line[5] == ' '
+      and line.bytes[..5].all(digit => digit.is_digit())
+      and line.contains(" $")
+      and line[6].is_digit()
+  )
+}
+
+type Run { process: HostProcess, pane: tui.Pane, bytes_seen: Int = 0, desk: Desk }
+
+fn Run.check(edit self) {
+  wait(200ms)  // A lone Esc counts only after a pause.
+  output = @process.terminal_output()
+  _ = @pane.push(output.bytes[@bytes_seen..])
+  @bytes_seen = output.size
+  saved = read_file("sheet.json") else panic("the sheet is gone")
+  paper = @desk.paper
+  expect paper_in(saved) == paper
+
+  screen = @pane.frame(0).text()
+  expect (screen.contains("Esc closes") or screen.contains("Tray labels")) == @desk.has_dialog()
+  (shown, from_file) = (lines_of(screen), reopened(saved))
+  expect shown[..summary_rows] == from_file[..summary_rows]
+  if @desk.has_dialog() or @desk.tab != 0 { return }
+
+  listed = code_rows(shown)
+  expect listed == code_rows(from_file) and listed.size == paper.counts.size
+  for at, code in paper.counts.keys().sorted() {
+    expect listed[at].starts_with("{code.zero_pad(5)} {paper.counts[code].with_commas()} ")
+  }
+}
+
+fn Run.press(edit self, key: Key) {
+  explanation = squeezed(@pane.frame(0).text().split_text("─").last() else "")
+  offered = if explanation.contains("Press + to add them.") {
+    model.additions_in(explanation)
+  } else {
+    Map()
+  }
+
+  @desk.press(key, offered)
+  @process.type_text(key.sequence())
+  @check()
+}
+
+// Runs a whole session, and passes `at_end` what's on the sheet after the last key.
+fn play(steps: [Step], at_end: fn(Paper)) {
+  text = sheet_file.encode(sheet_of([(43215, 148), (43220, 75), (43221, 74), (44101, 149)]))
+  scenarios.run(main.main, autostart: false, files: [("sheet.json", text.bytes)], () => {
+    process = start_command("sheet.json", has_terminal: true)
+    process.resize(columns, rows)
+    var run = Run { process, pane: tui.Pane.new(columns, rows, 0), desk: Desk.new(paper_in(text)) }
+    run.check()
+    for key in steps.flat_map(step => step.keys()) + [:escape] { run.press(key) }
+    process.type_text("q")
+    expect process.wait_for_exit(1s) == 0 and process.stderr() == ""
+    expect paper_in(read_file("sheet.json") else "") == run.desk.paper
+    at_end(run.desk.paper)
+  })
+}
+
+type Loose = Int where 0 <= it <= 21
+
+// Whole edits as well as single keys, since random letters seldom get through a dialog. Each edit's
+// last choice is one that's usually refused, which leaves its dialog open for the keys that follow.
+type Step =
+  | add(Quarter, Quarter)
+  | count(Quarter)
+  | thickness(Quarter)
+  | setting(model.Digit, Quarter)
+  | top_up
+  | undo
+  | next_row
+  | close
+  | key(Loose)
+
+fn typing(text: Str) -> List<Key> {
+  text.char_list().map(typed => match typed {
+    '\r' => Key.enter
+    '\t' => Key.tab
+    else => Key.char(typed)
+  })
+}
+
+fn Step.keys(self) -> List<Key> {
+  counts = ["149", "0", "9999999", "10000000"]
+  match self {
+    :add(code, count) =>
+      typing("a{["43216", "00501", "99999", "4321"][code]}\r{counts[count]}\r") + [:escape]
+    :count(count) => typing("{counts[count]}\r")
+    :thickness(choice) => typing("t{[".0001", "21", "0.5", "21.0001"][choice]}\r")
+    :setting(field, choice) => typing("r" + "\t".repeat(field))
+      + [:clear]
+      + typing("{[".4", "80", "1", "0.37251"][choice]}\r")
+    :top_up => [:char('+')]
+    :undo => [:char('u')]
+    :next_row => [:down]
+    :close => [:escape]
+    :key(choice) => [
+      (
+        typing("adlrtyn170.\r\t")
+          + [:backspace, :clear, :up, :down, :left, :right, :end, :char('d'), :enter]
+      )[choice],
+    ]
+  }
+}
+
+type Steps = List<Step> where it.size <= 24
+
+test "after each key, the saved file holds what was typed, and the screen shows it" (steps: Steps)
+    with scenarios {
+  play(steps, _ => {})
+}
+
+test "so it does through one of each edit, and a refusal of each" with scenarios {
+  accepted: List<Step> = [
+    :top_up,
+    :add(1, 0),
+    :next_row,
+    :count(2),
+    :thickness(2),
+    :setting(0, 0),
+    :setting(3, 1),
+    :next_row,
+    :key(1),
+    :key(1),
+    :undo,
+  ]
+  refused: List<Step> = [
+    :add(1, 1),
+    :add(3, 0),
+    :count(3),
+    :close,
+    :thickness(3),
+    :close,
+    :setting(0, 1),
+  ]
+  play(accepted + refused, paper => {
+    expect paper.counts == Map.of_pairs([(501, 149), (43215, 9_999_999), (43221, 75), (44101, 149)])
+    expect paper.settings.values() == [400, 150, 407, 80, 433, 210_000, 5000]
+  })
+}
+
+test "Left stops at the first tab, and + in a dialog is only text" with scenarios {
+  (left, enter) = (Step.key(17), Step.key(21))
+  play([left, :add(0, 1), enter, :top_up, :count(0)], paper => {
+    expect paper.counts
+      == Map.of_pairs([(43215, 148), (43216, 0), (43220, 75), (43221, 74), (44101, 149)])
+  })
+}

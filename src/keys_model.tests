@@ -1,0 +1,210 @@
+// A model of what each key does to the sheet, written from README.md and NOTES.md. It calls none of
+// the code that reads or applies what's typed.
+
+pub type Key =
+  | char(Char)
+  | enter
+  | tab
+  | escape
+  | backspace
+  | clear
+  | up
+  | down
+  | left
+  | right
+  | end
+
+pub fn Key.sequence(self) -> Text {
+  match self {
+    :char(typed) => "{typed}"
+    :enter => "\r"
+    :tab => "\t"
+    :escape => "\x1b"
+    :backspace => "\x7f"
+    :clear => "\x15"
+    :up => "\x1b[A"
+    :down => "\x1b[B"
+    :right => "\x1b[C"
+    :left => "\x1b[D"
+    :end => "\x1b[F"
+  }
+}
+
+// What a dialog can ask for. Each value is kept in units of its last decimal place.
+pub table Question | places: Int | least: Int | most: Int {
+  code             | 0           | 0          | 99_999
+  count            | 0           | 0          | 9_999_999
+  code_rate        | 3           | 0          | 99_999
+  code_minimum     | 0           | 1          | 9_999_999
+  region_rate      | 3           | 0          | 99_999
+  region_minimum   | 0           | 1          | 9_999_999
+  mixed_rate       | 3           | 0          | 99_999
+  tray_depth       | 4           | 1          | 9_999_999
+  piece_thickness  | 4           | 1          | 9_999_999
+}
+
+fn Question.read(self, text: Str) -> Int? {
+  // A rate or a length may have a plus sign.
+  (whole, after_point) = (if @places > 0 { text.trim_prefix("+") } else { text }).cut('.')
+  digits = "{whole}{after_point else ""}"
+  if digits == "" or not digits.bytes.all(digit => digit.is_digit()) { return none }
+  if (@places == 0 and after_point is not none) or (self is :code and text.size != 5) {
+    return none
+  }
+
+  fraction = (after_point else "").pad_end(@places, '0')
+  if fraction[@places..].bytes.any(digit => digit != '0') { return none }
+  value = try "{whole}{fraction[..@places]}".to_int()
+  if @least <= value <= @most { value } else { none }
+}
+
+pub fn Question.written(self, value: Int) -> Text {
+  match @places {
+    3 => "{value / 1000}.{(value % 1000).zero_pad(3)}"
+    4 => "{F64(value) / 10_000.0}"
+    else => "{value}"
+  }
+}
+
+pub data Paper { settings: Map<Question, Int>, counts: Map<Int, Int> }
+
+data Input { question: Question, text: Text = "", cursor: Int = 0 }
+
+// `code` is set if the dialog is for that code's count.
+data Dialog { inputs: List<Input>, focus: Int = 0, code: Int? = none }
+
+pub type Desk {
+  pub readonly paper: Paper,
+  // 0 is the codes, 1 the near misses and 2 the trays.
+  pub readonly tab: Int = 0,
+  earlier: List<Paper> = [],
+  row: Int = 0,
+  dialog: Dialog? = none,
+  is_asked_about_labels: Bool = false,
+}
+
+pub fn Desk.new(take paper: Paper) -> Desk { Desk { paper } }
+
+pub fn Desk.has_dialog(self) -> Bool { @dialog is not none or @is_asked_about_labels }
+
+// `offered` is the pieces that the screen says + would add.
+pub fn Desk.press(edit self, key: Key, offered: Map<Int, Int>) {
+  if @is_asked_about_labels {
+    @is_asked_about_labels = key is not :escape | :char('y' | 'n')
+  } else if @dialog.take() is some(open) {
+    @dialog = @press_in_dialog(key, open)
+  } else {
+    @press_on_table(key, offered)
+  }
+
+  @row = @row.clamp(0, max(@paper.counts.size - 1, 0))
+}
+
+fn asking(questions: [Question]) -> Dialog {
+  Dialog { inputs: questions.map(question => Input { question }) }
+}
+
+fn Desk.press_on_table(edit self, key: Key, offered: Map<Int, Int>) {
+  selected = if @tab == 0 { @paper.counts.keys().sorted().get(@row) } else { none }
+  var next = copy @paper
+  match key {
+    :left => @tab = max(@tab - 1, 0)
+    :right => @tab = min(@tab + 1, 2)
+    :up if @tab == 0 => @row -= 1
+    :down if @tab == 0 => @row += 1
+    :end if @tab == 0 => @row = next.counts.size - 1
+    :char('a') if @tab == 0 => @dialog = asking([:code, :count])
+    :char('t') => @dialog = asking([:piece_thickness])
+    :char('r') => @dialog = Dialog {
+      inputs: next.settings.map((question, value) => filled(question, question.written(value))),
+    }
+    :char('l') => @is_asked_about_labels = next.counts.any((_, count) => count > 0)
+    :char('u') => {
+      if @earlier.pop() is some(previous) { @paper = previous }
+      return
+    }
+    :char('+') => for code, count in offered { next.counts[code] += count }
+    :char('d') => if selected is some(code) { _ = next.counts.swap_remove(code) }
+    :enter if selected is not none => @dialog = Dialog {
+      inputs: [filled(:count, "")],
+      code: selected,
+    }
+    :char(digit) if digit.is_digit() and selected is not none => @dialog = Dialog {
+      inputs: [filled(:count, "{digit}")],
+      code: selected,
+    }
+    else => {}
+  }
+
+  @change_to(next)
+}
+
+fn filled(question: Question, text: Str) -> Input { Input { question, text, cursor: text.size } }
+
+fn Desk.change_to(edit self, take next: Paper) {
+  if next != @paper { @earlier.push(replace(edit @paper, next)) }
+}
+
+// Returns the dialog that's open afterward.
+fn Desk.press_in_dialog(edit self, key: Key, take dialog: Dialog) -> Dialog? {
+  size = dialog.inputs.size
+  match key {
+    :escape => return none
+    :enter => return @enter(dialog)
+    :tab | :down => dialog.focus = (dialog.focus + 1) % size
+    :up => dialog.focus = (dialog.focus + size - 1) % size
+    else => dialog.inputs[dialog.focus].press(key)
+  }
+
+  dialog
+}
+
+fn Input.press(edit self, key: Key) {
+  (before, after) = ("{@text[..@cursor]}", "{@text[@cursor..]}")
+  back = max(@cursor - 1, 0)
+  match key {
+    :char(typed) => (@text, @cursor) = ("{before}{typed}{after}", @cursor + 1)
+    :backspace => (@text, @cursor) = ("{before[..back]}{after}", back)
+    :clear => (@text, @cursor) = (after, 0)
+    :left => @cursor = back
+    :right => @cursor = min(@cursor + 1, @text.size)
+    :end => @cursor = @text.size
+    else => {}
+  }
+}
+
+// Enter moves on to a blank input or back to a mistake, and otherwise accepts the dialog.
+fn Desk.enter(edit self, take dialog: Dialog) -> Dialog? {
+  for at, input in dialog.inputs {
+    if at > dialog.focus and input.text == "" { return Dialog { ..dialog, focus: at } }
+  }
+
+  var next = copy @paper, code = dialog.code else 0
+  for at, input in dialog.inputs {
+    value = input.question.read(input.text) else return Dialog { ..dialog, focus: at }
+    match input.question {
+      :code => code = value
+      :count => next.counts[code] = value
+      else => next.settings[input.question] = value
+    }
+
+    if input.question is :mixed_rate {
+      if next.settings[:code_rate] > next.settings[:region_rate] {
+        return Dialog { ..dialog, focus: 0 }
+      }
+
+      if next.settings[:region_rate] > value { return Dialog { ..dialog, focus: 2 } }
+    }
+
+    if input.question is :piece_thickness and value > next.settings[:tray_depth] {
+      return Dialog { ..dialog, focus: at }
+    }
+  }
+
+  is_adding = dialog.inputs[0].question is :code
+  if is_adding and @paper.counts.has(code) { return Dialog { ..dialog, focus: 0 } }
+  @change_to(next)
+  if not is_adding { return none }
+  @row = @paper.counts.count((other, _) => other < code)
+  asking([:code, :count])
+}
