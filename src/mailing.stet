@@ -45,12 +45,22 @@ pub fn Mailing.position(self, code: Int) -> Size {
 
 // Returns none if the code isn't listed.
 pub fn Mailing.count_for(self, code: Code) -> Count? {
+  claim if result is some(count) {
+    @lots.has(Lot { code, count })
+  } else {
+    every each in @lots { each.code != code }
+  }
+
   lot = try @lots.get(@position(code))
   if lot.code == code { lot.count } else { none }
 }
 
 // Lists the lot's code if it's new, and otherwise replaces its count.
 pub fn Mailing.set(edit self, lot: Lot) {
+  claim every each: Lot {
+    @lots.has(each) == if each.code == lot.code { each == lot } else { (old @lots).has(each) }
+  }
+
   at = @position(lot.code)
   if at < @lots.size and @lots[at].code == lot.code {
     @lots[at] = lot
@@ -59,7 +69,13 @@ pub fn Mailing.set(edit self, lot: Lot) {
   }
 }
 
-pub fn Mailing.remove(edit self, code: Code) { @lots.retain(lot => lot.code != code) }
+pub fn Mailing.remove(edit self, code: Code) {
+  claim every each: Lot {
+    @lots.has(each) == (each.code != code and (old @lots).has(each))
+  }
+
+  @lots.retain(lot => lot.code != code)
+}
 
 // Each target is for a code that's listed, and is above its count.
 pub spec fn are_above(targets: [Lot], lots: [Lot]) -> Bool {
