@@ -73,11 +73,22 @@ pub fn Advice.note(self, lot: Lot) -> Text {
   }
 }
 
-pub fn Advice.explanation(self, plan: Plan) -> Text {
+// It's in two parts, since the list of additions can be too long to show.
+pub data Explanation { additions: Text = "", result: Text }
+
+pub fn Explanation.text(self) -> Text { "{@additions} {@result}".trim_start() }
+
+pub fn Advice.explanation(self, plan: Plan) -> Explanation {
   match self {
-    :has_own_trays => "This code has trays of its own, at the lowest rate."
-    :near_miss(miss) => "{explain(plan, miss)} Press + to add them."
-    :false_saving(priced) | :no_saving(priced) => explain(plan, priced)
+    :has_own_trays => Explanation { result: "This code has trays of its own, at the lowest rate." }
+    :near_miss(miss) => Explanation {
+      additions: additions(plan, miss),
+      result: "{explain(plan, miss)} Press + to add them.",
+    }
+    :false_saving(priced) | :no_saving(priced) => Explanation {
+      additions: additions(plan, priced),
+      result: explain(plan, priced),
+    }
   }
 }
 
@@ -92,7 +103,7 @@ fn explain(plan: Plan, priced: TopUp) -> Text {
     ""
   }
 
-  "{additions(plan, priced)} would form {new_groups(plan, priced)}{side_effect}. {outcome(plan, priced)}"
+  "would form {new_groups(plan, priced)}{side_effect}. {outcome(plan, priced)}"
 }
 
 fn outcome(plan: Plan, priced: TopUp) -> Text {
@@ -107,8 +118,10 @@ pub fn additions(plan: Plan, priced: TopUp) -> Text {
     .join(", ")
 }
 
+const most_groups_named = 5
+
 pub fn new_groups(plan: Plan, priced: TopUp) -> Text {
-  priced.effect(plan.sheet.mailing, plan.sheet.tariff).new_groups
-    .map(group => words.group(group))
-    .join(", ")
+  groups = priced.effect(plan.sheet.mailing, plan.sheet.tariff).new_groups
+  if groups.size > most_groups_named { return words.counted(groups.size, "group") }
+  groups.map(group => words.group(group)).join(", ")
 }

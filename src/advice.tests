@@ -8,7 +8,7 @@ fn told(counts: [(Int, Int)]) -> (Text, Text) {
   planned = Plan.of(sheet_of(counts))
   lot = planned.sheet.mailing.lots[0]
   advice = for_code(planned, lot)
-  (advice.note(lot), advice.explanation(planned))
+  (advice.note(lot), advice.explanation(planned).text())
 }
 
 test "a near miss says what to add, and what the whole mailing would cost" {
@@ -52,7 +52,7 @@ test "adding by hand what a row says to add gives the total that it quotes" (sam
   (lots, prices) = (sample.mailing().lots, sample.tariff())
   before = postage_by_hand(lots, prices)
   for lot in lots.filter(each => each.count < prices.code_minimum) {
-    explanation = for_code(planned, lot).explanation(planned)
+    explanation = for_code(planned, lot).explanation(planned).text()
     added = additions_in(explanation)
     expect added.has(lot.code)
     expect added.all((code, count) => count > 0 and lots.any(each => each.code == code))
@@ -83,7 +83,7 @@ fn is_mixed_by_hand(lots: [Lot], sheet: Sheet, code: Int) -> Bool {
 fn check_words_about_groups(sheet: Sheet, lot: Lot) {
   planned = Plan.of(sheet)
   advice = for_code(planned, lot)
-  sentence = advice.explanation(planned).cut('.').0
+  sentence = advice.explanation(planned).text().cut('.').0
   added = additions_in(sentence)
   before = sheet.mailing.lots
   after = add_by_hand(before, added)

@@ -1,7 +1,7 @@
 // The tables, and the keys that act on their rows.
 import extra/term_ui as ui
 import extra/tui { Color, Style }
-import ./advice { Advice }
+import ./advice { Advice, Explanation }
 import ./app { App }
 import ./form
 import ./labels
@@ -44,13 +44,12 @@ pub fn codes(edit app: App, plan: Plan) {
   )
 
   selected = lots.get(app.selected_code)
-  detail(
-    if selected is some(lot) {
-      advice.for_code(plan, lot).explanation(plan)
-    } else {
-      "Press a to add the first postal code."
-    }
-  )
+  if selected is some(lot) {
+    explain(advice.for_code(plan, lot).explanation(plan))
+  } else {
+    detail("Press a to add the first postal code.")
+  }
+
   if ui.is_pressed(:char('a'), help: "add") { app.form = form.for_new_code() }
   lot = selected else return
   if ui.is_pressed(:enter, help: "count") { app.form = form.for_count(lot, "") }
@@ -104,7 +103,7 @@ pub fn near_misses(edit app: App, plan: Plan) {
 
   miss = misses.get(app.selected_miss)
     else return detail("No group is close enough to a minimum for extra pieces to pay.")
-  detail(Advice.near_miss(miss).explanation(plan))
+  explain(Advice.near_miss(miss).explanation(plan))
   offer_top_up(edit app, miss)
 }
 
@@ -144,8 +143,22 @@ fn code_range(lots: [Lot]) -> Text {
   "{lots.size.with_commas()} from {first} to {lots[lots.size - 1].code.zero_pad(5)}"
 }
 
+const short_detail = 200
+
 // Says more about the selected row. Most texts get the same height, so that the table doesn't jump.
 fn detail(text: Str) {
   ui.separator()
-  ui.column(height: if text.size <= 200 { :fixed(3) } else { :at_most(8) }, () => ui.text(text))
+  ui.column(
+    height: if text.size <= short_detail { :fixed(3) } else { :at_most(8) },
+    () => ui.text(text),
+  )
+}
+
+// If there isn't room for it all, it's the list of additions that's cut short, and not the result.
+fn explain(explanation: Explanation) {
+  whole = explanation.text()
+  if whole.size <= short_detail { return detail(whole) }
+  ui.separator()
+  ui.column(height: :at_most(6), () => ui.text(explanation.additions))
+  ui.text(explanation.result)
 }

@@ -1,5 +1,6 @@
 // A Session runs the view with no terminal.
 import ./model { sheet_of }
+import ./tariff { Tariff }
 
 const up = "\x1b[A"
 const down = "\x1b[B"
@@ -225,4 +226,19 @@ test "a large mailing's totals aren't cut short in 80 columns" {
   screen = type_into(edit app, ["t0.0125\r"])
   expect has_line(screen, "Total 19,999,998 11,906 $7,439,999.256")
   expect screen.contains("Depth 21 in, thickness 0.0125 in, 1,680 to a tray")
+}
+
+test "a near miss with many codes still shows what its region loses, and the new total" {
+  codes = each(24, 99)
+  base = sheet_of(List.filled_by(codes, at => (43200 + at, 138)) + [(43299, 5)])
+  var app = App.new(plan.Sheet {
+    ..base,
+    tariff: Tariff { ..model.letters, region_minimum: codes * 138 - 10 },
+  })
+
+  screen = model.squeezed(type_into(edit app, [each("", right)]))
+  expect screen.contains("+12 to 43223")
+  expect screen.contains("drop 5 pieces from 432xx to mixed. The whole mailing would cost")
+  expect screen.contains("would form {codes} groups")
+    and screen.contains("less. Press + to add them.")
 }
