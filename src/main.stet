@@ -68,16 +68,22 @@ fn write_labels(plan: Plan, sheet_path: Path, labels_path: Path) -> Notice {
   :done("Wrote {words.counted(plan.tray_count(), "label")} to {labels_path.display()}.")
 }
 
+fn State.make_labels(edit self, sheet_path: Path, labels_path: Path) {
+  // Two names can be told to be one file only if that file exists. If the disk can't say whether it
+  // does, write_labels reports that.
+  is_missing = (not io.exists(sheet_path)) catch _ { false }
+  if is_missing { @save(sheet_path) }
+  if @app.plan is some(current) { @app.notice = write_labels(current, sheet_path, labels_path) }
+  @app.labels = :idle
+}
+
 // Takes over the terminal, runs the view until it ends, and then puts the terminal back.
 fn run_on_screen(edit state: State, path: Path, labels_path: Path) -> ui.Ending {
   (ending, received) = terminal.full_screen(time_to_stop, screen => with ScreenIo = screen.io() {
     ui.run(edit state, (edit draft, edit provider) => with ui.View = edit provider {
       view.show(edit draft.app, labels_path.display())
       autosave(edit draft, path)
-      if draft.app.labels is :confirmed and draft.app.plan is some(current) {
-        draft.app.notice = write_labels(current, path, labels_path)
-        draft.app.labels = :idle
-      }
+      if draft.app.labels is :confirmed { draft.make_labels(path, labels_path) }
     })
   })
 

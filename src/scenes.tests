@@ -60,3 +60,15 @@ test "of two clerks who edit at once, one is saved and the other is told" with s
     expect is_saved(saved) and told.terminal_output().contains("\"pieces\": {unsaved}")
   })
 }
+
+test "the labels don't take the sheet's place, even if its file has gone" with scenarios {
+  with_sheet(() => {
+    process = start_command("sheet.json --labels sheet.json", has_terminal: true)
+    expect becomes_true(1s, () => shows(process, "43215"))
+    scenarios.remove_file("sheet.json")
+    process.type_text("ly")
+    expect becomes_true(1s, () => shows(process, "that file is the sheet")) and is_saved(148)
+    process.type_text("q")
+    expect process.wait_for_exit(1s) == 0
+  })
+}
