@@ -104,6 +104,4 @@ pub proof fn listed_once(lots: [Lot], at: Int) {
   require is_in_order(lots), 0 <= at < lots.size
 
   claim pieces_for(lots, lots[at].code) == lots[at].count
-
-  sum_differs_at(lots, at, lot => if lot.code == lots[at].code { lot.count } else { 0 }, _ => 0)
 }

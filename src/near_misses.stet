@@ -151,9 +151,7 @@ fn proposals(small: [Lot], tariff: Tariff) -> List<List<List<Lot>>> {
     all_ways.push([targets])
   }
 
-  for at, lot in small {
-    invariant every done in small[..at] { is_covered(done, all_ways, small, tariff) }
-
+  for lot in small {
     if could_pay(lot, tariff) { all_ways.push(ways_to_own_trays(lot, small, tariff)) }
   }
 
@@ -233,7 +231,6 @@ fn all_that_could_pay(small: [Lot], tariff: Tariff) -> List<Lot> {
 
   targets = small.filter(lot => could_pay(lot, tariff)).map(lot => at_code_minimum(lot, tariff))
   proof emptying(small, tariff, targets)
-  proof region_cost.gain_is_at_least(small, tariff, targets)
   targets
 }
 

@@ -2,7 +2,6 @@
 import ./grouping { Destination }
 import ./mailing { Code, Lot, Mailing, are_above }
 import ./near_misses
-import ./region_cost
 import ./tariff { Level, Rate, Tariff, Usd }
 import ./top_up { TopUp, adds_to }
 import ./trays { Batch, Inches, Sizes, Tray }
@@ -154,7 +153,6 @@ pub proof fn no_saving_is_overlooked(plan: Plan, region: Int, after: Mailing) {
   targets = after.lots.filter(lot => lot.code / 100 == region)
   prove every i in 0..lots.size { mailing.raised(lots[i], targets) == after.lots[i] }
   prove top_up.topped_up(lots, targets) == after.lots
-  prove region_cost.saving(lots, plan.sheet.tariff, targets) <= 0
 }
 
 pub fn Plan.tray_count(self) -> Int {
@@ -175,7 +173,6 @@ pub fn Plan.tray(self, number: Int) -> Tray {
   at = @last_numbers.partition_point(last => last < number)
   prove at < @batches.size and number <= @last_numbers[at]
   prove if at > 0 { @last_numbers[at - 1] < number }
-  prove trays_in(@batches[..at]) < number <= trays_in(@batches[..at + 1])
   @batches[at].tray
 }
 

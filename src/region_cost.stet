@@ -63,9 +63,6 @@ pub proof fn saving_is_gain(lots: [Lot], tariff: Tariff, region: Int, targets: [
   left = leftover_after(small, tariff, targets)
   prove leftover(lots, tariff, region) == pieces(small)
   prove leftover(after, tariff, region) == left
-  prove every other: Int {
-    other == region or leftover(after, tariff, other) == leftover(lots, tariff, other)
-  }
 
   prove saving(lots, tariff, targets) == lots.sum(lot => saving_on(lot, lots, tariff, targets))
   prove every lot in lots {
@@ -90,8 +87,6 @@ pub proof fn saving_is_gain(lots: [Lot], tariff: Tariff, region: Int, targets: [
     saving_on(lot, lots, tariff, targets) == saving_at(lot, tariff, targets, from, to)
   }
 
-  prove small.sum(lot => saving_on(lot, lots, tariff, targets))
-    == small.sum(lot => saving_at(lot, tariff, targets, from, to))
   savings_add_up(small, tariff, targets, from, to)
 }
 
@@ -175,7 +170,6 @@ pub proof fn only_openings_pay(small: [Lot], tariff: Tariff, targets: [Lot]) {
     // Its leaving would break the region, and neither refilling nor emptying that would pay.
     prove not own_trays_pay(tempted, small, tariff)
     prove if own > 0 { own * tariff.code_rate.units >= least_for_code(tariff) }
-    prove if own == 0 { left * to >= pieces(small) * from }
   } else {
     // No code gains by leaving, so only a lower rate for the rest could pay, and filling doesn't.
     prove cheapest_each(small, tariff, from) == pieces(small) * from by {
@@ -186,8 +180,6 @@ pub proof fn only_openings_pay(small: [Lot], tariff: Tariff, targets: [Lot]) {
         lot => min(least_for_code(tariff), lot.count * from),
       )
     }
-
-    prove if to >= from { left * to >= left * from }
   }
 }
 
@@ -198,13 +190,8 @@ pub proof fn costs_at_least(small: [Lot], tariff: Tariff, targets: [Lot], rate: 
       + leftover_after(small, tariff, targets) * rate
     >= cheapest_each(small, tariff, rate)
 
-  if small.last() is some(lot) {
+  if small.size > 0 {
     costs_at_least(small[..small.size - 1], tariff, targets, rate)
-    count = raised(lot, targets).count
-    prove count * rate >= lot.count * rate
-    prove if count >= tariff.code_minimum {
-      count * tariff.code_rate.units >= least_for_code(tariff)
-    }
   }
 }
 
@@ -221,12 +208,4 @@ proof fn leftover_has_a_limit(small: [Lot], tariff: Tariff, targets: [Lot]) {
   if small.size > 0 {
     leftover_has_a_limit(small[..small.size - 1], tariff, targets)
   }
-}
-
-// At worst, what's left goes mixed.
-pub proof fn gain_is_at_least(small: [Lot], tariff: Tariff, targets: [Lot]) {
-  claim gain(small, tariff, targets)
-    >= pieces(small) * leftover_rate(pieces(small), tariff)
-      - own_after(small, tariff, targets) * tariff.code_rate.units
-      - leftover_after(small, tariff, targets) * tariff.mixed_rate.units
 }

@@ -176,7 +176,6 @@ pub fn TopUp.effect(self, mailing: Mailing, tariff: Tariff) -> Effect {
     other == @region or leftover(whole, tariff, other) == leftover(mailing.lots, tariff, other)
   }
 
-  prove mailing.lots == mailing.lots[..start] + before + mailing.lots[end..]
   prove mailing.lots[..start].sum(lot => stranded(mailing.lots, tariff, @targets, lot)) == 0
   prove mailing.lots[end..].sum(lot => stranded(mailing.lots, tariff, @targets, lot)) == 0
   prove mailing.lots[..start].sum(lot => staying(self, tariff, lot)) == 0
@@ -210,10 +209,6 @@ proof fn leftover_is_local(lots: [Lot], tariff: Tariff, region: Int, start: Int,
   require every i in 0..lots.size { (start <= i < end) == (lots[i].code / 100 == region) }
 
   claim leftover(lots, tariff, region) == leftover(lots[start..end], tariff, region)
-
-  prove lots == lots[..start] + lots[start..end] + lots[end..]
-  prove leftover(lots[..start], tariff, region) == 0
-  prove leftover(lots[end..], tariff, region) == 0
 }
 
 proof fn only_the_region_changes(
@@ -258,7 +253,7 @@ proof fn postage_adds_up(a: [Lot], b: [Lot], tariff: Tariff) {
 
   // Neither adds to the leftover of any of the other's regions, so no rate changes.
   prove every x in a { leftover(b, tariff, x.code / 100) == 0 }
-  prove every y in b { leftover(a, tariff, y.code / 100) == 0 }
+  prove every y in b { leftover(a, tariff, y.code / 100) == 0 }  // The same, the other way around.
   prove every x in a { earned_rate(a + b, tariff, x) == earned_rate(a, tariff, x) }
   prove every y in b { earned_rate(a + b, tariff, y) == earned_rate(b, tariff, y) }
 }

@@ -31,13 +31,6 @@ proof fn one_more_target(lots: [Lot], at: Int, targets: [Lot], target: Lot) {
 
   claim lots.sum(lot => raised(lot, targets + [target]).count)
     == lots.sum(lot => raised(lot, targets).count) + target.count - lots[at].count
-
-  sum_differs_at(
-    lots,
-    at,
-    lot => raised(lot, targets + [target]).count,
-    lot => raised(lot, targets).count,
-  )
 }
 
 proof fn filling_gains(small: [Lot], tariff: Tariff, targets: [Lot]) {
@@ -46,7 +39,6 @@ proof fn filling_gains(small: [Lot], tariff: Tariff, targets: [Lot]) {
   claim if fill_pays(small, tariff) { gain(small, tariff, targets) > 0 }
 
   prove region_cost.own_after(small, tariff, targets) == 0
-  prove region_cost.leftover_after(small, tariff, targets) == tariff.region_minimum
 }
 
 // The lot is the only one with its code, so leaving out the code leaves out just its term.
@@ -54,10 +46,6 @@ proof fn without_code(lot: Lot, small: [Lot], term: fn(Lot) -> Int) {
   require is_in_order(small), small.has(lot)
 
   claim small.filter(each => each.code != lot.code).sum(term) == small.sum(term) - term(lot)
-
-  if small.find_where(each => each == lot) is some(at) {
-    sum_differs_at(small, at, term, each => if each.code != lot.code { term(each) } else { 0 })
-  }
 }
 
 proof fn leaving_alone(lot: Lot, small: [Lot], tariff: Tariff) {
@@ -67,7 +55,6 @@ proof fn leaving_alone(lot: Lot, small: [Lot], tariff: Tariff) {
   claim region_cost.own_after(small, tariff, [target]) == tariff.code_minimum
   claim region_cost.leftover_after(small, tariff, [target]) == pieces(small) - lot.count
 
-  leaving(lot, small, tariff, [], [target])
   without_code(lot, small, each => each.count)
 }
 
@@ -144,12 +131,8 @@ proof fn runs_are_regions(lots: [Lot]) {
   if lots.size > 0 {
     (first, rest) = (lots[..runs[0].size], lots[runs[0].size..])
     runs_are_regions(rest)
-    region = lots[0].code / 100
     prove runs == [first] + rest.chunks_by(lot => region_of(lot.code))
     prove lots == first + rest
-    prove every lot in first { lot.code / 100 == region }
-    prove if rest.size > 0 { rest[0].code / 100 > region }
-    prove every lot in rest { lot.code / 100 > region }
     prove is_a_region(first, lots) by {
       filter_all(first, lot => lot.code / 100 == first[0].code / 100)
       filter_none(rest, lot => lot.code / 100 == first[0].code / 100)
@@ -157,7 +140,6 @@ proof fn runs_are_regions(lots: [Lot]) {
 
     prove every run in rest.chunks_by(lot => region_of(lot.code)) { is_a_region(run, lots) } by {
       prove rest.has(run[0])
-      filter_none(first, lot => lot.code / 100 == run[0].code / 100)
     }
   }
 }
@@ -214,9 +196,6 @@ proof fn search_is_complete(misses: [TopUp], lots: [Lot], tariff: Tariff) {
     if not has_opening(small_in(lots, tariff, region), tariff) {
       region_cost.only_openings_pay(small_in(lots, tariff, region), tariff, targets)
     }
-
-    prove small_in(lots, tariff, region).size > 0
-    prove lots.has(small_in(lots, tariff, region)[0])
   }
 
   prove every lot in lots {
@@ -251,10 +230,7 @@ pub proof fn saving_alone(lot: Lot, lots: [Lot], tariff: Tariff) {
   if lot.count < tariff.code_minimum {
     region_cost.saving_is_gain(lots, tariff, lot.code / 100, [target])
     leaving_alone(lot, small, tariff)
-    prove saving(lots, tariff, [target]) == gain(small, tariff, [target])
     prove pieces(small) >= lot.count
     region_cost.costs_at_least(small, tariff, [target], tariff.mixed_rate.units)
-  } else {
-    prove top_up.topped_up(lots, [target]) == lots
   }
 }
