@@ -11,7 +11,10 @@
 3. A piece gets a discount only if its group meets my minimum, and then it always gets it.
 4. A saving that I'm shown is exactly what the whole mailing's postage drops by, after paying for the extra pieces and for what the wider group loses.
 5. The labels are numbered from 1 with no gaps, one for each tray.
-6. What I've typed isn't lost or overwritten without my being told.
+6. What I've typed isn't lost or overwritten without my being told. After each key, the saved file holds the sheet on the screen, or the screen says NOT SAVED.
+7. The pieces that I'm told to add are the ones that were priced, and the ones that + adds.
+8. A region where some additions to its listed codes would pay has a near miss listed.
+9. Each row and each label shows the group and the rate that its pieces have earned, and what I'm told would happen to the wider group is what does.
 
 ## Other rules
 - A postal code is any five digits. It isn't checked against the codes that exist.

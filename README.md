@@ -36,20 +36,41 @@ Name a file that doesn't exist to start a new sheet. It asks for the rates, mini
 
 ## What's proved
 
-For every sheet, of the figures that the screen and the labels are drawn from (src/plan.stet):
+For every sheet, of the figures that the screen and the labels are drawn from:
 
+**Trays and labels** (src/plan.stet)
 - Each code has exactly as many pieces in the trays as on the sheet.
 - No tray is empty or filled past its depth, and a tray holds only codes of its own group.
-- A group gets a discount only if it has the clerk's minimum. Each piece is in the narrowest group that does, and the total postage is each piece at its group's rate. That's never more than sending it all mixed.
-- Each near miss saves something, and exactly what regrouping the whole mailing with its extra pieces would. That counts their own postage, and any discount that the wider group loses. The program regroups just the region, and the proof shows that the rest of the mailing can't change the answer.
 - The trays are numbered from 1, with one number for each.
+- A label's group and rate are those that every code in its tray has earned. Its piece total is what the tray holds, and its depth is that many pieces thick.
+
+**Postage** (src/grouping.stet, src/plan.stet)
+- A group gets a discount only if it has the clerk's minimum. Each piece is in the narrowest group that does, and the total postage is each piece at its group's rate. That's never more than sending it all mixed.
+- A code's row has the group and the rate that it has earned, and its postage is its count at that rate. The rows add up to the total.
+
+**Near misses** (src/top_up.stet, src/near_misses.stet, src/advice.stet, src/app.stet)
+- Each near miss saves something. Adding just the pieces that it lists, and regrouping the whole mailing, lowers the total by exactly that much. That counts their own postage, and any discount that the wider group loses. The program regroups just the region, and the proof shows that the rest of the mailing can't change the answer.
+- Taking a near miss adds those pieces, and changes nothing else on the sheet.
+- If any additions to a region's listed codes would lower the total, however many codes they take, then that region has a near miss. That isn't always the largest saving there is, so another may appear once it's taken.
+- The near misses are ranked by saving. A code's row gets the best of those that add to it, and has one whenever bringing just that code up to the 5-digit minimum would pay.
+- A row gets "breaks" only if its region has its minimum, would be left with some pieces but too few, and the total wouldn't fall.
+- The groups that "would form" are just those that are short now and wouldn't be. The pieces that "drop" are just those that would go from a discount to mixed. A region is "kept" just when it has its minimum before and after, and wouldn't without the pieces that are added to it.
+
+**Counts** (src/mailing.stet)
+- No code is listed twice, and setting or removing one leaves the others alone.
+
+The proofs stop at these figures. They don't cover turning them into text, which key calls what, or the files. Nor do they rule out a panic.
 
 ## What's only tested
 
-- Finding the near misses. On generated sheets, no addition to one code beats the best near miss in its region. Not every combination of codes is searched.
+- The text of the three tables, the subtotals, the explanations and the labels. On generated sheets with small counts, it's compared with a model that sorts and packs the pieces one at a time (src/model.tests). Large figures and long explanations have only fixed examples.
+- That `+` takes the near miss which the selected row shows, on the same sheets.
+- That no addition to one code beats the best near miss in its region, and that "breaks" is shown whenever it applies.
 - That a group's trays are all full but the last, and the order of the trays.
-- Reading what's typed, editing and undoing, the subtotals, and all the text on the screen and on the labels.
+- Reading what's typed, editing and undoing. Generated keys are typed into the whole program. After each, the saved file has to hold what a model of the keys says (src/keys_model.tests), and the screen's totals and table of codes have to match that file. A new sheet's first dialog has only fixed examples.
 - Saving and loading, including disk faults, a kill, and two clerks with one file.
 - Sheets with all 100,000 codes. An edit took about 0.3 s when every code was a near miss, and 1.2 s on the slowest sheet that we could devise.
 
-The ranges of numbers are checked as they're typed or loaded.
+## What's checked at run time
+
+The ranges of numbers, the order of the rates, and that a piece fits in a tray are checked as they're typed or loaded.
