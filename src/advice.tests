@@ -151,3 +151,28 @@ test "a row says breaks, drop or keep just when that's what happens to its regio
 ) {
   check_each_row(close.sheet())
 }
+
+// Generated sheets seldom reach "keep", so these are all tried, and have to reach each wording.
+test "the words are right for every close call among three codes" {
+  var seen = Map<Text, Int>()
+  for choice in 0..20 {
+    (lowest, surplus) = (choice / 10, choice % 10)
+    for first in 0..=9 {
+      for second in first..=9 {
+        sheet = CloseCall {
+          counts: [first, 9, second],
+          surplus,
+          rate_steps: (lowest, 1 - lowest, 1),
+        }.sheet()
+
+        check_each_row(sheet)
+        (planned, lot) = (Plan.of(sheet), sheet.mailing.lots[1])
+        advice = for_code(planned, lot)
+        said = "{advice.note(lot)} {advice.explanation(planned).text()}"
+        for word in said.words() { seen.increment(word) }
+      }
+    }
+  }
+
+  for word in ["saves", "of", "breaks", "drop", "keep"] { expect seen.has(word) }
+}

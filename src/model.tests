@@ -74,7 +74,7 @@ pub type FewCounts = List<Digit> where 1 <= it.size <= 5
 
 // One region, whose minimum is just under what it has, and none of whose codes has its own trays.
 // A code that leaves will often break it, which is rare in a Sample.
-pub data CloseCall { counts: FewCounts, surplus: Quarter, rate_steps: (Digit, Digit, Digit) }
+pub data CloseCall { counts: FewCounts, surplus: Digit, rate_steps: (Digit, Digit, Digit) }
 
 pub fn CloseCall.sheet(self) -> Sheet {
   (lowest, to_region, to_mixed) = @rate_steps
