@@ -72,3 +72,29 @@ test "the labels don't take the sheet's place, even if its file has gone" with s
     expect process.wait_for_exit(1s) == 0
   })
 }
+
+test "the clerk is told if the sheet's file is replaced after the last edit" with scenarios {
+  with_sheet(() => {
+    process = open_sheet()
+    process.type_text("777\r")
+    expect becomes_true(1s, () => is_saved(777))
+    scenarios.write_file("sheet.json", sheet_file.encode(sheet_of([(43215, 5)])))
+    process.type_text("l")
+    expect becomes_true(1s, () => shows(process, "NOT SAVED"))
+    process.type_text("nq")
+    expect process.wait_for_exit(1s) == 1 and is_saved(5)
+    expect process.terminal_output().contains(`"pieces": 777`)
+  })
+}
+
+test "a sheet whose file has gone is saved again, however the run ends" with scenarios {
+  ending = each("q", "\x03", "a hangup")
+  with_sheet(() => {
+    process = open_sheet()
+    process.type_text("777\r")
+    expect becomes_true(1s, () => is_saved(777))
+    scenarios.remove_file("sheet.json")
+    if ending == "a hangup" { process.signal(:hup) } else { process.type_text(ending) }
+    expect process.wait_for_exit(1s) is not none and is_saved(777)
+  })
+}
