@@ -1,5 +1,6 @@
 // Types into the real main one key at a time. After each key, the saved file has to hold what the
-// model says was typed, and the screen has to show that file.
+// model says was typed, and the screen has to show that file. If another program has written the
+// file, it has to be left alone, and the screen has to say so.
 import json { Json }
 import extra/term_ui as ui
 import extra/tui
@@ -60,7 +61,14 @@ fn code_rows(lines: [Text]) -> List<Text> {
   )
 }
 
-type Run { process: HostProcess, pane: tui.Pane, bytes_seen: Int = 0, desk: Desk }
+type Run {
+  process: HostProcess,
+  pane: tui.Pane,
+  bytes_seen: Int = 0,
+  desk: Desk,
+  // What another program has left in the file.
+  foreign_text: Text? = none,
+}
 
 fn Run.check(edit self) {
   wait(200ms)  // A lone Esc counts only after a pause.
@@ -68,10 +76,15 @@ fn Run.check(edit self) {
   _ = @pane.push(output.bytes[@bytes_seen..])
   @bytes_seen = output.size
   saved = read_file("sheet.json") else panic("the sheet is gone")
+  screen = @pane.frame(0).text()
+  expect screen.contains("NOT SAVED") == (@foreign_text is not none)
+  if @foreign_text is some(foreign) {
+    expect saved == foreign
+    return
+  }
+
   paper = @desk.paper
   expect paper_in(saved) == paper
-
-  screen = @pane.frame(0).text()
   expect (screen.contains("Esc closes") or screen.contains("Tray labels")) == @desk.has_dialog()
   (shown, from_file) = (lines_of(screen), reopened(saved))
   expect shown[..summary_rows] == from_file[..summary_rows]
@@ -97,18 +110,57 @@ fn Run.press(edit self, key: Key) {
   @check()
 }
 
-// Runs a whole session, and passes `at_end` what's on the sheet after the last key.
-fn play(steps: [Step], at_end: fn(Paper)) {
+// What another program can do to the sheet's file.
+type Meddling = remove | cut_short | replace
+
+fn Run.meddle(edit self, meddling: Meddling) {
+  other_sheet = sheet_file.encode(sheet_of([(45701, 9)]))
+  was_unsaved = @foreign_text is not none
+  @foreign_text = match meddling {
+    :remove => none
+    :cut_short => "{other_sheet[..40]}"
+    :replace => other_sheet
+  }
+
+  if @foreign_text is some(text) {
+    scenarios.write_file("sheet.json", text)
+  } else {
+    scenarios.remove_file("sheet.json")
+    if was_unsaved { wait(2s) }  // A save that has failed is tried again this often.
+  }
+}
+
+// The clerk's work has to end up in the file, or else printed.
+fn Run.quit(self) {
+  @process.type_text("q")
+  exit_code = @process.wait_for_exit(1s)
+  saved = read_file("sheet.json") else panic("the sheet is gone")
+  if @foreign_text is some(foreign) {
+    printed = @process.terminal_output()[@bytes_seen..]
+    from = printed.find('{') else panic("the sheet wasn't printed")
+    to = printed.find_last('}') else panic("the sheet was cut short")
+    expect exit_code == 1 and saved == foreign and paper_in(printed[from..=to]) == @desk.paper
+  } else {
+    expect exit_code == 0 and @process.stderr() == "" and paper_in(saved) == @desk.paper
+  }
+}
+
+fn with_run(scene: fn(edit Run)) {
   text = sheet_file.encode(sheet_of([(43215, 148), (43220, 75), (43221, 74), (44101, 149)]))
   scenarios.run(main.main, autostart: false, files: [("sheet.json", text.bytes)], () => {
     process = start_command("sheet.json", has_terminal: true)
     process.resize(columns, rows)
     var run = Run { process, pane: tui.Pane.new(columns, rows, 0), desk: Desk.new(paper_in(text)) }
     run.check()
+    scene(edit run)
+  })
+}
+
+// Runs a whole session, and passes `at_end` what's on the sheet after the last key.
+fn play(steps: [Step], at_end: fn(Paper)) {
+  with_run((edit run) => {
     for key in steps.flat_map(step => step.keys()) + [:escape] { run.press(key) }
-    process.type_text("q")
-    expect process.wait_for_exit(1s) == 0 and process.stderr() == ""
-    expect paper_in(read_file("sheet.json") else "") == run.desk.paper
+    run.quit()
     at_end(run.desk.paper)
   })
 }
@@ -200,5 +252,23 @@ test "Left stops at the first tab, and + in a dialog is only text" with scenario
   play([left, :add(0, 1), enter, :top_up, :count(0)], paper => {
     expect paper.counts
       == Map.of_pairs([(43215, 148), (43216, 0), (43220, 75), (43221, 74), (44101, 149)])
+  })
+}
+
+type Turns = List<(Meddling?, Step)> where it.size <= 8
+
+test "whatever other programs do to the file, the sheet is in it or the clerk is told" (
+  turns: Turns,
+  last: Meddling?,
+) with scenarios {
+  with_run((edit run) => {
+    for (before, step) in turns {
+      if before is some(meddling) { run.meddle(meddling) }
+      for key in step.keys() { run.press(key) }
+    }
+
+    run.press(:escape)
+    if last is some(meddling) { run.meddle(meddling) }
+    run.quit()
   })
 }
