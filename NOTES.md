@@ -29,7 +29,8 @@
 - If a top-up would form more than five groups, they're counted and not named. A list of additions that needs more than six lines ends in an ellipsis, and what it would do is still shown.
 - Each near miss is priced by itself, so two in one region may not add up.
 - The 5-digit trays come first, then the 3-digit ones, then the mixed. Within each, pieces go in order of code, and a code may run over into the next tray.
-- The labels file is written only when the clerk confirms, and doesn't follow later edits. It can't be the sheet's own file. If that file has gone missing, the sheet is saved again first.
+- The labels file is written only when the clerk confirms, and doesn't follow later edits. It can't be the sheet's own file.
 - Undo reaches back to the start of the run.
 - A sheet file that can't be read is left alone, and the program exits with 1.
-- A sheet file that another program has changed is never saved over. After that or any other failed save, the screen says NOT SAVED and the save is tried every 2 s. If it's still unsaved at the end, the sheet is printed, and the program exits with 1.
+- The sheet's file is checked at each key, every 2 s and at the end. If it has gone missing, the sheet is saved again.
+- A sheet file that another program has changed is never saved over, and isn't loaded again. After such a change, even with no edits here, or after any failed save, the screen says NOT SAVED and the save is tried every 2 s. If it's still unsaved at the end, the sheet is printed, and the program exits with 1.

@@ -26,7 +26,8 @@ Options is cli.Cli { sheet as "SHEET", labels as "--labels FILE" }
 // How long the program has to finish after a signal such as SIGTERM.
 const time_to_stop = 5s
 
-const save_retry_interval = 2s
+// How often the file is checked while no key is pressed, and a failed save is tried again.
+const check_interval = 2s
 
 type State {
   app: App,
@@ -36,8 +37,10 @@ type State {
   save_problem: Text? = none,
 }
 
-fn State.save(edit self, path: Path) {
+// Afterward the file holds the sheet, or `save_problem` says why it doesn't.
+fn State.ensure_saved(edit self, path: Path) {
   current = @app.plan else return
+  if not @has_new_edits() and @save_problem is none and @file.is_intact(path) { return }
   @attempted_revision = @app.revision
   @save_problem = none
   @file.save(path, current.sheet) catch problem { @save_problem = problem.message }
@@ -47,8 +50,14 @@ fn State.has_new_edits(self) -> Bool { @attempted_revision != @app.revision }
 
 // The clerk can go on working after a save fails. The warning stays until one succeeds.
 fn autosave(edit state: State, path: Path) {
-  is_retry_due = state.save_problem is not none and ui.every("retry", save_retry_interval)
-  if state.has_new_edits() or is_retry_due { state.save(path) }
+  // Any key may come after another program has changed the file. A save that has failed waits for
+  // the timer, since trying one is too slow to do on every key.
+  ui.intercept_keys(_ => {
+    if state.save_problem is none { state.ensure_saved(path) }
+    false
+  })
+
+  if ui.every("check", check_interval) or state.has_new_edits() { state.ensure_saved(path) }
   if state.save_problem is some(problem) {
     ui.label("NOT SAVED: {problem}", style: Style { color: :red, bold: true, reverse: true })
   }
@@ -69,10 +78,8 @@ fn write_labels(plan: Plan, sheet_path: Path, labels_path: Path) -> Notice {
 }
 
 fn State.make_labels(edit self, sheet_path: Path, labels_path: Path) {
-  // Two names can be told to be one file only if that file exists. If the disk can't say whether it
-  // does, write_labels reports that.
-  is_missing = (not io.exists(sheet_path)) catch _ { false }
-  if is_missing { @save(sheet_path) }
+  // Two names can be told to be one file only if that file exists.
+  @ensure_saved(sheet_path)
   if @app.plan is some(current) { @app.notice = write_labels(current, sheet_path, labels_path) }
   @app.labels = :idle
 }
@@ -109,7 +116,7 @@ fn main() -> u8 {
   }
 
   // However it ended, the clerk's work is either saved or handed back.
-  if state.has_new_edits() or state.save_problem is not none { state.save(path) }
+  state.ensure_saved(path)
   problem = state.save_problem else return exit_code
   if state.app.plan is some(unsaved) { Console.print(sheet_file.encode(unsaved.sheet).trim_end()) }
   io.report(

@@ -98,3 +98,26 @@ test "a sheet whose file has gone is saved again, however the run ends" with sce
     expect process.wait_for_exit(1s) is not none and is_saved(777)
   })
 }
+
+test "a clerk who's only looking is told of another's edit, without pressing a key" with scenarios {
+  with_sheet(() => {
+    (looking, editing) = (open_sheet(), open_sheet())
+    editing.type_text("777\rq")
+    expect editing.wait_for_exit(1s) == 0
+    expect becomes_true(3s, () => shows(looking, "another program has changed the file"))
+    looking.type_text("q")
+    expect looking.wait_for_exit(1s) == 1 and is_saved(777)
+  })
+}
+
+test "a sheet that's only looked at isn't rewritten" with scenarios {
+  by_hand = sheet_file.encode(sheet_of([(43215, 148)])).replace("\n", "\r\n")
+  with_sheet(() => {
+    scenarios.write_file("sheet.json", by_hand)
+    process = open_sheet()
+    process.type_text("ly")
+    scenarios.wait(5s)
+    process.type_text("q")
+    expect process.wait_for_exit(1s) == 0 and read_file("sheet.json") == by_hand
+  })
+}

@@ -62,6 +62,12 @@ pub fn open(path: Path) -> (SheetFile, Sheet?) {
   (SheetFile { own_digests: [sha256.sha256(bytes)] }, decode(bytes))
 }
 
+// Returns false if the file has gone, has been changed by another program or can't be read.
+pub fn SheetFile.is_intact(self, path: Path) -> Bool {
+  bytes = io.read(path) catch _ { return false }
+  @own_digests.has(sha256.sha256(bytes))
+}
+
 pub fn SheetFile.save(edit self, path: Path, sheet: Sheet) {
   bytes = encode(sheet).into_bytes()
   digest = sha256.sha256(bytes)
