@@ -10,8 +10,8 @@ fn with_sheet(scene: fn()) {
   scenarios.run(main.main, autostart: false, files: [("sheet.json", text.bytes)], scene)
 }
 
-fn shows(process: HostProcess, text: Str) -> Bool {
-  var pane = tui.Pane.new(80, 24, 0)
+fn shows(process: HostProcess, text: Str, columns: Size = 80, rows: Size = 24) -> Bool {
+  var pane = tui.Pane.new(columns, rows, 0)
   _ = pane.push(process.terminal_output().bytes)
   pane.frame(0).text().contains(text)
 }
@@ -119,5 +119,15 @@ test "a sheet that's only looked at isn't rewritten" with scenarios {
     scenarios.wait(5s)
     process.type_text("q")
     expect process.wait_for_exit(1s) == 0 and read_file("sheet.json") == by_hand
+  })
+}
+
+test "NOT SAVED is shown in a window of ten rows" with scenarios {
+  with_sheet(() => {
+    process = open_sheet()
+    process.resize(80, 10)
+    set_disk_fault(:full)
+    process.type_text("+")
+    expect becomes_true(1s, () => shows(process, "NOT SAVED", rows: 10))
   })
 }
