@@ -272,3 +272,25 @@ test "whatever other programs do to the file, the sheet is in it or the clerk is
     run.quit()
   })
 }
+
+type FewSteps = List<Step> where it.size <= 4
+
+// Ten columns have room for just the two words and an ellipsis.
+type Width = Int where 10 <= it <= 100
+type Height = Int where 1 <= it <= 24
+
+test "NOT SAVED is in sight in a window of any size, whatever else is open" (
+  steps: FewSteps,
+  width: Width,
+  height: Height,
+) with scenarios {
+  with_run((edit run) => {
+    run.meddle(:replace)
+    run.process.resize(width, height)
+    run.pane = tui.Pane.new(width, height, 0)
+    for key in [Key.end] + steps.flat_map(step => step.keys()) {
+      run.process.type_text(key.sequence())
+      run.check()
+    }
+  })
+}
