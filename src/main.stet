@@ -58,9 +58,15 @@ fn autosave(edit state: State, path: Path) {
   })
 
   if ui.every("check", check_interval) or state.has_new_edits() { state.ensure_saved(path) }
-  if state.save_problem is some(problem) {
+  if state.save_problem is some(problem) { warn_unsaved(problem) }
+}
+
+// The warning floats, so that a short window can't cut it off and a dialog can't cover it.
+fn warn_unsaved(problem: Str) {
+  ui.label("")  // This keeps a row free for it, where there's room.
+  ui.overlay(:bottom_left, width: :fill, () => {
     ui.label("NOT SAVED: {problem}", style: Style { color: :red, bold: true, reverse: true })
-  }
+  })
 }
 
 fn write_labels(plan: Plan, sheet_path: Path, labels_path: Path) -> Notice {
