@@ -9,8 +9,8 @@ const clear_field = "\x15"
 const escape = "\x1b"
 
 // Types each group of keys in turn, and returns the text on the screen.
-fn type_into(edit app: App, groups: [Str]) -> Text {
-  var session = ui.Session.new((80, 24)), screen = ""
+fn type_into(edit app: App, groups: [Str], rows: Size = 24) -> Text {
+  var session = ui.Session.new((80, rows)), screen = ""
   for keys in groups {
     session.send_keys(keys)
     screen = session
@@ -228,17 +228,27 @@ test "a large mailing's totals aren't cut short in 80 columns" {
   expect screen.contains("Depth 21 in, thickness 0.0125 in, 1,680 to a tray")
 }
 
-test "a near miss with many codes still shows what its region loses, and the new total" {
-  codes = each(24, 99)
+// Bringing all of these codes up to the minimum pays, and drops the 5 pieces of one more to mixed.
+fn app_with_long_near_miss(codes: Int) -> App {
   base = sheet_of(List.filled_by(codes, at => (43200 + at, 138)) + [(43299, 5)])
-  var app = App.new(plan.Sheet {
+  App.new(plan.Sheet {
     ..base,
     tariff: Tariff { ..model.letters, region_minimum: codes * 138 - 10 },
   })
+}
 
+test "a near miss with many codes still shows what its region loses, and the new total" {
+  codes = each(24, 99)
+  var app = app_with_long_near_miss(codes)
   screen = model.squeezed(type_into(edit app, [each("", right)]))
   expect screen.contains("+12 to 43223")
   expect screen.contains("drop 5 pieces from 432xx to mixed. The whole mailing would cost")
   expect screen.contains("would form {codes} groups")
     and screen.contains("less. Press + to add them.")
+}
+
+test "in 20 rows, a long list of additions leaves room for the table and the saving" {
+  var app = app_with_long_near_miss(60)
+  screen = type_into(edit app, [""], rows: 20)
+  expect has_line(screen, "43200 138") and screen.contains("less. Press + to add them.")
 }
