@@ -252,3 +252,21 @@ test "in 20 rows, a long list of additions leaves room for the table and the sav
   screen = type_into(edit app, [""], rows: 20)
   expect has_line(screen, "43200 138") and screen.contains("less. Press + to add them.")
 }
+
+test "however much there is to say of a row, the row and the result stay in sight" {
+  // At six to a line, these give a list of each height, and one that's too long to show.
+  (codes, rows) = (each(2, 8, 14, 20, 26, 32, 99), each(18..=25))
+  var app = app_with_long_near_miss(codes)
+  on_codes = type_into(edit app, [""], rows)
+  on_near_misses = type_into(edit app, [right], rows)
+  expect has_line(on_codes, "43200 138")
+  expect on_near_misses.lines().any(line => line.trim().starts_with("$") and line.contains("+12"))
+  for screen in [on_codes, on_near_misses] {
+    expect model.squeezed(screen).contains("less. Press + to add them.")
+      and screen.contains("q quit")
+  }
+
+  var one_tray = app_with(List.filled_by(codes, at => (43200 + at, 1)))
+  on_trays = type_into(edit one_tray, [right, right], rows)
+  expect has_line(on_trays, "1 Mixed {codes}") and has_line(on_trays, "Tray 1 holds 43200: 1,")
+}
