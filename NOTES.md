@@ -26,7 +26,8 @@
 - A near miss is any top-up that the search finds to lower the total, however many pieces it takes. Breaking even doesn't count.
 - A top-up adds only to codes that are on the sheet. To fill a region it starts with the smallest, and keeps each below the 5-digit minimum.
 - If a code's leaving would break its region, the best of three is offered: losing the region's discount, filling the region again, or topping up its other codes as well.
-- If a top-up would form more than five groups, they're counted and not named. A list of additions that needs more than six lines ends in an ellipsis, and what it would do is still shown.
+- If a top-up would form more than five groups, they're counted and not named. A list of additions that needs more than six lines, or fewer in a short window, ends in an ellipsis, and what it would do is still shown.
+- The screen needs 80 columns and 18 rows. In a smaller window, what doesn't fit ends in an ellipsis, and NOT SAVED is still shown.
 - Each near miss is priced by itself, so two in one region may not add up.
 - The 5-digit trays come first, then the 3-digit ones, then the mixed. Within each, pieces go in order of code, and a code may run over into the next tray.
 - The labels file is written only when the clerk confirms, and doesn't follow later edits. It can't be the sheet's own file.

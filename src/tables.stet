@@ -1,4 +1,5 @@
-// The tables, and the keys that act on their rows.
+// The tables, and the keys that act on their rows. Each table shares `height` lines with the text
+// about its selected row.
 import extra/term_ui as ui
 import extra/tui { Color, Style }
 import ./advice { Advice, Explanation }
@@ -33,7 +34,7 @@ const tray_columns = [
   ui.TableColumn { title: "Codes" },
 ]
 
-pub fn codes(edit app: App, plan: Plan) {
+pub fn codes(edit app: App, plan: Plan, height: Size) {
   lots = plan.sheet.mailing.lots
   app.selected_code = ui.table_list(
     "codes",
@@ -45,7 +46,7 @@ pub fn codes(edit app: App, plan: Plan) {
 
   selected = lots.get(app.selected_code)
   if selected is some(lot) {
-    explain(advice.for_code(plan, lot).explanation(plan))
+    explain(advice.for_code(plan, lot).explanation(plan), height)
   } else {
     detail("Press a to add the first postal code.")
   }
@@ -84,7 +85,7 @@ table note_color(given: Advice) -> Color {
   else             => :usual
 }
 
-pub fn near_misses(edit app: App, plan: Plan) {
+pub fn near_misses(edit app: App, plan: Plan, height: Size) {
   misses = plan.near_misses
   app.selected_miss = ui.table_list(
     "near misses",
@@ -103,7 +104,7 @@ pub fn near_misses(edit app: App, plan: Plan) {
 
   miss = misses.get(app.selected_miss)
     else return detail("No group is close enough to a minimum for extra pieces to pay.")
-  explain(Advice.near_miss(miss).explanation(plan))
+  explain(Advice.near_miss(miss).explanation(plan), height)
   offer_top_up(edit app, miss)
 }
 
@@ -112,7 +113,7 @@ fn offer_top_up(edit app: App, miss: TopUp) {
   if ui.is_pressed(:char('+')) { app.add_pieces(miss) }
 }
 
-pub fn trays(edit app: App, plan: Plan) {
+pub fn trays(edit app: App, plan: Plan, height: Size) {
   count = plan.tray_count()
   app.selected_tray = ui.table_list(
     "trays",
@@ -123,7 +124,10 @@ pub fn trays(edit app: App, plan: Plan) {
   )
   if count == 0 { return detail("There are no pieces to put in trays.") }
   number = app.selected_tray + 1
-  detail("Tray {number.with_commas()} holds {labels.contents(plan.tray(number)).join(", ")}")
+  long_detail(
+    "Tray {number.with_commas()} holds {labels.contents(plan.tray(number)).join(", ")}",
+    height,
+  )
 }
 
 fn tray_cell(plan: Plan, number: Int, column: Size) {
@@ -148,17 +152,25 @@ const short_detail = 200
 // Says more about the selected row. Most texts get the same height, so that the table doesn't jump.
 fn detail(text: Str) {
   ui.separator()
-  ui.column(
-    height: if text.size <= short_detail { :fixed(3) } else { :at_most(8) },
-    () => ui.text(text),
-  )
+  ui.column(height: :fixed(3), () => ui.text(text))
+}
+
+// The separator, and the table's titles with three rows.
+const lines_for_table = 5
+
+fn long_detail(text: Str, height: Size) {
+  if text.size <= short_detail { return detail(text) }
+  ui.separator()
+  ui.column(height: :at_most((height - lines_for_table).clamp(3, 8)), () => ui.text(text))
 }
 
 // If there isn't room for it all, it's the list of additions that's cut short, and not the result.
-fn explain(explanation: Explanation) {
+fn explain(explanation: Explanation, height: Size) {
   whole = explanation.text()
   if whole.size <= short_detail { return detail(whole) }
   ui.separator()
-  ui.column(height: :at_most(6), () => ui.text(explanation.additions))
+  lines_for_result = 2
+  room = (height - lines_for_table - lines_for_result).clamp(1, 6)
+  ui.column(height: :at_most(room), () => ui.text(explanation.additions))
   ui.text(explanation.result)
 }

@@ -30,11 +30,11 @@ fn sheet_screen(edit app: App, plan: Plan) {
   summary.show(plan)
   ui.separator()
   tab_bar(edit app, plan)
-  match app.tab {
-    :codes => tables.codes(edit app, plan)
-    :near_misses => tables.near_misses(edit app, plan)
-    :trays => tables.trays(edit app, plan)
-  }
+  ui.with_size((_, rows) => match app.tab {
+    :codes => tables.codes(edit app, plan, rows)
+    :near_misses => tables.near_misses(edit app, plan, rows)
+    :trays => tables.trays(edit app, plan, rows)
+  })
 
   dialogs.notice_line(if app.form is none { app.notice } else { :nothing })
   if ui.is_pressed(:char('t'), help: "thickness") {
