@@ -4,6 +4,10 @@
 - **What is a region?** The spec names "wider regional groups" and gives no table of them. Here a region is the codes that share their first three digits, so there are three levels: 5-digit, 3-digit and mixed. The Postal Service's labeling lists, which join several prefixes, aren't used.
 - **Does a group's last, part-filled tray keep the discount?** Here it does, since the spec puts the minimum on the group and not on the tray.
 - **May a code that has its minimum stay in its region,** where that would keep the region's discount and cost less? Here it may not. Only groups that are too small fall into wider ones.
+- **Should the near misses lead to a region's lowest postage?** Here each is a true saving, but taking the top one can rule out a larger total. With the example's rates, minimums of 150 and 300, and counts of 138, 138 and 21, taking the top one each time ends at $121.992. Taking the other two ends at $120.693. The alternative is to list each region's best plan first.
+- **Does the clerk need all of a long list of additions?** Here the list stops at about 34 codes, and + adds them all, so the extra pieces for the rest have to be read off the table. The alternative is a list that scrolls, or a file.
+- **Should the clerk be warned of old labels?** Here labels that were written before an edit stay in their file, with the old counts and rates, and nothing says so.
+- **Where should a sheet go that can't be saved?** Here it's printed at the end, so it's lost if the clerk closes the window while it says NOT SAVED. The alternative is a second file, or a key to save under another name.
 
 ## Rules that must always hold
 1. Every piece lands in exactly one tray.

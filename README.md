@@ -10,7 +10,7 @@ A code that has the 5-digit minimum gets trays of its own. The smaller codes tha
     cp examples/ohio.json mailing.json    # its rates are only an example
     out/main mailing.json
 
-Name a file that doesn't exist to start a new sheet. It asks for the rates, minimums, tray depth and thickness first. Each change is saved in the file as you make it. Labels go to labels.txt, or to the file that you name with `--labels FILE`.
+Name a file that doesn't exist to start a new sheet. It asks for the rates, minimums, tray depth and thickness first. Each change is saved in the file as you make it, and the bottom line says NOT SAVED if that fails or another program changes the file. Labels go to labels.txt, or to the file that you name with `--labels FILE`.
 
     Code     Pieces Group           Rate  Postage Near miss
     43016        38 Mixed         $0.433  $16.454 +5 saves $1.735
@@ -36,7 +36,7 @@ Name a file that doesn't exist to start a new sheet. It asks for the rates, mini
 
 ## What's proved
 
-For every sheet, of the figures that the screen and the labels are drawn from:
+These hold for every sheet. They're about the figures that the screen and the labels are drawn from.
 
 **Trays and labels** (src/plan.stet)
 - Each code has exactly as many pieces in the trays as on the sheet.
@@ -51,7 +51,7 @@ For every sheet, of the figures that the screen and the labels are drawn from:
 **Near misses** (src/top_up.stet, src/near_misses.stet, src/advice.stet, src/app.stet)
 - Each near miss saves something. Adding just the pieces that it lists, and regrouping the whole mailing, lowers the total by exactly that much. That counts their own postage, and any discount that the wider group loses. The program regroups just the region, and the proof shows that the rest of the mailing can't change the answer.
 - Taking a near miss adds those pieces, and changes nothing else on the sheet.
-- If any additions to a region's listed codes would lower the total, however many codes they take, then that region has a near miss. That isn't always the largest saving there is, so another may appear once it's taken.
+- If any additions to a region's listed codes would lower the total, however many codes they take, then that region has a near miss. It isn't always the largest saving there is. Another may appear once it's taken, and taking it may rule out a better one.
 - The near misses are ranked by saving. A code's row gets the best of those that add to it, and has one whenever bringing just that code up to the 5-digit minimum would pay.
 - A row gets "breaks" only if its region has its minimum, would be left with some pieces but too few, and the total wouldn't fall.
 - The groups that "would form" are just those that are short now and wouldn't be. The pieces that "drop" are just those that would go from a discount to mixed. A region is "kept" just when it has its minimum before and after, and wouldn't without the pieces that are added to it.
@@ -63,12 +63,14 @@ The proofs stop at these figures. They don't cover turning them into text, which
 
 ## What's only tested
 
-- The text of the three tables, the subtotals, the explanations and the labels. On generated sheets with small counts, it's compared with a model that sorts and packs the pieces one at a time (src/model.tests). Large figures and long explanations have only fixed examples.
+- The total number of pieces, and the pieces, trays and postage at each level, at the top of the screen.
+- The text of the three tables, the explanations and the labels. On generated sheets with small counts, it's compared with a model that sorts and packs the pieces one at a time (src/model.tests). Large figures and long explanations have only fixed examples.
 - That `+` takes the near miss which the selected row shows, on the same sheets.
 - That no addition to one code beats the best near miss in its region, and that "breaks" is shown whenever it applies.
 - That a group's trays are all full but the last, and the order of the trays.
 - Reading what's typed, editing and undoing. Generated keys are typed into the whole program. After each, the saved file has to hold what a model of the keys says (src/keys_model.tests), and the screen's totals and table of codes have to match that file. A new sheet's first dialog has only fixed examples.
-- Saving and loading, including disk faults, a kill, and two clerks with one file.
+- Saving and loading, including disk faults, a kill, two clerks with one file, and a file that's removed, cut short or replaced while it's open.
+- That NOT SAVED can be seen in a small window, and the selected row and its saving in 80 columns by 18 rows.
 - Sheets with all 100,000 codes. An edit took about 0.3 s when every code was a near miss, and 1.2 s on the slowest sheet that we could devise.
 
 ## What's checked at run time
