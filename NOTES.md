@@ -1,11 +1,6 @@
 # Notes
 
 ## Open questions about the spec
-- **What is a region?** The spec names "wider regional groups" and gives no table of them. Here a region is the codes that share their first three digits, so there are three levels: 5-digit, 3-digit and mixed. The Postal Service's labeling lists, which join several prefixes, aren't used.
-- **Does a group's last, part-filled tray keep the discount?** Here it does, since the spec puts the minimum on the group and not on the tray.
-- **May a code that has its minimum stay in its region,** where that would keep the region's discount and cost less? Here it may not. Only groups that are too small fall into wider ones.
-- **Should the near misses lead to a region's lowest postage?** Here each is a true saving, but taking the top one can rule out a larger total. With the example's rates, minimums of 150 and 300, and counts of 138, 138 and 21, taking the top one each time ends at $121.992. Taking the other two ends at $120.693. The alternative is to list each region's best plan first.
-- **Does the clerk need all of a long list of additions?** Here the list stops at about 34 codes, and + adds them all, so the extra pieces for the rest have to be read off the table. The alternative is a list that scrolls, or a file.
 - **Should the clerk be warned of old labels?** Here labels that were written before an edit stay in their file, with the old counts and rates, and nothing says so.
 - **Where should a sheet go that can't be saved?** Here it's printed at the end, so it's lost if the clerk closes the window while it says NOT SAVED. The alternative is a second file, or a key to save under another name.
 
@@ -22,17 +17,21 @@
 
 ## Other rules
 - A postal code is any five digits. It isn't checked against the codes that exist.
+- A region is the codes that share their first three digits. The Postal Service's labeling lists, which join several prefixes, aren't used.
 - A count is 0 to 9,999,999, and a minimum 1 to 9,999,999. A rate is under $100, to a tenth of a cent. A depth or a thickness is in inches, above 0 and under 1,000, to four places. Anything else is refused, and never rounded.
 - Postage is shown to a tenth of a cent, and isn't rounded either.
 - The mixed group has no minimum.
+- A group's last, part-filled tray keeps its discount.
+- A code that has its minimum always leaves its region, even where staying would cost less.
 - A narrower group's rate may equal a wider one's, but can't be above it. A piece can't be thicker than the tray is deep.
 - Adding a code that's already listed is refused. A code with no pieces stays listed, and is in no tray.
 - A near miss is any top-up that the search finds to lower the total, however many pieces it takes. Breaking even doesn't count.
 - A top-up adds only to codes that are on the sheet. To fill a region it starts with the smallest, and keeps each below the 5-digit minimum.
 - If a code's leaving would break its region, the best of three is offered: losing the region's discount, filling the region again, or topping up its other codes as well.
-- If a top-up would form more than five groups, they're counted and not named. A list of additions that needs more than six lines, or fewer in a short window, ends in an ellipsis, and what it would do is still shown.
+- If a top-up would form more than five groups, they're counted and not named. A long list of additions may be cut short, as README.md says.
 - The screen needs 80 columns and 18 rows. In a smaller window, what doesn't fit ends in an ellipsis, and NOT SAVED is still shown.
 - Each near miss is priced by itself, so two in one region may not add up.
+- Each near miss is a true saving, but they needn't lead to a region's lowest postage.
 - The 5-digit trays come first, then the 3-digit ones, then the mixed. Within each, pieces go in order of code, and a code may run over into the next tray.
 - The labels file is written only when the clerk confirms, and doesn't follow later edits. It can't be the sheet's own file.
 - Undo reaches back to the start of the run.

@@ -20,6 +20,8 @@ Name a file that doesn't exist to start a new sheet. It asks for the rates, mini
 
 "Breaks" marks what only looks like a saving, since the pieces left in that region would lose more than the code gains. "+2 of 3" needs another code to get a piece too. The lines under the table explain the selected row.
 
+A list of additions gets six lines at most, which is about 34 codes in 80 columns, and fewer in a short window. A longer one ends in an ellipsis, but its saving is still shown, and `+` adds it all. Read the rest in the table of codes: press `+`, and each code's count is what it needs. `u` puts the counts back, to compare.
+
 | Key | What it does |
 |-|-|
 | Up, Down, Page Up, Page Down, Home, End | Select a row |
