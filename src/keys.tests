@@ -1,6 +1,7 @@
 // Types into the real main one key at a time. After each key, the saved file has to hold what the
 // model says was typed, and the screen has to show that file. If another program has written the
-// file, it has to be left alone, and the screen has to say so.
+// file, it has to be left alone, and the screen has to say so and name a spare that holds the
+// edits.
 import json { Json }
 import extra/term_ui as ui
 import extra/tui
@@ -68,23 +69,61 @@ type Run {
   desk: Desk,
   // What another program has left in the file.
   foreign_text: Text? = none,
+  // The spare that the program should be keeping, and what's in those that aren't its own.
+  spare: Text? = none,
+  foreign_spares: Map<Text, Text> = Map(),
 }
 
-fn Run.check(edit self) {
+// There are more of these than any test takes.
+const spare_names: List<Text> =
+  ["sheet.json.unsaved"] + List.filled_by(11, at => "sheet.json.unsaved-{at + 2}")
+
+fn Run.free_name(self) -> Text {
+  spare_names.first_where(name => name != @spare and not @foreign_spares.has(name))
+    else panic("every name is taken")
+}
+
+// The edits are in the sheet's file or the spare, and what others have written is as they left it.
+fn Run.check_files(edit self) {
+  saved = read_file("sheet.json") else panic("the sheet is gone")
+  if @foreign_text is some(foreign) {
+    expect saved == foreign
+    if @desk.has_edited and @spare is none { @spare = @free_name() }
+  } else {
+    expect paper_in(saved) == @desk.paper
+    @spare = none
+  }
+
+  for name in spare_names {
+    if name == @spare {
+      expect read_file(name) is some(kept) and paper_in(kept) == @desk.paper
+    } else {
+      expect read_file(name) == @foreign_spares.get(name)
+    }
+  }
+}
+
+fn spare_named_in(text: Str) -> Text? {
+  Text(try text.words().first_where(word => word.contains(".unsaved")))
+}
+
+fn Run.screen(edit self) -> Text {
   wait(200ms)  // A lone Esc counts only after a pause.
   output = @process.terminal_output()
   _ = @pane.push(output.bytes[@bytes_seen..])
   @bytes_seen = output.size
-  saved = read_file("sheet.json") else panic("the sheet is gone")
-  screen = @pane.frame(0).text()
-  expect screen.contains("NOT SAVED") == (@foreign_text is not none)
-  if @foreign_text is some(foreign) {
-    expect saved == foreign
-    return
-  }
+  @pane.frame(0).text()
+}
 
+fn Run.check(edit self) {
+  screen = @screen()
+  @check_files()
+  expect screen.contains("NOT SAVED") == (@foreign_text is not none)
+  expect spare_named_in(screen) == @spare
+  if @foreign_text is not none { return }
+
+  saved = read_file("sheet.json") else panic("the sheet is gone")
   paper = @desk.paper
-  expect paper_in(saved) == paper
   expect (screen.contains("Esc closes") or screen.contains("Tray labels")) == @desk.has_dialog()
   (shown, from_file) = (lines_of(screen), reopened(saved))
   expect shown[..summary_rows] == from_file[..summary_rows]
@@ -130,18 +169,57 @@ fn Run.meddle(edit self, meddling: Meddling) {
   }
 }
 
-// The clerk's work has to end up in the file, or else printed.
-fn Run.quit(self) {
+// What another program can do among the spares.
+type SpareMeddling = take_a_name | free_a_name | change_mine | remove_mine
+
+fn Run.meddle_with_spares(edit self, meddling: SpareMeddling) {
+  name = match meddling {
+    :take_a_name => @free_name()
+    :free_a_name => @foreign_spares.keys().first() else return
+    :change_mine | :remove_mine => @spare.take() else return
+  }
+
+  if meddling is :free_a_name | :remove_mine {
+    scenarios.remove_file(name)
+    _ = @foreign_spares.swap_remove(name)
+  } else {
+    text = sheet_file.encode(sheet_of([(45701, 9)]))
+    scenarios.write_file(name, text)
+    @foreign_spares[name] = text
+  }
+}
+
+type Ending = quit | interrupt | hangup | kill
+
+fn Run.end(edit self, ending: Ending) {
+  match ending {
+    :quit => return @quit()
+    :interrupt => @process.type_text("\x03")
+    :hangup => @process.signal(:hup)
+    :kill => {
+      wait(2s)  // It can't act on a change until it has looked.
+      @check()
+      @process.signal(:kill)
+    }
+  }
+
+  expect @process.wait_for_exit(1s) is not none
+  @check_files()
+}
+
+// A sheet that isn't in its file has to be printed too.
+fn Run.quit(edit self) {
   @process.type_text("q")
   exit_code = @process.wait_for_exit(1s)
-  saved = read_file("sheet.json") else panic("the sheet is gone")
-  if @foreign_text is some(foreign) {
+  @check_files()
+  if @foreign_text is not none {
     printed = @process.terminal_output()[@bytes_seen..]
     from = printed.find('{') else panic("the sheet wasn't printed")
     to = printed.find_last('}') else panic("the sheet was cut short")
-    expect exit_code == 1 and saved == foreign and paper_in(printed[from..=to]) == @desk.paper
+    expect exit_code == 1 and paper_in(printed[from..=to]) == @desk.paper
+    expect spare_named_in(@process.stderr()) == @spare
   } else {
-    expect exit_code == 0 and @process.stderr() == "" and paper_in(saved) == @desk.paper
+    expect exit_code == 0 and @process.stderr() == ""
   }
 }
 
@@ -273,6 +351,41 @@ test "whatever other programs do to the file, the sheet is in it or the clerk is
   })
 }
 
+type BusyTurns = List<(Meddling?, SpareMeddling?, Step)> where it.size <= 8
+
+test "however a run ends, its edits are in the file or the spare, and no one else's are lost" (
+  turns: BusyTurns,
+  last: SpareMeddling?,
+  ending: Ending,
+) with scenarios {
+  with_run((edit run) => {
+    run.meddle(:replace)
+    for (to_sheet, to_spares, step) in turns {
+      if to_spares is some(meddling) { run.meddle_with_spares(meddling) }
+      if to_sheet is some(meddling) { run.meddle(meddling) }
+      for key in step.keys() { run.press(key) }
+    }
+
+    run.press(:escape)
+    if last is some(meddling) { run.meddle_with_spares(meddling) }
+    run.end(ending)
+  })
+}
+
+test "so they are if the file is replaced after the last edit, whatever befalls the spare"
+    with scenarios {
+  (meddling, ending) = (each(SpareMeddling.all), each(Ending.all))
+  with_run((edit run) => {
+    run.meddle_with_spares(:take_a_name)
+    run.press(:char('+'))
+    run.meddle(:replace)
+    run.press(:down)
+    expect run.spare == "sheet.json.unsaved-2"
+    run.meddle_with_spares(meddling)
+    run.end(ending)
+  })
+}
+
 type FewSteps = List<Step> where it.size <= 4
 
 // Ten columns have room for just the two words and an ellipsis.
@@ -290,7 +403,7 @@ test "NOT SAVED is in sight in a window of any size, whatever else is open" (
     run.pane = tui.Pane.new(width, height, 0)
     for key in [Key.end] + steps.flat_map(step => step.keys()) {
       run.process.type_text(key.sequence())
-      run.check()
+      expect run.screen().contains("NOT SAVED") and read_file("sheet.json") == run.foreign_text
     }
   })
 }

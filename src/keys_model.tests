@@ -77,6 +77,7 @@ pub type Desk {
   pub readonly paper: Paper,
   // 0 is the codes, 1 the near misses and 2 the trays.
   pub readonly tab: Int = 0,
+  pub readonly has_edited: Bool = false,
   earlier: List<Paper> = [],
   row: Int = 0,
   dialog: Dialog? = none,
@@ -142,7 +143,9 @@ fn Desk.press_on_table(edit self, key: Key, offered: Map<Int, Int>) {
 fn filled(question: Question, text: Str) -> Input { Input { question, text, cursor: text.size } }
 
 fn Desk.change_to(edit self, take next: Paper) {
-  if next != @paper { @earlier.push(replace(edit @paper, next)) }
+  if next == @paper { return }
+  @earlier.push(replace(edit @paper, next))
+  @has_edited = true
 }
 
 // Returns the dialog that's open afterward.
