@@ -2,7 +2,6 @@
 
 ## Open questions about the spec
 - **Should the clerk be warned of old labels?** Here labels that were written before an edit stay in their file, with the old counts and rates, and nothing says so.
-- **Where should a sheet go that can't be saved?** Here it's printed at the end, so it's lost if the clerk closes the window while it says NOT SAVED. The alternative is a second file, or a key to save under another name.
 
 ## Rules that must always hold
 1. Every piece lands in exactly one tray.
@@ -14,6 +13,8 @@
 7. The pieces that I'm told to add are the ones that were priced, and the ones that + adds.
 8. A region where some additions to its listed codes would pay has a near miss listed.
 9. Each row and each label shows the group and the rate that its pieces have earned, and what I'm told would happen to the wider group is what does.
+10. However the program ends, my edits are in the sheet's file or in the spare that the screen named, unless the screen said that neither could be written.
+11. Keeping my work never destroys anyone else's.
 
 ## Other rules
 - A postal code is any five digits. It isn't checked against the codes that exist.
@@ -33,8 +34,13 @@
 - Each near miss is priced by itself, so two in one region may not add up.
 - Each near miss is a true saving, but they needn't lead to a region's lowest postage.
 - The 5-digit trays come first, then the 3-digit ones, then the mixed. Within each, pieces go in order of code, and a code may run over into the next tray.
-- The labels file is written only when the clerk confirms, and doesn't follow later edits. It can't be the sheet's own file.
+- The labels file is written only when the clerk confirms, and doesn't follow later edits. It can't be the sheet's own file, or this run's spare.
 - Undo reaches back to the start of the run.
 - A sheet file that can't be read is left alone, and the program exits with 1.
 - The sheet's file is checked at each key, every 2 s and at the end. If it has gone missing, the sheet is saved again.
-- A sheet file that another program has changed is never saved over, and isn't loaded again. After such a change, even with no edits here, or after any failed save, the screen says NOT SAVED and the save is tried every 2 s. If it's still unsaved at the end, the sheet is printed, and the program exits with 1.
+- A sheet file that another program has changed is never saved over, and isn't loaded again. After such a change, even with no edits here, or after any failed save, the screen says NOT SAVED and the save is tried every 2 s. If it's still unsaved at the end, the sheet is printed, the message names any spare, and the program exits with 1.
+- A run that has made an edit keeps a spare while NOT SAVED shows, even if the edit was undone, or was saved before the file changed.
+- A run never replaces or removes a spare that it didn't write, or that has been changed since, even to the same bytes. It takes the first name that's free then.
+- The spare is checked as often as the sheet's file, and written again if it has gone. One that can't be written is tried at each edit and every 2 s, and isn't named meanwhile.
+- A change by another program can't be acted on until the next check. So a kill within 2 s of one, with no key between, can still lose the edits that it overwrote.
+- A path that's too long for its warning loses its start. The messages at the end give all of it.

@@ -2,4 +2,7 @@ stet 55 sha384:26ddffcae810c9e652173bd82c143449b901fbec22662ef3d37be99e9c436ea6b
 
 // All that this program may access. If its code needs more, stet check says what to add.
 limits src/main.stet
-  may edit $1, $--labels or labels.txt
+  // It uses only SHEET, its spares and the labels file. But a limit can't name the files beside
+  // SHEET, and `.` would deny a spare to any sheet outside the working folder.
+  may edit anything
+  only src/main, src/sheet_file, src/spare, test/ may use files

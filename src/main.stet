@@ -7,12 +7,13 @@ import screen_io { ScreenIo }
 import system
 import terminal
 import extra/term_ui as ui
-import extra/tui { Style }
 import ./app { App, Notice }
 import ./labels
 import ./plan { Plan }
 import ./sheet_file { SheetFile }
+import ./spare { Spare }
 import ./view
+import ./warnings { Fallback, Warning }
 import ./words
 
 // Groups a bulk mailing into trays, and shows where a few more pieces would lower the postage.
@@ -35,44 +36,63 @@ type State {
   // The last revision that there was an attempt to save, and why that failed, if it did.
   attempted_revision: Int = 0,
   save_problem: Text? = none,
+  spare: Spare = Spare.new(),
+  fallback: Fallback = :not_needed,
 }
 
-// Afterward the file holds the sheet, or `save_problem` says why it doesn't.
+// Afterward the file holds the sheet, or `save_problem` says why it doesn't and `fallback` says
+// where the edits are.
 fn State.ensure_saved(edit self, path: Path) {
   current = @app.plan else return
-  if not @has_new_edits() and @save_problem is none and @file.is_intact(path) { return }
-  @attempted_revision = @app.revision
-  @save_problem = none
-  @file.save(path, current.sheet) catch problem { @save_problem = problem.message }
+  is_edited = @has_new_edits()
+  if is_edited or @save_problem is not none or not @file.is_intact(path) {
+    @attempted_revision = @app.revision
+    @save_problem = none
+    @file.save(path, current.sheet) catch problem { @save_problem = problem.message }
+  }
+
+  if @save_problem is none {
+    @fallback = :not_needed
+    @spare.remove(path) catch _ {}  // It's tried again at the next check.
+  } else if @app.revision > 0
+      and (is_edited or @fallback is not :kept(_) or not @spare.is_intact(path)) {
+    @fallback = Fallback.kept(@spare.save(path, current.sheet)) catch e { :failed(e.reason) }
+  }
 }
 
 fn State.has_new_edits(self) -> Bool { @attempted_revision != @app.revision }
 
+fn State.warnings(self) -> List<Warning> {
+  var shown = List<Warning>()
+  if @save_problem is some(problem) { shown.push(warnings.not_saved(problem)) }
+  if @fallback.warning() is some(warning) { shown.push(warning) }
+  shown
+}
+
 // The clerk can go on working after a save fails. The warning stays until one succeeds.
 fn autosave(edit state: State, path: Path) {
-  // Any key may come after another program has changed the file. A save that has failed waits for
-  // the timer, since trying one is too slow to do on every key.
+  // Any key may come after another program has changed the file or the spare. A save that has
+  // failed waits for the timer, since trying one is too slow to do on every key.
   ui.intercept_keys(_ => {
-    if state.save_problem is none { state.ensure_saved(path) }
+    if state.save_problem is none
+        or (state.fallback is :kept(_) and not state.spare.is_intact(path)) {
+      state.ensure_saved(path)
+    }
+
     false
   })
 
   if ui.every("check", check_interval) or state.has_new_edits() { state.ensure_saved(path) }
-  if state.save_problem is some(problem) { warn_unsaved(problem) }
 }
 
-// The warning floats, so that a short window can't cut it off and a dialog can't cover it.
-fn warn_unsaved(problem: Str) {
-  ui.label("")  // This keeps a row free for it, where there's room.
-  ui.overlay(:bottom_left, width: :fill, () => {
-    ui.label("NOT SAVED: {problem}", style: Style { color: :red, bold: true, reverse: true })
-  })
-}
-
-fn write_labels(plan: Plan, sheet_path: Path, labels_path: Path) -> Notice {
+fn write_labels(plan: Plan, spare: Spare, sheet_path: Path, labels_path: Path) -> Notice {
   {
     if io.is_same_file(labels_path, sheet_path) {
       return :problem("The labels weren't written, since that file is the sheet.")
+    }
+
+    if spare.is_at(labels_path, sheet_path) {
+      return :problem("The labels weren't written, since that file is the sheet's spare.")
     }
 
     io.save_with(labels_path, add => labels.write_all(plan, add))
@@ -86,7 +106,10 @@ fn write_labels(plan: Plan, sheet_path: Path, labels_path: Path) -> Notice {
 fn State.make_labels(edit self, sheet_path: Path, labels_path: Path) {
   // Two names can be told to be one file only if that file exists.
   @ensure_saved(sheet_path)
-  if @app.plan is some(current) { @app.notice = write_labels(current, sheet_path, labels_path) }
+  if @app.plan is some(current) {
+    @app.notice = write_labels(current, @spare, sheet_path, labels_path)
+  }
+
   @app.labels = :idle
 }
 
@@ -97,6 +120,7 @@ fn run_on_screen(edit state: State, path: Path, labels_path: Path) -> ui.Ending 
       view.show(edit draft.app, labels_path.display())
       autosave(edit draft, path)
       if draft.app.labels is :confirmed { draft.make_labels(path, labels_path) }
+      warnings.show(draft.warnings())
     })
   })
 
@@ -125,8 +149,9 @@ fn main() -> u8 {
   state.ensure_saved(path)
   problem = state.save_problem else return exit_code
   if state.app.plan is some(unsaved) { Console.print(sheet_file.encode(unsaved.sheet).trim_end()) }
-  io.report(
-    1,
-    "traysheet: can't save the sheet, so it's printed above: {system.unquoted_line(problem)}",
+  Log.line(
+    "traysheet: can't save the sheet, so it's printed above: {system.unquoted_line(problem)}"
   )
+  if state.fallback.warning() is some(warning) { Log.line(system.unquoted_line(warning.text())) }
+  1
 }

@@ -85,6 +85,7 @@ test "a sheet that can't be saved gets a warning, and is printed at the end" {
   Stdin.after(2s, "q")
   expect main() == 1 and is_saved([(43215, 148)])
   expect Stdout.out.contains("NOT SAVED") and Stdout.out.contains(`"pieces": 777`)
+  expect Log.lines.has("A spare can't be written either: the disk is full")
 }
 
 test "the labels are for the sheet as it is now" {

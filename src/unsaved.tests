@@ -53,3 +53,52 @@ test "a run with no edit makes no spare" with scenarios {
     expect read_file("mailing.json.unsaved") is none
   })
 }
+
+test "a spare is beside the sheet, and its name is in sight, however long the path" with scenarios {
+  path = "{each("jobs", "/tmp/jobs", "long-name".repeat(9))}/mailing.json"
+  with_example(() => {
+    write_file(path, ohio.example)
+    window = open(path)
+    window.edit_around_a_change(path)
+    expect window.text().ends_with("{path.last_bytes(40)}.unsaved")
+    expect window.quit() == 1 and window.process.stderr().contains("kept in {path}.unsaved\n")
+    expect has_my_edits("{path}.unsaved")
+  })
+}
+
+test "a spare that can't be written isn't named, and is tried again" with scenarios {
+  with_example(() => {
+    window = open()
+    window.edit_around_a_change()
+    scenarios.set_disk_fault(each(:full, :error))
+    window.press("41\r")
+    expect window.shows("NOT SAVED:") and window.shows("A spare can't be written either:")
+    expect not window.text().contains(".unsaved")
+    scenarios.set_disk_fault(:ok)
+    expect becomes_true(2100ms, () => window.shows("kept in mailing.json.unsaved"))
+    expect open("mailing.json.unsaved").shows("43016 41")
+  })
+}
+
+test "clerks who make the same edit at once have a spare each" with scenarios {
+  with_example(() => {
+    windows = [open(), open()]
+    write_file("mailing.json", changed_example())
+    for window in windows { window.process.type_text("70\r") }
+    scenarios.wait(1s)
+    at = windows.find_where(window => window.shows("mailing.json.unsaved")) else panic("one has it")
+    expect windows[1 - at].shows("mailing.json.unsaved-2")
+    windows[at].press("71\r")
+    expect open("mailing.json.unsaved").shows("43004 71")
+    expect open("mailing.json.unsaved-2").shows("43004 70")
+  })
+}
+
+test "the labels never replace the spare" with scenarios {
+  with_example(() => {
+    window = open("mailing.json --labels ./mailing.json.unsaved")
+    window.edit_around_a_change()
+    window.press("ly")
+    expect window.shows("that file is the sheet's spare.") and has_my_edits("mailing.json.unsaved")
+  })
+}
