@@ -58,3 +58,12 @@ test "whatever fails, the file holds a whole sheet, and no acknowledged save is 
   Disk.restart(Sim.below(9))
   expect open("sheet.json").1 == sheet_of([(43215, 5)])
 }
+
+test "a sheet that was refused isn't taken for this run's when another run saves it" {
+  run_as_written()
+  var first = open("sheet.json").0, second = open("sheet.json").0
+  first.save("sheet.json", sheet_of([(43215, 1)]))
+  expect second.save("sheet.json", sheet_of([(43215, 2)])) fails Problem { .. }
+  first.save("sheet.json", sheet_of([(43215, 2)]))
+  expect second.save("sheet.json", sheet_of([(43215, 3)])) fails Problem { .. }
+}
