@@ -1,6 +1,6 @@
 import sim
 import system { FakeDisk }
-import ./model { Sample, sheet_of }
+import ./model { Quarter, Sample, sheet_of }
 
 with Fs, Disk, FileInfo, FileControl = FakeDisk.new()
 
@@ -66,4 +66,19 @@ test "a sheet that was refused isn't taken for this run's when another run saves
   expect second.save("sheet.json", sheet_of([(43215, 2)])) fails Problem { .. }
   first.save("sheet.json", sheet_of([(43215, 2)]))
   expect second.save("sheet.json", sheet_of([(43215, 3)])) fails Problem { .. }
+}
+
+test "of two runs' saves, just those that lose no one's work succeed" (
+  saves: List<(Bool, Quarter)>,
+) {
+  run_as_written()
+  var runs = [open("sheet.json").0, open("sheet.json").0]
+  var last_saved: [Int?; 2] = [none, none], in_file: Int? = none
+  for (is_second, count) in saves {
+    by = if is_second { 1 } else { 0 }
+    var is_saved = true
+    runs[by].save("sheet.json", sheet_of([(43215, count)])) catch _ { is_saved = false }
+    expect is_saved == (in_file == last_saved[by] or in_file == count)
+    if is_saved { (in_file, last_saved[by]) = (count, count) }
+  }
 }
