@@ -71,12 +71,12 @@ pub fn SheetFile.is_intact(self, path: Path) -> Bool {
 pub fn SheetFile.save(edit self, path: Path, sheet: Sheet) {
   bytes = encode(sheet).into_bytes()
   digest = sha256.sha256(bytes)
-  @own_digests.push_unique(digest)
   io.update(path, found => {
-    if found is some(there) and not @own_digests.has(sha256.sha256(there)) {
+    if found is some(there) and there != bytes and not @own_digests.has(sha256.sha256(there)) {
       fail Problem { message: "another program has changed the file" }
     }
 
+    @own_digests.push_unique(digest)
     copy bytes
   }) catch io.Error(e) {
     fail Problem { message: "{e.unquoted()}" }
