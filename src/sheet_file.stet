@@ -1,4 +1,5 @@
 // Keeps the sheet in a JSON file.
+import file_details
 import io
 import json { Json }
 import sha256
@@ -64,7 +65,7 @@ pub fn open(path: Path) -> (SheetFile, Sheet?) {
 
 // Returns false if the file has gone, has been changed by another program or can't be read.
 pub fn SheetFile.is_intact(self, path: Path) -> Bool {
-  bytes = io.read(path) catch _ { return false }
+  bytes = file_details.open_regular_file(path).read_all() catch _ { return false }
   @own_digests.has(sha256.sha256(bytes))
 }
 
