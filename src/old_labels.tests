@@ -1,0 +1,67 @@
+// When the screen warns that the labels file doesn't match the sheet.
+import server/scenarios { becomes_true, read_file, remove_file }
+import ./ohio { Window, down, open, with_example }
+
+const warning = "OLD LABELS: labels.txt doesn't match this sheet"
+
+fn warns(window: Window) -> Bool {
+  expect window.shows("OLD LABELS:") == window.shows(warning)
+  window.shows(warning)
+}
+
+fn open_and_write_labels(rows: Size = 24) -> Window {
+  window = open(rows: rows)
+  expect not warns(window)
+  window.press("ly")
+  expect window.shows("Wrote 13 labels") and not warns(window)
+  window
+}
+
+test "the warning follows a near miss, an undo and new labels" with scenarios {
+  with_example(() => {
+    window = open_and_write_labels()
+    written = read_file("labels.txt")
+    window.press("{down.repeat(10)}+")
+    expect window.shows("saved $4.029.") and window.shows("Trays (14)") and warns(window)
+    expect read_file("labels.txt") == written
+    window.press("u")
+    expect not warns(window)
+    window.press("+ly")
+    expect read_file("labels.txt")?.count("TRAY") == 14 and not warns(window)
+    expect window.quit() == 0 and window.process.stderr() == ""
+  })
+}
+
+test "old labels are reported at the end, and on the next run's first screen" with scenarios {
+  with_example(() => {
+    first = open_and_write_labels()
+    first.press("t0.05\r")
+    expect warns(first)
+    expect first.quit() == 0 and first.process.stderr() == "{warning}\n"
+    second = open()
+    expect warns(second)
+    remove_file("labels.txt")
+    expect becomes_true(2100ms, () => not warns(second))
+  })
+}
+
+test "an edit gets the warning only if it changes a label" with scenarios {
+  with_example(() => {
+    window = open_and_write_labels()
+    window.press("a45999\r0\r\x1b")
+    expect window.shows("45999 0") and not warns(window)
+    window.press("r\t\t\t\t\x150.434\r")
+    expect window.shows("Total 3,786 13 $1,460.987") and warns(window)
+  })
+}
+
+test "in 18 rows, both warnings are in sight with the selected row and its saving" with scenarios {
+  with_example(() => {
+    window = open_and_write_labels(rows: 18)
+    window.edit_around_a_change()
+    window.press(down.repeat(7))
+    expect window.shows("NOT SAVED:") and window.shows("mailing.json.unsaved") and warns(window)
+    expect window.shows("43604 148") and window.shows("saves $3.864")
+    expect window.shows("which is $3.864 less. Press + to add them.")
+  })
+}
