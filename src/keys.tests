@@ -2,14 +2,17 @@
 // model says was typed, and the screen has to show that file. If another program has written the
 // file, it has to be left alone, and the screen has to say so and name a spare that holds the
 // edits.
+// The screen has to say OLD LABELS just when the labels file isn't the one for that sheet.
 import json { Json }
 import extra/term_ui as ui
 import extra/tui
 import server/scenarios { HostProcess, read_file, start_command, wait }
 import ./app { App }
 import ./keys_model { Desk, Key, Paper, Question }
+import ./labels
 import ./main
 import ./model { Quarter, sheet_of, squeezed }
+import ./plan { Plan }
 import ./sheet_file
 import ./view
 
@@ -72,6 +75,9 @@ type Run {
   // The spare that the program should be keeping, and what's in those that aren't its own.
   spare: Text? = none,
   foreign_spares: Map<Text, Text> = Map(),
+  // The last file that was seen to hold what was typed, and what the labels file should hold.
+  sheet_text: Text,
+  labels_text: Text? = none,
 }
 
 // There are more of these than any test takes.
@@ -91,17 +97,33 @@ fn Run.check_files(edit self) {
     if @desk.has_edited and @spare is none { @spare = @free_name() }
   } else {
     expect paper_in(saved) == @desk.paper
-    @spare = none
+    (@sheet_text, @spare) = (saved, none)
   }
 
   for name in spare_names {
     if name == @spare {
-      expect read_file(name) is some(kept) and paper_in(kept) == @desk.paper
+      @sheet_text = read_file(name) else panic("there's no spare")
+      expect paper_in(@sheet_text) == @desk.paper
     } else {
       expect read_file(name) == @foreign_spares.get(name)
     }
   }
 }
+
+fn Run.plan(self) -> Plan { Plan.of(sheet_file.decode(@sheet_text)) }
+
+fn labels_for(plan: Plan) -> Text {
+  List.filled_by(plan.tray_count(), at => labels.label(plan, at + 1) + "\n").join("")
+}
+
+// The count comes first because a sheet can have millions of trays.
+fn Run.has_old_labels(self) -> Bool {
+  text = @labels_text else return false
+  plan = @plan()
+  text.count("| TRAY") != plan.tray_count() or text != labels_for(plan)
+}
+
+const labels_warning = "OLD LABELS: labels.txt doesn't match this sheet"
 
 fn spare_named_in(text: Str) -> Text? {
   Text(try text.words().first_where(word => word.contains(".unsaved")))
@@ -120,6 +142,8 @@ fn Run.check(edit self) {
   @check_files()
   expect screen.contains("NOT SAVED") == (@foreign_text is not none)
   expect spare_named_in(screen) == @spare
+  expect read_file("labels.txt") == @labels_text
+  expect screen.contains(labels_warning) == @has_old_labels()
   if @foreign_text is not none { return }
 
   saved = read_file("sheet.json") else panic("the sheet is gone")
@@ -145,6 +169,7 @@ fn Run.press(edit self, key: Key) {
   }
 
   @desk.press(key, offered)
+  if @desk.has_just_confirmed_labels { @labels_text = labels_for(@plan()) }
   @process.type_text(key.sequence())
   @check()
 }
@@ -189,6 +214,26 @@ fn Run.meddle_with_spares(edit self, meddling: SpareMeddling) {
   }
 }
 
+// What another program can do to the labels file.
+type LabelsMeddling = remove | cut_short | add_a_line | change_a_digit | bring_up_to_date
+
+fn Run.meddle_with_labels(edit self, meddling: LabelsMeddling) {
+  text = @labels_text else ""
+  @labels_text = match meddling {
+    :remove => none
+    :cut_short => "{text.first_bytes(text.size / 2)}"
+    :add_a_line => "{text}\n"
+    :change_a_digit => text.replace("44101", "44102")
+    :bring_up_to_date => labels_for(@plan())
+  }
+
+  if @labels_text is some(changed) {
+    scenarios.write_file("labels.txt", changed)
+  } else {
+    scenarios.remove_file("labels.txt")
+  }
+}
+
 type Ending = quit | interrupt | hangup | kill
 
 fn Run.end(edit self, ending: Ending) {
@@ -212,14 +257,16 @@ fn Run.quit(edit self) {
   @process.type_text("q")
   exit_code = @process.wait_for_exit(1s)
   @check_files()
+  reminder = if @has_old_labels() { "{labels_warning}\n" } else { "" }
   if @foreign_text is not none {
     printed = @process.terminal_output()[@bytes_seen..]
     from = printed.find('{') else panic("the sheet wasn't printed")
     to = printed.find_last('}') else panic("the sheet was cut short")
     expect exit_code == 1 and paper_in(printed[from..=to]) == @desk.paper
     expect spare_named_in(@process.stderr()) == @spare
+    expect @process.stderr().contains(labels_warning) == (reminder != "")
   } else {
-    expect exit_code == 0 and @process.stderr() == ""
+    expect exit_code == 0 and @process.stderr() == reminder
   }
 }
 
@@ -228,7 +275,13 @@ fn with_run(scene: fn(edit Run)) {
   scenarios.run(main.main, autostart: false, files: [("sheet.json", text.bytes)], () => {
     process = start_command("sheet.json", has_terminal: true)
     process.resize(columns, rows)
-    var run = Run { process, pane: tui.Pane.new(columns, rows, 0), desk: Desk.new(paper_in(text)) }
+    var run = Run {
+      process,
+      pane: tui.Pane.new(columns, rows, 0),
+      desk: Desk.new(paper_in(text)),
+      sheet_text: text,
+    }
+
     run.check()
     scene(edit run)
   })
@@ -386,6 +439,54 @@ test "so they are if the file is replaced after the last edit, whatever befalls 
   })
 }
 
+type LabelsTurn = write | edit_sheet(Step) | meddle(LabelsMeddling) | replace_sheet
+type LabelsTurns = List<LabelsTurn> where it.size <= 12
+
+fn Run.take_turn(edit self, turn: LabelsTurn) {
+  // Millions of pieces would make too many labels to hold in a test.
+  if turn is :write | :meddle(:bring_up_to_date) and @plan().tray_count() > 1000 { return }
+  match turn {
+    :write => for key in [Key.escape] + typing("ly") { @press(key) }
+    :edit_sheet(step) => for key in step.keys() { @press(key) }
+    :meddle(meddling) => @meddle_with_labels(meddling)
+    :replace_sheet => @meddle(:replace)
+  }
+
+  if turn is :meddle(_) | :replace_sheet {
+    wait(2s)
+    @check()
+  }
+}
+
+test "whatever is done to the sheet or the labels, there's a warning just when they differ" (
+  turns: LabelsTurns,
+  last: LabelsMeddling?,
+) with scenarios {
+  with_run((edit run) => {
+    for turn in [LabelsTurn.write] + turns { run.take_turn(turn) }
+    run.press(:escape)
+    if last is some(meddling) and run.plan().tray_count() <= 1000 {
+      run.meddle_with_labels(meddling)
+    }
+
+    run.quit()
+  })
+}
+
+test "so there is after each kind of change to the labels, and an edit that's undone"
+    with scenarios {
+  turns: List<LabelsTurn> = [
+    :write,
+    :meddle(each(LabelsMeddling.all)),
+    :edit_sheet(:top_up),
+    :edit_sheet(:undo),
+  ]
+  with_run((edit run) => {
+    for turn in turns { run.take_turn(turn) }
+    run.quit()
+  })
+}
+
 type FewSteps = List<Step> where it.size <= 4
 
 // Ten columns have room for just the two words and an ellipsis.
@@ -396,8 +497,10 @@ test "NOT SAVED is in sight in a window of any size, whatever else is open" (
   steps: FewSteps,
   width: Width,
   height: Height,
+  has_old_labels: Bool,
 ) with scenarios {
   with_run((edit run) => {
+    if has_old_labels { run.take_turn(:meddle(:add_a_line)) }
     run.meddle(:replace)
     run.process.resize(width, height)
     run.pane = tui.Pane.new(width, height, 0)

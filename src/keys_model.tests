@@ -78,6 +78,7 @@ pub type Desk {
   // 0 is the codes, 1 the near misses and 2 the trays.
   pub readonly tab: Int = 0,
   pub readonly has_edited: Bool = false,
+  pub readonly has_just_confirmed_labels: Bool = false,
   earlier: List<Paper> = [],
   row: Int = 0,
   dialog: Dialog? = none,
@@ -90,6 +91,7 @@ pub fn Desk.has_dialog(self) -> Bool { @dialog is not none or @is_asked_about_la
 
 // `offered` is the pieces that the screen says + would add.
 pub fn Desk.press(edit self, key: Key, offered: Map<Int, Int>) {
+  @has_just_confirmed_labels = @is_asked_about_labels and key is :char('y')
   if @is_asked_about_labels {
     @is_asked_about_labels = key is not :escape | :char('y' | 'n')
   } else if @dialog.take() is some(open) {
