@@ -1,7 +1,7 @@
 # Notes
 
 ## Open questions about the spec
-- **Should the clerk be warned of old labels?** Here labels that were written before an edit stay in their file, with the old counts and rates, and nothing says so.
+None.
 
 ## Rules that must always hold
 1. Every piece lands in exactly one tray.
@@ -15,6 +15,7 @@
 9. Each row and each label shows the group and the rate that its pieces have earned, and what I'm told would happen to the wider group is what does.
 10. However the program ends, my edits are in the sheet's file or in the spare that the screen named, unless the screen said that neither could be written.
 11. Keeping my work never destroys anyone else's.
+12. With no warning showing, a labels file that can be read holds just the labels for the sheet on the screen.
 
 ## Other rules
 - A postal code is any five digits. It isn't checked against the codes that exist.
@@ -30,11 +31,13 @@
 - A top-up adds only to codes that are on the sheet. To fill a region it starts with the smallest, and keeps each below the 5-digit minimum.
 - If a code's leaving would break its region, the best of three is offered: losing the region's discount, filling the region again, or topping up its other codes as well.
 - If a top-up would form more than five groups, they're counted and not named. A long list of additions may be cut short, as README.md says.
-- The screen needs 80 columns and 18 rows. In a smaller window, what doesn't fit ends in an ellipsis, and NOT SAVED is still shown.
+- In 80 columns by 18 rows, both warnings, the selected row and its saving are in sight together, and the separating lines go if that takes their room. In a smaller window, what doesn't fit ends in an ellipsis, and NOT SAVED comes first, then the spare, then OLD LABELS.
 - Each near miss is priced by itself, so two in one region may not add up.
 - Each near miss is a true saving, but they needn't lead to a region's lowest postage.
 - The 5-digit trays come first, then the 3-digit ones, then the mixed. Within each, pieces go in order of code, and a code may run over into the next tray.
 - The labels file is written only when the clerk confirms, and doesn't follow later edits. It can't be the sheet's own file, or this run's spare.
+- The labels file is compared with the sheet at the start, at each edit and undo, after it's written, every 2 s and at the end, however the run ends. One that can't be read, or isn't an ordinary file, gives no warning.
+- A sheet with no trays, or a new one that has no rates yet, has no labels. Any labels file but an empty one is then old.
 - Undo reaches back to the start of the run.
 - A sheet file that can't be read is left alone, and the program exits with 1.
 - The sheet's file is checked at each key, every 2 s and at the end. If it has gone missing, the sheet is saved again.

@@ -14,7 +14,7 @@ Name a file that doesn't exist to start a new sheet. It asks for the rates, mini
 
 While it says so, your edits are kept in a spare beside the sheet, which the warning names: mailing.json.unsaved, or the first of .unsaved-2, .unsaved-3 and so on that's free. Open it as you would any sheet. It's removed if the sheet's own file is saved later in the run. If it can't be written either, the warning says so.
 
-Labels go to labels.txt, or to the file that you name with `--labels FILE`.
+Labels go to labels.txt, or to the file that you name with `--labels FILE`. Whenever that file isn't exactly what `l` would write now, the screen says `OLD LABELS: labels.txt doesn't match this sheet`. If it still applies when you quit, that line goes to standard error, and the exit code is as usual.
 
     Code     Pieces Group           Rate  Postage Near miss
     43016        38 Mixed         $0.433  $16.454 +5 saves $1.735
@@ -77,7 +77,8 @@ The proofs stop at these figures. They don't cover turning them into text, which
 - Reading what's typed, editing and undoing. Generated keys are typed into the whole program. After each, the saved file has to hold what a model of the keys says (src/keys_model.tests), and the screen's totals and table of codes have to match that file. A new sheet's first dialog has only fixed examples.
 - Saving and loading, including disk faults, a kill, two clerks with one file, and a file that's removed, cut short or replaced while it's open.
 - The spare. After each generated key it has to hold what was typed, and other programs' files have to be untouched, while they take, free, change and remove spares, and whether the run ends by `q`, Ctrl-C, a hangup or a kill.
-- That NOT SAVED can be seen in a small window, and the selected row and its saving in 80 columns by 18 rows.
+- That OLD LABELS shows just when the labels file differs, after each generated key and after other programs' changes to it.
+- That NOT SAVED can be seen in a small window, and both warnings with the selected row and its saving in 80 columns by 18 rows.
 - Sheets with all 100,000 codes. An edit took about 0.3 s when every code was a near miss, and 1.2 s on the slowest sheet that we could devise.
 
 ## What's checked at run time

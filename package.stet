@@ -5,4 +5,5 @@ limits src/main.stet
   // It uses only SHEET, its spares and the labels file. But a limit can't name the files beside
   // SHEET, and `.` would deny a spare to any sheet outside the working folder.
   may edit anything
-  only src/main, src/sheet_file, src/spare, test/ may use files
+  only src/main, src/sheet_file, src/spare, test/ may use files except files.read
+  only src/main, src/sheet_file, src/spare, src/labels_file, test/ may use files.read

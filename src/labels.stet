@@ -32,7 +32,10 @@ fn in_columns(entries: [Text]) -> List<Text> {
     .map(row => row.map(entry => entry.pad_end(widest)).join(" ".repeat(gap)))
 }
 
-// Passes on the labels one at a time, with a blank line after each to cut along.
+// In the file, each label has a blank line after it to cut along.
+pub fn as_written(plan: Plan, number: Int) -> Text { label(plan, number) + "\n" }
+
+// Passes on the labels one at a time.
 pub fn write_all<E>(plan: Plan, add: fn([u8]) fails E) {
-  for number in 1..=plan.tray_count() { add(label(plan, number) + "\n") }
+  for number in 1..=plan.tray_count() { add(as_written(plan, number)) }
 }

@@ -9,6 +9,7 @@ import terminal
 import extra/term_ui as ui
 import ./app { App, Notice }
 import ./labels
+import ./labels_file
 import ./plan { Plan }
 import ./sheet_file { SheetFile }
 import ./spare { Spare }
@@ -27,7 +28,7 @@ Options is cli.Cli { sheet as "SHEET", labels as "--labels FILE" }
 // How long the program has to finish after a signal such as SIGTERM.
 const time_to_stop = 5s
 
-// How often the file is checked while no key is pressed, and a failed save is tried again.
+// How often the files are checked while no key is pressed, and a failed save is tried again.
 const check_interval = 2s
 
 type State {
@@ -38,6 +39,9 @@ type State {
   save_problem: Text? = none,
   spare: Spare = Spare.new(),
   fallback: Fallback = :not_needed,
+  // The last revision that the labels file was compared with, and whether it differed.
+  compared_revision: Int? = none,
+  has_old_labels: Bool = false,
 }
 
 // Afterward the file holds the sheet, or `save_problem` says why it doesn't and `fallback` says
@@ -62,10 +66,23 @@ fn State.ensure_saved(edit self, path: Path) {
 
 fn State.has_new_edits(self) -> Bool { @attempted_revision != @app.revision }
 
-fn State.warnings(self) -> List<Warning> {
+fn State.compare_labels(edit self, labels_path: Path) {
+  @compared_revision = @app.revision
+  @has_old_labels = labels_file.is_old(labels_path, @app.plan)
+}
+
+fn watch_labels(edit state: State, labels_path: Path) {
+  if ui.every("labels", check_interval) or state.compared_revision != state.app.revision {
+    state.compare_labels(labels_path)
+  }
+}
+
+// The most urgent comes first.
+fn State.warnings(self, labels_name: Str) -> List<Warning> {
   var shown = List<Warning>()
   if @save_problem is some(problem) { shown.push(warnings.not_saved(problem)) }
   if @fallback.warning() is some(warning) { shown.push(warning) }
+  if @has_old_labels { shown.push(warnings.old_labels(labels_name)) }
   shown
 }
 
@@ -110,6 +127,7 @@ fn State.make_labels(edit self, sheet_path: Path, labels_path: Path) {
     @app.notice = write_labels(current, @spare, sheet_path, labels_path)
   }
 
+  @compare_labels(labels_path)
   @app.labels = :idle
 }
 
@@ -120,13 +138,24 @@ fn run_on_screen(edit state: State, path: Path, labels_path: Path) -> ui.Ending 
       view.show(edit draft.app, labels_path.display())
       autosave(edit draft, path)
       if draft.app.labels is :confirmed { draft.make_labels(path, labels_path) }
-      warnings.show(draft.warnings())
+      watch_labels(edit draft, labels_path)
+      warnings.show(draft.warnings(labels_path.display()))
     })
   })
 
   // If a signal stopped the program, it exits by that signal once main has returned.
   if received is some(signal) { Signals.exit_with_signal(signal) }
   ending
+}
+
+fn log_warning(warning: Warning) { Log.line(system.unquoted_line(warning.text())) }
+
+fn State.hand_back(self, problem: Str) {
+  if @app.plan is some(unsaved) { Console.print(sheet_file.encode(unsaved.sheet).trim_end()) }
+  Log.line(
+    "traysheet: can't save the sheet, so it's printed above: {system.unquoted_line(problem)}"
+  )
+  if @fallback.warning() is some(warning) { log_warning(warning) }
 }
 
 fn main() -> u8 {
@@ -147,11 +176,8 @@ fn main() -> u8 {
 
   // However it ended, the clerk's work is either saved or handed back.
   state.ensure_saved(path)
-  problem = state.save_problem else return exit_code
-  if state.app.plan is some(unsaved) { Console.print(sheet_file.encode(unsaved.sheet).trim_end()) }
-  Log.line(
-    "traysheet: can't save the sheet, so it's printed above: {system.unquoted_line(problem)}"
-  )
-  if state.fallback.warning() is some(warning) { Log.line(system.unquoted_line(warning.text())) }
-  1
+  if state.save_problem is some(problem) { state.hand_back(problem) }
+  state.compare_labels(labels_path)
+  if state.has_old_labels { log_warning(warnings.old_labels(labels_path.display())) }
+  if state.save_problem is none { exit_code } else { 1 }
 }

@@ -65,3 +65,39 @@ test "in 18 rows, both warnings are in sight with the selected row and its savin
     expect window.shows("which is $3.864 less. Press + to add them.")
   })
 }
+
+test "labels are old for a sheet with no trays, or with no rates yet" with scenarios {
+  with_example(() => {
+    expect open_and_write_labels().quit() == 0
+    window = open("new.json")
+    expect window.shows("5-digit rate") and warns(window)
+    window.press(".372\r150\r.407\r150\r.433\r21\r.21\r")
+    expect window.shows("Trays (0)") and warns(window)
+  })
+}
+
+test "the warning has the file's real name, or the end of a long one" with scenarios {
+  (path, shown) = each(
+    ("out/trays.txt", "out/trays.txt"),
+    ("{"a".repeat(80)}/trays.txt", "…{"a".repeat(32)}/trays.txt"),
+  )
+  with_example(() => {
+    scenarios.write_file(path, "last week's")
+    window = open("mailing.json --labels {path}")
+    expect window.shows("OLD LABELS: {shown} doesn't match this sheet") and window.quit() == 0
+    expect window.process.stderr() == "OLD LABELS: {path} doesn't match this sheet\n"
+  })
+}
+
+test "a labels file that can't be read, or is a folder, gives no warning" with scenarios {
+  is_folder = each(false, true)
+  with_example(() => {
+    scenarios.write_file(if is_folder { "labels.txt/inside" } else { "labels.txt" }, "last week's")
+    if not is_folder {
+      scenarios.main_host().edit_disk(disk => disk.denied = ["labels.txt"])
+    }
+
+    window = open()
+    expect not warns(window) and window.quit() == 0 and window.process.stderr() == ""
+  })
+}

@@ -48,7 +48,7 @@ pub fn codes(edit app: App, plan: Plan, height: Size) {
   if selected is some(lot) {
     explain(advice.for_code(plan, lot).explanation(plan), height)
   } else {
-    detail("Press a to add the first postal code.")
+    detail("Press a to add the first postal code.", height)
   }
 
   if ui.is_pressed(:char('a'), help: "add") { app.form = form.for_new_code() }
@@ -103,7 +103,7 @@ pub fn near_misses(edit app: App, plan: Plan, height: Size) {
   )
 
   miss = misses.get(app.selected_miss)
-    else return detail("No group is close enough to a minimum for extra pieces to pay.")
+    else return detail("No group is close enough to a minimum for extra pieces to pay.", height)
   explain(Advice.near_miss(miss).explanation(plan), height)
   offer_top_up(edit app, miss)
 }
@@ -122,7 +122,10 @@ pub fn trays(edit app: App, plan: Plan, height: Size) {
     app.selected_tray,
     (row, column) => tray_cell(plan, row + 1, column),
   )
-  if count == 0 { return detail("There are no pieces to put in trays.") }
+  if count == 0 {
+    return detail("There are no pieces to put in trays.", height)
+  }
+
   number = app.selected_tray + 1
   long_detail(
     "Tray {number.with_commas()} holds {labels.contents(plan.tray(number)).join(", ")}",
@@ -147,11 +150,16 @@ fn code_range(lots: [Lot]) -> Text {
   "{lots.size.with_commas()} from {first} to {lots[lots.size - 1].code.zero_pad(5)}"
 }
 
+// It's left out unless there's also room for the table's titles, a row and four lines of text.
+fn separator(height: Size) {
+  if height >= 7 { ui.separator() }
+}
+
 const short_detail = 200
 
 // Says more about the selected row. Most texts get the same height, so that the table doesn't jump.
-fn detail(text: Str) {
-  ui.separator()
+fn detail(text: Str, height: Size) {
+  separator(height)
   ui.column(height: :fixed(3), () => ui.text(text))
 }
 
@@ -159,16 +167,16 @@ fn detail(text: Str) {
 const lines_for_table = 5
 
 fn long_detail(text: Str, height: Size) {
-  if text.size <= short_detail { return detail(text) }
-  ui.separator()
+  if text.size <= short_detail { return detail(text, height) }
+  separator(height)
   ui.column(height: :at_most((height - lines_for_table).clamp(3, 8)), () => ui.text(text))
 }
 
 // If there isn't room for it all, it's the list of additions that's cut short, and not the result.
 fn explain(explanation: Explanation, height: Size) {
   whole = explanation.text()
-  if whole.size <= short_detail { return detail(whole) }
-  ui.separator()
+  if whole.size <= short_detail { return detail(whole, height) }
+  separator(height)
   lines_for_result = 2
   room = (height - lines_for_table - lines_for_result).clamp(1, 6)
   ui.column(height: :at_most(room), () => ui.text(explanation.additions))

@@ -17,7 +17,7 @@ pub fn show(edit app: App, labels_name: Str) {
 
   shown = copy app.plan
   if shown is some(current) {
-    sheet_screen(edit app, current)
+    ui.with_size((_, rows) => sheet_screen(edit app, current, rows))
     if app.labels is :asking {
       dialogs.confirm_labels(edit app, current.tray_count(), labels_name)
     }
@@ -26,9 +26,12 @@ pub fn show(edit app: App, labels_name: Str) {
   if app.form?.purpose is some(purpose) { dialogs.show_form(edit app, purpose) }
 }
 
-fn sheet_screen(edit app: App, plan: Plan) {
+// With fewer rows than this, as when warnings take three of 18, the table needs the separators'.
+const rows_with_separators = 17
+
+fn sheet_screen(edit app: App, plan: Plan, height: Size) {
   summary.show(plan)
-  ui.separator()
+  if height >= rows_with_separators { ui.separator() }
   tab_bar(edit app, plan)
   ui.with_size((_, rows) => match app.tab {
     :codes => tables.codes(edit app, plan, rows)

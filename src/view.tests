@@ -254,8 +254,10 @@ test "in 20 rows, a long list of additions leaves room for the table and the sav
 }
 
 test "however much there is to say of a row, the row and the result stay in sight" {
-  // At six to a line, these give a list of each height, and one that's too long to show.
-  (codes, rows) = (each(2, 8, 14, 20, 26, 32, 99), each(18..=25))
+  // At six to a line, these give a list of each height, and one that's too long to show. Five
+  // groups are named, which makes the longest result. The warnings can take three of a window's 18
+  // rows.
+  (codes, rows) = (each(2, 5, 8, 14, 20, 26, 32, 99), each(15..=25))
   var app = app_with_long_near_miss(codes)
   on_codes = type_into(edit app, [""], rows)
   on_near_misses = type_into(edit app, [right], rows)

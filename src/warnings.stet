@@ -22,6 +22,10 @@ pub fn Fallback.warning(self) -> Warning? {
   }
 }
 
+pub fn old_labels(name: Str) -> Warning {
+  Warning { before: "OLD LABELS: ", path: name, after: " doesn't match this sheet" }
+}
+
 // In a narrower window, a warning just ends in an ellipsis.
 const columns_needed = 80
 

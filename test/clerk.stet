@@ -27,12 +27,14 @@ pub fn start(text: Str) -> Clerk {
   clerk
 }
 
+pub fn Clerk.shows(self, text: Str) -> Bool { @screen.frame(0).text().contains(text) }
+
 // Types the keys, and waits for the screen to show `text`.
 pub fn Clerk.press(edit self, keys: Str, text: Str) {
   started = Clock.monotonic()
   terminal = Exec.stream(@child, :input) else panic("it has no terminal")
   terminal.add(keys.bytes)
-  while not @screen.frame(0).text().contains(text) {
+  while not @shows(text) {
     output = tasks.limit_waits(patience, () => terminal.next()) catch _ { none }
     _ = @screen.push(output else panic("it didn't show {text}, but {@screen.frame(0).text()}"))
   }

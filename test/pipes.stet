@@ -14,4 +14,16 @@ fn pipe_replaces_the_sheet() {
   user.press("", "kept in sheet.json.unsaved")
 }
 
-fn main() { pipe_replaces_the_sheet() }
+fn pipe_replaces_the_labels() {
+  io.save("sheet.json", example)
+  file_details.make_pipe("labels.txt", 0o600)
+  var user = clerk.start("43004")
+  user.press("70\r", "3,794")
+  if user.shows("OLD LABELS") { panic("a pipe got the warning") }
+  user.quit()
+}
+
+fn main() {
+  pipe_replaces_the_labels()
+  pipe_replaces_the_sheet()
+}
