@@ -77,9 +77,9 @@ The proofs stop at these figures. They don't cover turning them into text, which
 - Reading what's typed, editing and undoing. Generated keys are typed into the whole program. After each, the saved file has to hold what a model of the keys says (src/keys_model.tests), and the screen's totals and table of codes have to match that file. A new sheet's first dialog has only fixed examples.
 - Saving and loading, including disk faults, a kill, two clerks with one file, and a file that's removed, cut short or replaced while it's open.
 - The spare. After each generated key it has to hold what was typed, and other programs' files have to be untouched, while they take, free, change and remove spares, and whether the run ends by `q`, Ctrl-C, a hangup or a kill.
-- That OLD LABELS shows just when the labels file differs, after each generated key and after other programs' changes to it.
+- That OLD LABELS shows just when the labels file differs, after each generated key and after other programs' changes to it. The file is read again only if its size or times have changed, so a disk that keeps coarse times, as FAT does, can hide a change of the same size that's within 2 s of the one before.
 - That NOT SAVED can be seen in a small window, and both warnings with the selected row and its saving in 80 columns by 18 rows.
-- Sheets with all 100,000 codes. An edit took about 0.3 s when every code was a near miss, and 1.2 s on the slowest sheet that we could devise.
+- Sheets with all 100,000 codes. An edit took about 0.3 s when every code was a near miss, and 1.2 s on the slowest sheet that we could devise. Having 300,000 labels written adds a few milliseconds to an edit, and nothing to moving about. Reading them takes 0.2 s, once for each change to their file.
 
 ## What's checked at run time
 

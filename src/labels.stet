@@ -35,6 +35,12 @@ fn in_columns(entries: [Text]) -> List<Text> {
 // In the file, each label has a blank line after it to cut along.
 pub fn as_written(plan: Plan, number: Int) -> Text { label(plan, number) + "\n" }
 
+// Returns how many labels, from the first on, read the same for both plans.
+pub fn in_common(plan: Plan, other: Plan) -> Int {
+  // Each label gives the number of trays, and all of its own figures.
+  if plan.tray_count() == other.tray_count() { plan.labels_in_common(other) } else { 0 }
+}
+
 // Passes on the labels one at a time.
 pub fn write_all<E>(plan: Plan, add: fn([u8]) fails E) {
   for number in 1..=plan.tray_count() { add(as_written(plan, number)) }

@@ -9,7 +9,7 @@ import terminal
 import extra/term_ui as ui
 import ./app { App, Notice }
 import ./labels
-import ./labels_file
+import ./labels_file { LabelsFile }
 import ./plan { Plan }
 import ./sheet_file { SheetFile }
 import ./spare { Spare }
@@ -39,9 +39,7 @@ type State {
   save_problem: Text? = none,
   spare: Spare = Spare.new(),
   fallback: Fallback = :not_needed,
-  // The last revision that the labels file was compared with, and whether it differed.
-  compared_revision: Int? = none,
-  has_old_labels: Bool = false,
+  labels_file: LabelsFile = LabelsFile.new(),
 }
 
 // Afterward the file holds the sheet, or `save_problem` says why it doesn't and `fallback` says
@@ -67,12 +65,11 @@ fn State.ensure_saved(edit self, path: Path) {
 fn State.has_new_edits(self) -> Bool { @attempted_revision != @app.revision }
 
 fn State.compare_labels(edit self, labels_path: Path) {
-  @compared_revision = @app.revision
-  @has_old_labels = labels_file.is_old(labels_path, @app.plan)
+  @labels_file.compare(labels_path, @app.plan, @app.revision)
 }
 
 fn watch_labels(edit state: State, labels_path: Path) {
-  if ui.every("labels", check_interval) or state.compared_revision != state.app.revision {
+  if ui.every("labels", check_interval) or state.labels_file.revision != state.app.revision {
     state.compare_labels(labels_path)
   }
 }
@@ -82,7 +79,7 @@ fn State.warnings(self, labels_name: Str) -> List<Warning> {
   var shown = List<Warning>()
   if @save_problem is some(problem) { shown.push(warnings.not_saved(problem)) }
   if @fallback.warning() is some(warning) { shown.push(warning) }
-  if @has_old_labels { shown.push(warnings.old_labels(labels_name)) }
+  if @labels_file.is_old { shown.push(warnings.old_labels(labels_name)) }
   shown
 }
 
@@ -178,6 +175,6 @@ fn main() -> u8 {
   state.ensure_saved(path)
   if state.save_problem is some(problem) { state.hand_back(problem) }
   state.compare_labels(labels_path)
-  if state.has_old_labels { log_warning(warnings.old_labels(labels_path.display())) }
+  if state.labels_file.is_old { log_warning(warnings.old_labels(labels_path.display())) }
   if state.save_problem is none { exit_code } else { 1 }
 }

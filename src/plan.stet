@@ -207,6 +207,27 @@ pub fn Plan.label(self, number: Int) -> Label {
   }
 }
 
+// Returns how many labels, from the first on, have the same figures in both plans. It goes by
+// batches, since it runs at each edit.
+pub fn Plan.labels_in_common(self, other: Plan) -> Int {
+  if @sheet.sizes.piece_thickness != other.sheet.sizes.piece_thickness { return 0 }
+  var same = 0, mine: Size = 0, theirs: Size = 0
+  while mine < @batches.size and theirs < other.batches.size {
+    tray = @batches[mine].tray
+    level = tray.destination.level()
+    if tray != other.batches[theirs].tray
+        or @sheet.tariff.rate(level) != other.sheet.tariff.rate(level) {
+      break
+    }
+
+    same = min(@last_numbers[mine], other.last_numbers[theirs])
+    if @last_numbers[mine] == same { mine += 1 }
+    if other.last_numbers[theirs] == same { theirs += 1 }
+  }
+
+  same
+}
+
 pub data Subtotal { pieces: Int = 0, trays: Int = 0, postage: Usd = 0 }
 
 pub fn Plan.subtotal(self, level: Level) -> Subtotal { @subtotals[Int(level)] }

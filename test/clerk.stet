@@ -34,12 +34,18 @@ pub fn Clerk.press(edit self, keys: Str, text: Str) {
   started = Clock.monotonic()
   terminal = Exec.stream(@child, :input) else panic("it has no terminal")
   terminal.add(keys.bytes)
-  while not @shows(text) {
-    output = tasks.limit_waits(patience, () => terminal.next()) catch _ { none }
-    _ = @screen.push(output else panic("it didn't show {text}, but {@screen.frame(0).text()}"))
-  }
-
+  while not @shows(text) { @read_more(text) }
   Console.print("{(Clock.monotonic() - started).ms()} ms: {text}")
+}
+
+pub fn Clerk.wait_until_gone(edit self, text: Str) {
+  while @shows(text) { @read_more("{text} to go") }
+}
+
+fn Clerk.read_more(edit self, awaited: Str) {
+  terminal = Exec.stream(@child, :input) else panic("it has no terminal")
+  output = tasks.limit_waits(patience, () => terminal.next()) catch _ { none }
+  _ = @screen.push(output else panic("it waited for {awaited}, but saw {@screen.frame(0).text()}"))
 }
 
 pub fn Clerk.quit(edit self) {

@@ -61,8 +61,22 @@ fn every_figure_is_at_its_limit() {
   user.quit()
 }
 
+// The edit changes only the last of the labels, so it's the slowest to find by reading them.
+fn every_code_has_labels_and_the_sheet_is_unsaved() {
+  write_sheet(600, (150, 150), letter_rates, "0.04")
+  io.save("labels.txt", "last week's")
+  var user = clerk.start("OLD LABELS")
+  user.press("ly", "Wrote 200,000 labels")
+  user.wait_until_gone("OLD LABELS")
+  user.press("\x1b[F601\r", "OLD LABELS")
+  io.save("sheet.json", "")
+  user.press("u", "kept in sheet.json.unsaved")
+  user.wait_until_gone("OLD LABELS")
+}
+
 fn main() {
   every_code_is_a_near_miss()
   every_code_breaks_its_region()
   every_figure_is_at_its_limit()
+  every_code_has_labels_and_the_sheet_is_unsaved()
 }
