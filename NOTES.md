@@ -44,6 +44,6 @@ None.
 - A sheet file that another program has changed is never saved over, and isn't loaded again. After such a change, even with no edits here, or after any failed save, the screen says NOT SAVED and the save is tried every 2 s. If it's still unsaved at the end, the sheet is printed, the message names any spare, and the program exits with 1.
 - A run that has made an edit keeps a spare while NOT SAVED shows, even if the edit was undone, or was saved before the file changed.
 - A run never replaces or removes a spare that it didn't write, or that has been changed since, even to the same bytes. It takes the first name that's free then.
-- The spare is checked as often as the sheet's file, and written again if it has gone. One that can't be written is tried at each edit and every 2 s, and isn't named meanwhile.
+- The spare's size and time are checked at each key, and its contents at each edit, every 2 s and at the end. It's written again if it has gone. One that can't be written is tried at each edit and every 2 s, and isn't named meanwhile.
 - A change by another program can't be acted on until the next check. So a kill within 2 s of one, with no key between, can still lose the edits that it overwrote.
 - A path that's too long for its warning loses its start. The messages at the end give all of it.

@@ -89,7 +89,7 @@ fn autosave(edit state: State, path: Path) {
   // failed waits for the timer, since trying one is too slow to do on every key.
   ui.intercept_keys(_ => {
     if state.save_problem is none
-        or (state.fallback is :kept(_) and not state.spare.is_intact(path)) {
+        or (state.fallback is :kept(_) and not state.spare.looks_intact(path)) {
       state.ensure_saved(path)
     }
 

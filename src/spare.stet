@@ -23,6 +23,12 @@ fn spare_path(sheet_path: Path, number: Int) -> Path { "{sheet_path}.{ending(num
 // The path as the clerk would write it, since the Path itself displays with a "./" in it.
 fn spare_name(sheet_path: Path, number: Int) -> Text { "{sheet_path.display()}.{ending(number)}" }
 
+// A quick look, which misses a change that keeps the file's size and time.
+pub fn Spare.looks_intact(self, sheet_path: Path) -> Bool {
+  own = @own else return false
+  (io.stat_no_follow(spare_path(sheet_path, own.number)) == own.stat) catch _ { false }
+}
+
 // Returns this run's spare and what it holds, unless it has gone or been changed.
 fn Spare.find(self, sheet_path: Path) -> (Int, Snapshot)? {
   own = try @own
