@@ -49,6 +49,7 @@ These hold for every sheet. They're about the figures that the screen and the la
 - No tray is empty or filled past its depth, and a tray holds only codes of its own group.
 - The trays are numbered from 1, with one number for each.
 - A label's group and rate are those that every code in its tray has earned. Its piece total is what the tray holds, and its depth is that many pieces thick.
+- After an edit, the first label whose figures have changed is found exactly. Comparing the labels with their file is only tested.
 
 **Postage** (src/grouping.stet, src/plan.stet)
 - A group gets a discount only if it has the clerk's minimum. Each piece is in the narrowest group that does, and the total postage is each piece at its group's rate. That's never more than sending it all mixed.

@@ -207,17 +207,67 @@ pub fn Plan.label(self, number: Int) -> Label {
   }
 }
 
+spec fn Plan.trays_before(self, at: Int) -> Int {
+  if at == 0 { 0 } else { @last_numbers[at - 1] }
+}
+
+// Each of a batch's numbers gets a label that's made from just its tray, its rate and the
+// thickness.
+proof fn label_in_batch(plan: Plan, at: Int, number: Int) {
+  require 0 <= at < plan.batches.size, plan.trays_before(at) < number <= plan.last_numbers[at]
+
+  spec tray = plan.batches[at].tray
+  claim 1 <= number <= plan.tray_count()
+  claim plan.label(number).tray == tray
+  claim plan.label(number).pieces == tray.pieces() and tray.pieces() > 0
+  claim plan.label(number).rate == plan.sheet.tariff.rate(tray.destination.level())
+  claim plan.label(number).depth_used.units
+    == tray.pieces() * plan.sheet.sizes.piece_thickness.units
+}
+
 // Returns how many labels, from the first on, have the same figures in both plans. It goes by
 // batches, since it runs at each edit.
 pub fn Plan.labels_in_common(self, other: Plan) -> Int {
-  if @sheet.sizes.piece_thickness != other.sheet.sizes.piece_thickness { return 0 }
+  claim 0 <= result <= min(@tray_count(), other.tray_count())
+  claim every number in 1..=result { @label(number) == other.label(number) }
+  claim if result < min(@tray_count(), other.tray_count()) {
+    @label(result + 1) != other.label(result + 1)
+  }
+
+  if @sheet.sizes.piece_thickness != other.sheet.sizes.piece_thickness {
+    prove if @tray_count() > 0 and other.tray_count() > 0 { @label(1) != other.label(1) } by {
+      label_in_batch(self, 0, 1)
+      label_in_batch(other, 0, 1)
+    }
+
+    return 0
+  }
+
   var same = 0, mine: Size = 0, theirs: Size = 0
   while mine < @batches.size and theirs < other.batches.size {
+    invariant mine <= @batches.size and theirs <= other.batches.size
+    invariant @trays_before(mine) <= same and other.trays_before(theirs) <= same
+    invariant same <= @tray_count() and same <= other.tray_count()
+    invariant if mine < @batches.size { same < @last_numbers[mine] }
+    invariant if theirs < other.batches.size { same < other.last_numbers[theirs] }
+    invariant every number in 1..=same { @label(number) == other.label(number) }
+
+    proof label_in_batch(self, mine, same + 1)
+    proof label_in_batch(other, theirs, same + 1)
     tray = @batches[mine].tray
     level = tray.destination.level()
     if tray != other.batches[theirs].tray
         or @sheet.tariff.rate(level) != other.sheet.tariff.rate(level) {
       break
+    }
+
+    proof label_in_batch(self, mine, @last_numbers[mine])
+    proof label_in_batch(other, theirs, other.last_numbers[theirs])
+    prove every number in same + 1..=min(@last_numbers[mine], other.last_numbers[theirs]) {
+      @label(number) == other.label(number)
+    } by {
+      label_in_batch(self, mine, number)
+      label_in_batch(other, theirs, number)
     }
 
     same = min(@last_numbers[mine], other.last_numbers[theirs])
