@@ -101,3 +101,15 @@ test "a labels file that can't be read, or is a folder, gives no warning" with s
     expect not warns(window) and window.quit() == 0 and window.process.stderr() == ""
   })
 }
+
+test "warnings that come with no key pressed don't push the selected row out of sight"
+    with scenarios {
+  with_example(() => {
+    window = open(rows: each(18, 19, 20, 24))
+    window.press("70\r\x1b[F")
+    scenarios.write_file("labels.txt", "last week's")
+    scenarios.write_file("mailing.json", ohio.changed_example())
+    expect becomes_true(2100ms, () => warns(window) and window.shows("mailing.json.unsaved"))
+    expect window.shows("45701 9 Mixed")
+  })
+}
