@@ -235,22 +235,18 @@ pub fn Plan.labels_in_common(self, other: Plan) -> Int {
   }
 
   if @sheet.sizes.piece_thickness != other.sheet.sizes.piece_thickness {
-    prove if @tray_count() > 0 and other.tray_count() > 0 { @label(1) != other.label(1) } by {
-      label_in_batch(self, 0, 1)
-      label_in_batch(other, 0, 1)
-    }
+    prove if @tray_count() > 0 and other.tray_count() > 0 { @label(1) != other.label(1) }
 
     return 0
   }
 
   var same = 0, mine: Size = 0, theirs: Size = 0
   while mine < @batches.size and theirs < other.batches.size {
-    invariant mine <= @batches.size and theirs <= other.batches.size
-    invariant @trays_before(mine) <= same and other.trays_before(theirs) <= same
-    invariant same <= @tray_count() and same <= other.tray_count()
+    // The labels agree so far, and the next is in batch `mine` of one plan and `theirs` of the
+    // other.
+    invariant every number in 1..=same { @label(number) == other.label(number) }
     invariant if mine < @batches.size { same < @last_numbers[mine] }
     invariant if theirs < other.batches.size { same < other.last_numbers[theirs] }
-    invariant every number in 1..=same { @label(number) == other.label(number) }
 
     proof label_in_batch(self, mine, same + 1)
     proof label_in_batch(other, theirs, same + 1)
