@@ -49,7 +49,7 @@ These hold for every sheet. They're about the figures that the screen and the la
 - No tray is empty or filled past its depth, and a tray holds only codes of its own group.
 - The trays are numbered from 1, with one number for each.
 - A label's group and rate are those that every code in its tray has earned. Its piece total is what the tray holds, and its depth is that many pieces thick.
-- After an edit, the first label whose figures have changed is found exactly. Comparing the labels with their file is only tested.
+- After an edit, the first label whose group, contents, rate or depth has changed is found exactly. Comparing the labels with their file is only tested.
 
 **Postage** (src/grouping.stet, src/plan.stet)
 - A group gets a discount only if it has the clerk's minimum. Each piece is in the narrowest group that does, and the total postage is each piece at its group's rate. That's never more than sending it all mixed.
@@ -76,7 +76,7 @@ The proofs stop at these figures. They don't cover turning them into text, which
 - That no addition to one code beats the best near miss in its region, and that "breaks" is shown whenever it applies.
 - That a group's trays are all full but the last, and the order of the trays.
 - Reading what's typed, editing and undoing. Generated keys are typed into the whole program. After each, the saved file has to hold what a model of the keys says (src/keys_model.tests), and the screen's totals and table of codes have to match that file. A new sheet's first dialog has only fixed examples.
-- Saving and loading, including disk faults, a kill, two clerks with one file, and a file that's removed, cut short or replaced while it's open.
+- Saving and loading, including disk faults, a kill, two clerks with one file, and a file that's removed, cut short or replaced while it's open. That no file is touched but the sheet, its spares and the labels isn't enforced, since the limits in package.stet can't name the files beside a sheet.
 - The spare. After each generated key it has to hold what was typed, and other programs' files have to be untouched, while they take, free, change and remove spares, and whether the run ends by `q`, Ctrl-C, a hangup or a kill.
 - That OLD LABELS shows just when the labels file differs, after each generated key and after other programs' changes to it. The file is read again only if its size or times have changed, so a disk that keeps coarse times, as FAT does, can hide a change of the same size that's within 2 s of the one before.
 - That NOT SAVED can be seen in a small window, and both warnings with the selected row and its saving in 80 columns by 18 rows.

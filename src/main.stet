@@ -64,25 +64,6 @@ fn State.ensure_saved(edit self, path: Path) {
 
 fn State.has_new_edits(self) -> Bool { @attempted_revision != @app.revision }
 
-fn State.compare_labels(edit self, labels_path: Path) {
-  @labels_file.compare(labels_path, @app.plan, @app.revision)
-}
-
-fn watch_labels(edit state: State, labels_path: Path) {
-  if ui.every("labels", check_interval) or state.labels_file.revision != state.app.revision {
-    state.compare_labels(labels_path)
-  }
-}
-
-// The most urgent comes first.
-fn State.warnings(self, labels_name: Str) -> List<Warning> {
-  var shown = List<Warning>()
-  if @save_problem is some(problem) { shown.push(warnings.not_saved(problem)) }
-  if @fallback.warning() is some(warning) { shown.push(warning) }
-  if @labels_file.is_old { shown.push(warnings.old_labels(labels_name)) }
-  shown
-}
-
 // The clerk can go on working after a save fails. The warning stays until one succeeds.
 fn autosave(edit state: State, path: Path) {
   // Any key may come after another program has changed the file or the spare. A save that has
@@ -126,6 +107,25 @@ fn State.make_labels(edit self, sheet_path: Path, labels_path: Path) {
 
   @compare_labels(labels_path)
   @app.labels = :idle
+}
+
+fn State.compare_labels(edit self, labels_path: Path) {
+  @labels_file.compare(labels_path, @app.plan, @app.revision)
+}
+
+fn watch_labels(edit state: State, labels_path: Path) {
+  if ui.every("labels", check_interval) or state.labels_file.revision != state.app.revision {
+    state.compare_labels(labels_path)
+  }
+}
+
+// The most urgent comes first.
+fn State.warnings(self, labels_name: Str) -> List<Warning> {
+  var shown = List<Warning>()
+  if @save_problem is some(problem) { shown.push(warnings.not_saved(problem)) }
+  if @fallback.warning() is some(warning) { shown.push(warning) }
+  if @labels_file.is_old { shown.push(warnings.old_labels(labels_name)) }
+  shown
 }
 
 // Takes over the terminal, runs the view until it ends, and then puts the terminal back.
