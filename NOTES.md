@@ -16,6 +16,9 @@ None.
 10. However the program ends, my edits are in the sheet's file or in the spare that the screen named, unless the screen said that neither could be written.
 11. Keeping my work never destroys anyone else's.
 12. With no warning showing, a labels file that can be read holds just the labels for the sheet on the screen.
+13. Every row of a list that has anything in it is either counted once, under its own code, or shown to me as left out.
+14. An import gives just the pieces, trays and postage that its preview showed. Until I choose, nothing changes.
+15. No file is written but the sheet, its spares and the labels. A list is only read.
 
 ## Other rules
 - A postal code is any five digits. It isn't checked against the codes that exist.
@@ -35,7 +38,7 @@ None.
 - Each near miss is priced by itself, so two in one region may not add up.
 - Each near miss is a true saving, but they needn't lead to a region's lowest postage.
 - The 5-digit trays come first, then the 3-digit ones, then the mixed. Within each, pieces go in order of code, and a code may run over into the next tray.
-- The labels file is written only when the clerk confirms, and doesn't follow later edits. It can't be the sheet's own file, or this run's spare.
+- The labels file is written only when the clerk confirms, and doesn't follow later edits. It can't be the sheet's own file, this run's spare, or a list that this run has previewed and that hasn't changed since.
 - The labels file is compared with the sheet at the start, at each edit and undo, after it's written, every 2 s and at the end, however the run ends. One that can't be read, or isn't an ordinary file, gives no warning.
 - A sheet with no trays, or a new one that has no rates yet, has no labels. Any labels file but an empty one is then old.
 - Undo reaches back to the start of the run.
@@ -47,3 +50,11 @@ None.
 - The spare's size and time are checked at each key, and its contents at each edit, every 2 s and at the end. It's written again if it has gone. One that can't be written is tried at each edit and every 2 s, and isn't named meanwhile.
 - A change by another program can't be acted on until the next check. So a kill within 2 s of one, with no key between, can still lose the edits that it overwrote.
 - A path that's too long for its warning loses its start. The messages at the end give all of it.
+- A list's name is taken from the working folder, without any spaces around it. `~` isn't expanded.
+- A list is read once, for its preview. What happens to its file after that doesn't change the import.
+- Spaces before a field's opening quote don't matter. A quote later in a field is ordinary text, and a lone CR doesn't end a line.
+- A field that has text after its closing quote is taken as it's written, so it's no code or count. If it also holds a line break, a stray quote may have run several rows together, so its row is left out.
+- A left-out row that takes several lines is shown with its first and its last.
+- A row whose count is blank, or is above 9,999,999 by itself, is left out. A left-out row's code isn't listed.
+- If several codes would have more than 9,999,999 pieces, the lowest is named.
+- An import is one step to undo even if it changed no count.
