@@ -2,7 +2,8 @@
 // model says was typed, and the screen has to show that file. If another program has written the
 // file, it has to be left alone, and the screen has to say so and name a spare that holds the
 // edits.
-// The screen has to say OLD LABELS just when the labels file isn't the one for that sheet.
+// The screen has to say OLD LABELS just when the labels file isn't the one for that sheet. No other
+// file may be written, anywhere on the disk.
 import json { Json }
 import extra/term_ui as ui
 import extra/tui
@@ -78,6 +79,8 @@ type Run {
   // The last file that was seen to hold what was typed, and what the labels file should hold.
   sheet_text: Text,
   labels_text: Text? = none,
+  // What the rest of the disk should hold.
+  other_files: Map<Text, List<u8>>,
 }
 
 // There are more of these than any test takes.
@@ -87,6 +90,12 @@ const spare_names: List<Text> =
 fn Run.free_name(self) -> Text {
   spare_names.first_where(name => name != @spare and not @foreign_spares.has(name))
     else panic("every name is taken")
+}
+
+fn other_files() -> Map<Text, List<u8>> {
+  var files = scenarios.main_host().edit_disk(disk => copy disk.files)
+  files.retain((name, _) => name is not "sheet.json" | "labels.txt" and not spare_names.has(name))
+  files
 }
 
 // The edits are in the sheet's file or the spare, and what others have written is as they left it.
@@ -108,6 +117,8 @@ fn Run.check_files(edit self) {
       expect read_file(name) == @foreign_spares.get(name)
     }
   }
+
+  expect other_files() == @other_files
 }
 
 fn Run.plan(self) -> Plan { Plan.of(sheet_file.decode(@sheet_text)) }
@@ -273,6 +284,11 @@ fn Run.quit(edit self) {
 fn with_run(scene: fn(edit Run)) {
   text = sheet_file.encode(sheet_of([(43215, 148), (43220, 75), (43221, 74), (44101, 149)]))
   scenarios.run(main.main, autostart: false, files: [("sheet.json", text.bytes)], () => {
+    for name in ["sheet.json.bak", "jobs/sheet.json", "/tmp/labels.txt"] {
+      scenarios.write_file(name, "someone else's")
+    }
+
+    at_start = other_files()
     process = start_command("sheet.json", has_terminal: true)
     process.resize(columns, rows)
     var run = Run {
@@ -280,6 +296,7 @@ fn with_run(scene: fn(edit Run)) {
       pane: tui.Pane.new(columns, rows, 0),
       desk: Desk.new(paper_in(text)),
       sheet_text: text,
+      other_files: at_start,
     }
 
     run.check()
