@@ -69,6 +69,26 @@ pub fn Mailing.set(edit self, lot: Lot) {
   }
 }
 
+// The code would have more than `max_count` pieces.
+pub data TooMany { code: Code }
+
+// Adds up the lots for each code, which may come in any order.
+pub fn Mailing.of(lots: [Lot]) -> Mailing {
+  var total = Mailing.new()
+
+  // In order, each new code goes on the end and none has to be moved.
+  for lot in lots.sorted_by(lot => lot.code) { total.add(lot) }
+  total
+}
+
+fn Mailing.add(edit self, lot: Lot) {
+  so_far = @count_for(lot.code) else 0
+  count = Count.of(so_far + lot.count) else fail TooMany { code: lot.code }
+  @set(Lot { code: lot.code, count })
+}
+
+pub fn Mailing.pieces(self) -> Int { @lots.sum(lot => Int(lot.count)) }
+
 pub fn Mailing.remove(edit self, code: Code) {
   claim every each: Lot {
     @lots.has(each) == (each.code != code and (old @lots).has(each))
