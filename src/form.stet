@@ -10,16 +10,19 @@ const a_minimum = "a whole number from 1 to 9,999,999"
 const a_rate = "dollars under 100, to 3 places at most"
 const a_length = "inches above 0 and under 1,000, to 4 places at most"
 
-pub table Field   | title: Str        | hint: Str              | expected: Str {
-  code            | "Postal code"     | "five digits"          | "five digits"
-  count           | "Pieces"          | ""                     | a_count
-  code_rate       | "5-digit rate"    | "dollars a piece"      | a_rate
-  code_minimum    | "5-digit minimum" | "pieces to one code"   | a_minimum
-  region_rate     | "3-digit rate"    | "dollars a piece"      | a_rate
-  region_minimum  | "3-digit minimum" | "pieces to one region" | a_minimum
-  mixed_rate      | "Mixed rate"      | "dollars a piece"      | a_rate
-  tray_depth      | "Tray depth"      | "inches"               | a_length
-  piece_thickness | "Piece thickness" | "inches"               | a_length
+pub table Field   | title: Str        | hint: Str                                | expected: Str {
+  code            | "Postal code"     | "five digits"                            | "five digits"
+  count           | "Pieces"          | ""                                       | a_count
+  code_rate       | "5-digit rate"    | "dollars a piece"                        | a_rate
+  code_minimum    | "5-digit minimum" | "pieces to one code"                     | a_minimum
+  region_rate     | "3-digit rate"    | "dollars a piece"                        | a_rate
+  region_minimum  | "3-digit minimum" | "pieces to one region"                   | a_minimum
+  mixed_rate      | "Mixed rate"      | "dollars a piece"                        | a_rate
+  tray_depth      | "Tray depth"      | "inches"                                 | a_length
+  piece_thickness | "Piece thickness" | "inches"                                 | a_length
+  list_name       | "File"            | ""                                       | "the list's name"
+  code_heading    | "Code heading"    | "blank for ZIP, ZIP Code or Postal Code" | "a heading"
+  count_heading   | "Count heading"   | "blank for one piece a row"              | "a heading"
 }
 
 pub type Purpose = add_codes | set_count(Lot) | set_thickness(Length) | set_up
@@ -44,7 +47,15 @@ pub fn for_thickness(current: Length) -> Form { blank(:set_thickness(current), [
 
 // Nothing is filled in, so no postage is ever worked out from rates that the clerk didn't give.
 pub fn for_new_sheet() -> Form {
-  blank(:set_up, Field.all.filter(field => field is not :code | :count))
+  blank(:set_up, [
+    :code_rate,
+    :code_minimum,
+    :region_rate,
+    :region_minimum,
+    :mixed_rate,
+    :tray_depth,
+    :piece_thickness,
+  ])
 }
 
 pub fn for_setup(sheet: Sheet) -> Form {
