@@ -1,0 +1,98 @@
+// Counts the pieces in a customer's list, and keeps track of each row that can't be counted.
+import ./columns { Columns }
+import ./form { Mistake }
+import ./mailing { Code, Count, Lot, Mailing, max_count }
+import ./rows { Row }
+import ./typed
+import ./words
+
+pub data Tally { mailing: Mailing, rows_counted: Size, left_out: List<LeftOut> }
+
+pub data LeftOut { first_line: Int, last_line: Int, reason: Reason }
+
+pub type Reason =
+  | stray_quote
+  | field_count(found: Size, expected: Size)
+  | bad_code(Text)
+  | bad_count(Text)
+
+pub fn LeftOut.text(self) -> Text {
+  first = @first_line.with_commas()
+  place = if @last_line == @first_line {
+    "Line {first}"
+  } else {
+    "Lines {first} to {@last_line.with_commas()}"
+  }
+
+  "{place}: {@reason.text()}"
+}
+
+// The value comes last, since a long one is cut short.
+fn Reason.text(self) -> Text {
+  match self {
+    :stray_quote => "a stray quote may have run several rows together"
+    :field_count(found, expected) =>
+      "it has {words.counted(found, "field")}, for {words.counted(expected, "heading")}"
+    :bad_code(value) => "the code isn't five digits or a ZIP+4: \"{value}\""
+    :bad_count(value) => "the count isn't a whole number up to 9,999,999: \"{value}\""
+  }
+}
+
+// A ZIP+4 counts for its first five digits.
+fn code_in(text: Str) -> Code? {
+  code = text.first_bytes(5)
+  rest = text[code.size..]
+  plus_four = rest.trim_prefix("-")
+  is_plus_four = plus_four.size == 4 and plus_four.bytes.all(digit => digit.is_digit())
+  if rest.is_empty() or is_plus_four { typed.code(code) } else { none }
+}
+
+fn lot_in(row: Row, layout: Columns) -> Lot {
+  if row.may_be_several { fail Reason.stray_quote }
+  if row.fields.size != layout.size { fail Reason.field_count(row.fields.size, layout.size) }
+  code = code_in(row.fields[layout.code]) else fail Reason.bad_code(row.fields[layout.code])
+  at = layout.count else return Lot { code, count: 1 }
+  Lot { code, count: typed.count(row.fields[at]) else fail Reason.bad_count(row.fields[at]) }
+}
+
+// The rows that have been read so far.
+type Piles { counted: List<Lot> = [], left_out: List<LeftOut> = [] }
+
+fn Piles.add(edit self, row: Row, layout: Columns) {
+  if row.fields.all(field => field.is_empty()) { return }
+  @counted.push(lot_in(row, layout)) catch reason {
+    @left_out.push(LeftOut { first_line: row.first_line, last_line: row.last_line, reason })
+  }
+}
+
+fn sort_rows(list: [u8], code_heading: Str, count_heading: Str) -> Piles {
+  var reader = rows.Reader.new(list), piles = Piles {}
+  headings = reader.next_row() else fail refusal("The file is empty.")
+  layout = columns.find(headings.fields, code_heading, count_heading)
+  while reader.next_row() is some(row) { piles.add(row, layout) }
+  piles
+}
+
+pub fn Tally.of(list: [u8], code_heading: Str, count_heading: Str) -> Tally {
+  piles = sort_rows(list, code_heading, count_heading) catch rows.UnclosedQuote(quote) {
+    fail refusal("The quote on line {quote.line.with_commas()} is never closed.")
+  }
+
+  total = Mailing.of(piles.counted) catch too_many {
+    fail refusal(
+      "The list has more than {words.pieces(max_count)} for {too_many.code.zero_pad(5)}."
+    )
+  }
+
+  if total.pieces() == 0 { fail no_pieces(piles.left_out) }
+  Tally { mailing: total, rows_counted: piles.counted.size, left_out: piles.left_out }
+}
+
+fn refusal(message: Str) -> Mistake { Mistake { field: :list_name, message } }
+
+// There will be no preview, so this gives a clue to a wrong heading.
+fn no_pieces(left_out: [LeftOut]) -> Mistake {
+  first = left_out.first() else return refusal("The list has no pieces.")
+  how_many = words.counted(left_out.size, "row")
+  refusal("The list has no pieces, with {how_many} left out.\n{first.text().first_bytes(200)}")
+}
