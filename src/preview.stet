@@ -1,0 +1,34 @@
+// What a list would do to the sheet. A choice takes the very plan that was shown for it.
+import ./mailing { Code, Mailing }
+import ./plan { Plan, Sheet }
+import ./tally { Tally }
+
+pub type Choice = add | replace
+
+pub type Outcome = plan(Frozen<Plan>) | too_many(Code)
+
+pub data Preview { tally: Tally, added: Outcome, replaced: Frozen<Plan> }
+
+pub fn Preview.of(sheet: Sheet, take tally: Tally) -> Preview {
+  Preview {
+    added: after_adding(sheet, tally.mailing),
+    replaced: plan_with(sheet, tally.mailing),
+    tally,
+  }
+}
+
+fn after_adding(sheet: Sheet, list: Mailing) -> Outcome {
+  both = Mailing.of(sheet.mailing.lots + list.lots) catch e { return :too_many(e.code) }
+  :plan(plan_with(sheet, both))
+}
+
+fn plan_with(sheet: Sheet, take counts: Mailing) -> Frozen<Plan> {
+  Frozen.of(Plan.of(Sheet { ..sheet, mailing: counts }))
+}
+
+pub fn Preview.outcome(self, choice: Choice) -> Outcome {
+  match choice {
+    :add => @added
+    :replace => :plan(@replaced)
+  }
+}
