@@ -2,8 +2,10 @@ stet 55 sha384:26ddffcae810c9e652173bd82c143449b901fbec22662ef3d37be99e9c436ea6b
 
 // All that this program may access. If its code needs more, stet check says what to add.
 limits src/main.stet
-  // It uses only SHEET, its spares and the labels file. But a limit can't name the files beside
+  // It writes only SHEET, its spares and the labels file. But a limit can't name the files beside
   // SHEET, and `.` would deny a spare to any sheet outside the working folder.
   may edit anything
   only src/main, src/sheet_file, src/spare, test/ may use files except files.read
-  only src/main, src/sheet_file, src/spare, src/labels_file, test/ may use files.read
+  only src/main, src/sheet_file, src/spare, src/labels_file, src/list_file, test/ may use files.read
+  // The clerk can name a list anywhere, and it's only read.
+  only src/list_file may use system.any_path

@@ -3,6 +3,8 @@
 import ./form { Field, Form, Mistake }
 import ./mailing { Lot, Mailing, has_added }
 import ./plan { Plan, Sheet }
+import ./preview { Preview }
+import ./tally { Tally }
 import ./top_up { TopUp }
 import ./words
 
@@ -13,6 +15,9 @@ pub type Tab = codes | near_misses | trays
 
 // Main writes the labels once the clerk has confirmed.
 pub type LabelRequest = idle | asking | confirmed
+
+// Main reads the list once the clerk has named it.
+pub type ListRequest = idle | named | previewing(Frozen<Preview>)
 
 pub data App {
   // There's none until the clerk has given the rates. It's frozen because the state is copied for
@@ -28,6 +33,7 @@ pub data App {
   selected_tray: Size = 0,
   form: Form? = none,
   labels: LabelRequest = :idle,
+  list: ListRequest = :idle,
   notice: Notice = :nothing,
 }
 
@@ -75,6 +81,7 @@ pub fn App.enter(edit self, field: Field) -> Field? {
     return mistake.field
   }
 
+  if typed.purpose is :choose_list { return none }  // It stays open in case the list is refused.
   if typed.purpose is not :add_codes {
     @form = none
     return none
@@ -96,6 +103,7 @@ fn App.accept(edit self, typed: Form) {
       sizes = typed.sizes(@sheet().sizes.tray_depth)
       @change(sheet => sheet.sizes = sizes)
     }
+    :choose_list => @list = :named
     :set_up => {
       mailing = if @plan is some(current) { current.sheet.mailing } else { Mailing.new() }
       @replace_sheet(Sheet {
@@ -144,6 +152,16 @@ pub fn App.add_pieces(edit self, miss: TopUp) {
   @change(sheet => sheet.mailing.raise_to(miss.targets))
   @notice =
     :done("Added {words.pieces(miss.extra_pieces)}, and saved {words.dollars(miss.saving)}.")
+}
+
+pub fn App.show_preview(edit self, take tally: Tally) {
+  @list = :previewing(Frozen.of(Preview.of(@sheet(), tally)))
+  @form = none
+}
+
+pub fn App.refuse_list(edit self, why: Str) {
+  @list = :idle
+  if edit @form is some(typed) { typed.refusal = why }
 }
 
 pub fn App.ask_for_labels(edit self) {

@@ -19,11 +19,17 @@ pub fn show_form(edit app: App, purpose: Purpose) {
     :set_count(lot) => "Pieces for {lot.code.zero_pad(5)} (now {lot.count.with_commas()})"
     :set_thickness(current) => "Piece thickness (now {words.inches(current)})"
     :set_up => "Rates, minimums and sizes"
+    :choose_list => "Import a list"
   }
 
-  ui.dialog(title, title, width: :fixed(60), () => {
+  ui.dialog(title, title, width: :fixed(if purpose is :choose_list { 76 } else { 60 }), () => {
     entered = form_fields(edit app)
-    notice_line(app.notice)
+    if app.form?.refusal is some(why) and why != "" {
+      refusal(why)
+    } else {
+      notice_line(app.notice)
+    }
+
     escape_action = if app.plan is none { "quits" } else { "closes" }
     ui.label("Enter accepts, Tab moves, Esc {escape_action}", style: ui.theme().muted)
     if entered is some(field) and app.enter(field) is some(next) { ui.focus(next.name) }
@@ -31,6 +37,18 @@ pub fn show_form(edit app: App, purpose: Purpose) {
       if app.plan is none { ui.quit() } else { app.form = none }
     }
   })
+}
+
+// With any more, the warnings would cover the end of the dialog in a window of 18 rows.
+const rows_for_refusal = 6
+
+fn refusal(why: Str) {
+  ui.scroll(
+    "refusal",
+    takes_focus: false,
+    height: :at_most(rows_for_refusal),
+    () => notice_line(:problem(why)),
+  )
 }
 
 // Returns the field in which Enter was pressed.

@@ -25,9 +25,14 @@ pub table Field   | title: Str        | hint: Str                               
   count_heading   | "Count heading"   | "blank for one piece a row"              | "a heading"
 }
 
-pub type Purpose = add_codes | set_count(Lot) | set_thickness(Length) | set_up
+pub type Purpose = add_codes | set_count(Lot) | set_thickness(Length) | set_up | choose_list
 
-pub data Form { purpose: Purpose, texts: Map<Field, Text> }
+pub data Form {
+  purpose: Purpose,
+  texts: Map<Field, Text>,
+  // Why the list was refused. It outlasts a notice, so that a heading can be copied from it.
+  refusal: Text = "",
+}
 
 pub data Mistake { field: Field, message: Text }
 
@@ -44,6 +49,10 @@ pub fn for_count(lot: Lot, start: Str) -> Form {
 }
 
 pub fn for_thickness(current: Length) -> Form { blank(:set_thickness(current), [:piece_thickness]) }
+
+pub fn for_list() -> Form {
+  blank(:choose_list, [:list_name, :code_heading, :count_heading])
+}
 
 // Nothing is filled in, so no postage is ever worked out from rates that the clerk didn't give.
 pub fn for_new_sheet() -> Form {
@@ -75,7 +84,7 @@ pub fn Form.next_blank(self, after: Field) -> Field? {
   @texts.keys().first_where(field => Int(field) > Int(after) and @text(field).is_blank())
 }
 
-fn Form.text(self, field: Field) -> Str {
+pub fn Form.text(self, field: Field) -> Str {
   @texts.get(field) else panic("a form is only asked for the fields that it has")
 }
 
@@ -86,6 +95,10 @@ fn Form.read<T: Owned>(self, field: Field, parse: fn(Str) -> T?) -> T {
 pub fn Form.code(self) -> Code { @read(:code, text => typed.code(text)) }
 
 pub fn Form.count(self) -> Count { @read(:count, text => typed.count(text)) }
+
+pub fn Form.list_name(self) -> Text {
+  @read(:list_name, text => if text.is_blank() { none } else { Text(text.trim()) })
+}
 
 pub fn Form.tray_depth(self) -> Length { @read(:tray_depth, text => typed.length(text)) }
 

@@ -10,9 +10,11 @@ import extra/term_ui as ui
 import ./app { App, Notice }
 import ./labels
 import ./labels_file { LabelsFile }
+import ./list_file
 import ./plan { Plan }
 import ./sheet_file { SheetFile }
 import ./spare { Spare }
+import ./tally { Tally }
 import ./view
 import ./warnings { Fallback, Warning }
 import ./words
@@ -119,6 +121,18 @@ fn watch_labels(edit state: State, labels_path: Path) {
   }
 }
 
+// Shows the list's preview, or else goes back to the field that's at fault.
+fn State.read_list(edit self) {
+  typed = copy @app.form else panic("the dialog is open until its list is read")
+  {
+    list = list_file.read(typed.list_name())
+    @app.show_preview(Tally.of(list, typed.text(:code_heading), typed.text(:count_heading)))
+  } catch mistake {
+    @app.refuse_list(mistake.message)
+    ui.focus(mistake.field.name)
+  }
+}
+
 // The most urgent comes first.
 fn State.warnings(self, labels_name: Str) -> List<Warning> {
   var shown = List<Warning>()
@@ -135,6 +149,7 @@ fn run_on_screen(edit state: State, path: Path, labels_path: Path) -> ui.Ending 
       view.show(edit draft.app, labels_path.display())
       autosave(edit draft, path)
       if draft.app.labels is :confirmed { draft.make_labels(path, labels_path) }
+      if draft.app.list is :named { draft.read_list() }
       watch_labels(edit draft, labels_path)
       warnings.show(draft.warnings(labels_path.display()))
     })

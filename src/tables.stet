@@ -60,7 +60,7 @@ pub fn codes(edit app: App, plan: Plan, height: Size) {
     if ui.is_pressed(:char(digit)) { app.form = form.for_count(lot, "{digit}") }
   }
 
-  if ui.is_pressed(:char('d'), help: "delete") or ui.is_pressed(:delete) { app.remove(lot) }
+  if ui.is_pressed(:char('d'), help: "del") or ui.is_pressed(:delete) { app.remove(lot) }
   if plan.best_near_miss(lot.code) is some(miss) { offer_top_up(edit app, miss) }
 }
 

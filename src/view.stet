@@ -4,6 +4,7 @@ import ./app { App, Tab }
 import ./dialogs
 import ./form
 import ./plan { Plan }
+import ./preview_screen
 import ./summary
 import ./tables
 
@@ -15,6 +16,7 @@ pub fn show(edit app: App, labels_name: Str) {
     false
   })
 
+  if copy app.list is :previewing(preview) { return preview_screen.show(edit app, preview) }
   shown = copy app.plan
   if shown is some(current) {
     ui.with_size((_, rows) => sheet_screen(edit app, current, rows))
@@ -40,11 +42,12 @@ fn sheet_screen(edit app: App, plan: Plan, height: Size) {
   })
 
   dialogs.notice_line(if app.form is none { app.notice } else { :nothing })
-  if ui.is_pressed(:char('t'), help: "thickness") {
+  if ui.is_pressed(:char('t'), help: "thick") {
     app.form = form.for_thickness(plan.sheet.sizes.piece_thickness)
   }
 
   if ui.is_pressed(:char('r'), help: "rates") { app.form = form.for_setup(plan.sheet) }
+  if ui.is_pressed(:char('i'), help: "import") { app.form = form.for_list() }
   if ui.is_pressed(:char('l'), help: "labels") { app.ask_for_labels() }
   if not app.earlier.is_empty() and ui.is_pressed(:char('u'), help: "undo") { app.undo() }
   if ui.is_pressed(:char('q'), help: "quit") { ui.quit() }

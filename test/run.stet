@@ -6,7 +6,7 @@ fn main() {
   var first = clerk.start("5-digit rate")
   first.press(".372\r150\r.407\r150\r.433\r21\r.21\r", "Press a to add")
   first.press("a43215\r148\r", "Added 43215")
-  first.press("\x1b", "d delete")
+  first.press("\x1b", "d del")
   first.press("+", "saved $8.284")
   first.quit()
 
