@@ -3,7 +3,7 @@
 import ./form { Field, Form, Mistake }
 import ./mailing { Lot, Mailing, has_added }
 import ./plan { Plan, Sheet }
-import ./preview { Preview }
+import ./preview { Choice, Preview }
 import ./tally { Tally }
 import ./top_up { TopUp }
 import ./words
@@ -55,8 +55,10 @@ fn App.replace_sheet(edit self, take sheet: Sheet) {
   @show_sheet(sheet)
 }
 
-fn App.show_sheet(edit self, take sheet: Sheet) {
-  @plan = Frozen.of(Plan.of(sheet))
+fn App.show_sheet(edit self, take sheet: Sheet) { @show_plan(Frozen.of(Plan.of(sheet))) }
+
+fn App.show_plan(edit self, take next: Frozen<Plan>) {
+  @plan = next
   @revision += 1
 }
 
@@ -162,6 +164,17 @@ pub fn App.show_preview(edit self, take tally: Tally) {
 pub fn App.refuse_list(edit self, why: Str) {
   @list = :idle
   if edit @form is some(typed) { typed.refusal = why }
+}
+
+// It's a step to undo even if no count changes, so that `u` never takes back the edit before it.
+pub fn App.import_list(edit self, preview: Preview, choice: Choice) {
+  :plan(after) = preview.outcome(choice) else return
+  @earlier.push(Frozen.of(@sheet()))
+  @show_plan(after)
+  @list = :idle
+  pieces = words.pieces(preview.tally.mailing.pieces())
+  @notice =
+    :done("Imported {pieces}, and left out {words.counted(preview.tally.left_out.size, "row")}.")
 }
 
 pub fn App.ask_for_labels(edit self) {

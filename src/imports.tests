@@ -1,6 +1,7 @@
 // Importing a customer's list into the example, through the real main.
 import server/scenarios { read_file, read_file_bytes, write_file }
-import ./ohio { Window, example, open, with_example }
+import ./sheet_file
+import ./ohio { Window, down, example, open, with_example }
 
 const addresses = """
   Address,City,ZIP
@@ -88,5 +89,127 @@ test "a list that's refused changes nothing" with scenarios {
     expect window.shows(why) and window.shows("File {name}".trim())
     window.press(escape)
     expect is_unchanged(window) and not window.shows("u undo")
+  })
+}
+
+fn saved_counts() -> List<(Int, Int)> {
+  sheet = sheet_file.decode(read_file("mailing.json") else panic("the sheet is gone"))
+  sheet.mailing.lots.map(lot => (Int(lot.code), Int(lot.count)))
+}
+
+test "adding is saved, makes the labels old, and is undone by one u" with scenarios {
+  with_example(() => {
+    write_file("list.csv", addresses)
+    before = saved_counts()
+    window = open()
+    window.press("ly")
+    choose(window, "list.csv")
+    expect read_file_bytes("mailing.json") == example and not window.shows("OLD LABELS:")
+    window.press("a")
+    expect window.shows("Codes (21)") and window.shows("Total 3,790 14 $1,457.206")
+    expect window.shows("Imported 4 pieces, and left out 2 rows.") and window.shows("OLD LABELS:")
+    expect saved_counts().filter(count => not before.has(count))
+      == [(44101, 150), (44102, 76), (45750, 1)]
+    window.press("u")
+    expect window.shows("Codes (20)") and window.shows("Total 3,786 13 $1,460.802")
+    expect saved_counts() == before and not window.shows("OLD LABELS:")
+  })
+}
+
+test "a count report replaces the sheet's codes and counts" with scenarios {
+  report = "Zip Code\tQty\n43215\t1,000\n43215\t51\n43201\t149\n43202\t1\n02134\t0\n"
+    + "44101\t12.5\nTotal\t1,201\n"
+  with_example(() => {
+    write_file("report.txt", report)
+    window = open()
+    choose(window, "report.txt", count_heading: "qty")
+    expect window.shows("5 rows counted, with 1,201 pieces and 4 codes")
+    expect window.shows("2 rows left out")
+    expect window.shows("Line 7: the count") and window.shows("Line 8: the code")
+    expect window.shows("After adding 4,987 15 $1,905.777")
+    window.press("r")
+    expect saved_counts() == [(2134, 0), (43201, 149), (43202, 1), (43215, 1051)]
+    expect window.shows("Total 1,201 4 $452.022") and window.shows("02134 0")
+  })
+}
+
+test "if only adding would give a code too many, a does nothing and r works" with scenarios {
+  with_example(() => {
+    write_file("list.csv", "ZIP,Qty\n43215,9999000\n")
+    window = open()
+    choose(window, "list.csv", count_heading: "Qty")
+    shown = window.text()
+    expect window.shows("After adding 43215 would have more than 9,999,999 pieces")
+    window.press("a")
+    expect window.text() == shown and read_file_bytes("mailing.json") == example
+    window.press("r")
+    expect window.shows("Total 9,999,000 19,046 $3,719,628.000")
+    write_file("list.csv", "ZIP,Qty\n43215,9999000\n43215,1000\n")
+    choose(window, "list.csv", count_heading: "Qty")
+    expect window.shows("The list has more than 9,999,999 pieces for 43215.")
+  })
+}
+
+test "an import that changes no count is still what u undoes" with scenarios {
+  with_example(() => {
+    write_file("list.csv", addresses)
+    window = open()
+    window.press("ilist.csv\r\r\rr".repeat(2) + "u")
+    expect window.shows("Total 4 1 $1.732")
+    window.press("u")
+    expect window.shows("Total 3,786 13 $1,460.802")
+  })
+}
+
+fn open_with_three_warnings() -> Window {
+  window = open(rows: 18)
+  window.press("ly70\r")
+  write_file("mailing.json", ohio.changed_example())
+  window.press(down)
+  expect has_three_warnings(window)
+  window
+}
+
+fn has_three_warnings(window: Window) -> Bool {
+  ["NOT SAVED:", "kept in mailing.json.unsaved", "OLD LABELS:"].all(words => window.shows(words))
+}
+
+test "in 18 rows with the warnings, the figures stay in sight as each left-out row scrolls by"
+    with scenarios {
+  with_example(() => {
+    write_file("list.csv", "ZIP\n{"none\n".repeat(500)}43004\n")
+    window = open_with_three_warnings()
+    expect window.shows("r rates i import l labels u undo q quit")
+    choose(window, "list.csv")
+    var seen = Set<Text>()
+    for _ in 0..200 {
+      text = window.text()
+      expect text.contains("After adding 3,795 14 $1,460.695 After replacing 1 1 $0.433")
+      expect text.contains("escape cancel NOT SAVED:")
+      for part in text.split_text("Line ") { seen.add(part.cut(':').0) }
+      if seen.has("501") { break }
+      window.press("\x1b[6~")
+    }
+
+    expect every line in 2..=501 { seen.has("{line}") }
+    window.press("\x1b[H{down}")
+    expect window.shows("Line 3:") and not window.shows("Line 2:") and has_three_warnings(window)
+    scenarios.remove_file("list.csv")
+    window.press("a")
+    expect window.shows("43004 71") and window.shows("Imported 1 piece, and left out 500 rows.")
+    expect open("mailing.json.unsaved").shows("Total 3,795 14 $1,460.695")
+    expect read_file("mailing.json") == ohio.changed_example()
+  })
+}
+
+test "so does the dialog, and a long list of headings can be read to its end" with scenarios {
+  with_example(() => {
+    write_file("list.csv", List.filled_by(90, at => "Column {at + 1}").join(","))
+    window = open_with_three_warnings()
+    choose(window, "list.csv")
+    expect window.shows(`headings are "Column 1",`) and not window.text().contains(`90".`)
+    window.press("\x1b[6~".repeat(5))
+    expect window.shows(`90".`) and window.shows("File list.csv") and window.shows("Esc closes")
+    expect has_three_warnings(window)
   })
 }

@@ -28,6 +28,11 @@ pub fn show(edit app: App, preview: Preview) {
   })
 
   ui.scroll_list("left out", left_out.size, at => ui.label(left_out[at].text()))
+  if preview.added is :plan(_) and ui.is_pressed(:char('a'), help: "add to the counts") {
+    app.import_list(preview, :add)
+  }
+
+  if ui.is_pressed(:char('r'), help: "replace them all") { app.import_list(preview, :replace) }
   if ui.is_pressed(:escape, help: "cancel") { app.list = :idle }
   ui.key_help()
 }

@@ -218,6 +218,7 @@ test "after any keys, on any screen, undoing gets back to the start" (
 test "every key's help fits in 80 columns" {
   var app = app_with([(43215, 100)])
   screen = type_into(edit app, ["149\r"])
+  expect has_line(screen, "a add enter count d del t thick r rates i import l labels u undo q quit")
   expect screen.contains("u undo  q quit") and screen.contains("Press + to add them.")
 }
 
