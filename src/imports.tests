@@ -213,3 +213,18 @@ test "so does the dialog, and a long list of headings can be read to its end" wi
     expect has_three_warnings(window)
   })
 }
+
+test "the labels never replace a list, but can take its name once it has gone" with scenarios {
+  choice = each("a", escape)
+  with_example(() => {
+    write_file("labels.txt", addresses)
+    window = open()
+    choose(window, "./labels.txt")
+    window.press(choice)
+    window.press("ly")
+    expect window.shows("that file is a customer's list.") and read_file("labels.txt") == addresses
+    scenarios.remove_file("labels.txt")
+    window.press("lyly")
+    expect window.shows("labels to labels.txt.") and not window.shows("OLD LABELS:")
+  })
+}

@@ -1,10 +1,15 @@
 // Reads the list that the clerk has named.
 import file_details
+import io
 import system
 import ./form { Mistake }
 
-pub fn read(name: Str) -> List<u8> {
-  file_details.open_regular_file(system.any_path(name)).read_all() catch e {
+// The Stat tells this file from any other, whatever names it has.
+pub fn read(name: Str) -> (List<u8>, io.Stat) {
+  {
+    file = file_details.open_regular_file(system.any_path(name))
+    (file.read_all(), file.stat())
+  } catch e {
     fail Mistake { field: :list_name, message: "Can't read the list: {e.reason}." }
   }
 }

@@ -42,6 +42,8 @@ type State {
   spare: Spare = Spare.new(),
   fallback: Fallback = :not_needed,
   labels_file: LabelsFile = LabelsFile.new(),
+  // The lists that have been previewed, which the labels mustn't replace.
+  lists: List<io.Stat> = [],
 }
 
 // Afterward the file holds the sheet, or `save_problem` says why it doesn't and `fallback` says
@@ -82,14 +84,18 @@ fn autosave(edit state: State, path: Path) {
   if ui.every("check", check_interval) or state.has_new_edits() { state.ensure_saved(path) }
 }
 
-fn write_labels(plan: Plan, spare: Spare, sheet_path: Path, labels_path: Path) -> Notice {
+fn State.write_labels(self, plan: Plan, sheet_path: Path, labels_path: Path) -> Notice {
   {
     if io.is_same_file(labels_path, sheet_path) {
       return :problem("The labels weren't written, since that file is the sheet.")
     }
 
-    if spare.is_at(labels_path, sheet_path) {
+    if @spare.is_at(labels_path, sheet_path) {
       return :problem("The labels weren't written, since that file is the sheet's spare.")
+    }
+
+    if io.stat(labels_path) is some(found) and @lists.has(found) {
+      return :problem("The labels weren't written, since that file is a customer's list.")
     }
 
     io.save_with(labels_path, add => labels.write_all(plan, add))
@@ -104,7 +110,7 @@ fn State.make_labels(edit self, sheet_path: Path, labels_path: Path) {
   // Two names can be told to be one file only if that file exists.
   @ensure_saved(sheet_path)
   if @app.plan is some(current) {
-    @app.notice = write_labels(current, @spare, sheet_path, labels_path)
+    @app.notice = @write_labels(current, sheet_path, labels_path)
   }
 
   @compare_labels(labels_path)
@@ -125,8 +131,9 @@ fn watch_labels(edit state: State, labels_path: Path) {
 fn State.read_list(edit self) {
   typed = copy @app.form else panic("the dialog is open until its list is read")
   {
-    list = list_file.read(typed.list_name())
+    (list, stat) = list_file.read(typed.list_name())
     @app.show_preview(Tally.of(list, typed.text(:code_heading), typed.text(:count_heading)))
+    @lists.push_unique(stat)
   } catch mistake {
     @app.refuse_list(mistake.message)
     ui.focus(mistake.field.name)
