@@ -160,6 +160,8 @@ fn Run.check(edit self) {
   saved = read_file("sheet.json") else panic("the sheet is gone")
   paper = @desk.paper
   expect (screen.contains("Esc closes") or screen.contains("Tray labels")) == @desk.has_dialog()
+  expect screen.contains("Import preview") == (@desk.preview is not none)
+  if @desk.preview is not none { return }
   (shown, from_file) = (lines_of(screen), reopened(saved))
   expect shown[..summary_rows] == from_file[..summary_rows]
   if @desk.has_dialog() or @desk.tab != 0 { return }
@@ -179,10 +181,26 @@ fn Run.press(edit self, key: Key) {
     Map()
   }
 
+  (before, was_previewing) = (lines_of(@pane.frame(0).text()), @desk.preview is not none)
   @desk.press(key, offered)
   if @desk.has_just_confirmed_labels { @labels_text = labels_for(@plan()) }
   @process.type_text(key.sequence())
   @check()
+  if was_previewing and @desk.preview is none {
+    title = match key {
+      :char('a') => "After adding "
+      :char('r') => "After replacing "
+      else => "As it is "
+    }
+
+    expect figures(before, title) == figures(lines_of(@pane.frame(0).text()), "Total ")
+  }
+}
+
+// The pieces, trays and postage on the line that has this title.
+fn figures(lines: [Text], title: Str) -> Text {
+  line = lines.first_where(line => line.starts_with(title)) else panic("there's no such line")
+  line.trim_prefix(title)
 }
 
 // What another program can do to the sheet's file.
@@ -288,6 +306,11 @@ fn with_run(scene: fn(edit Run)) {
       scenarios.write_file(name, "someone else's")
     }
 
+    for name, good_rows in keys_model.lists {
+      written = good_rows.map(((code, count)) => "{code.zero_pad(5)},{count}\n").join("")
+      scenarios.write_file(name, "ZIP,N\n{written}Total,0\n")
+    }
+
     at_start = other_files()
     process = start_command("sheet.json", has_terminal: true)
     process.resize(columns, rows)
@@ -313,7 +336,7 @@ fn play(steps: [Step], at_end: fn(Paper)) {
   })
 }
 
-type Loose = Int where 0 <= it <= 21
+type Loose = Int where 0 <= it <= 22
 
 // Whole edits as well as single keys, since random letters seldom get through a dialog. Each edit's
 // last choice is one that's usually refused, which leaves its dialog open for the keys that follow.
@@ -322,6 +345,7 @@ type Step =
   | count(Quarter)
   | thickness(Quarter)
   | setting(model.Digit, Quarter)
+  | import_list(list: Quarter, choice: Quarter)
   | top_up
   | undo
   | next_row
@@ -346,6 +370,8 @@ fn Step.keys(self) -> List<Key> {
     :setting(field, choice) => typing("r" + "\t".repeat(field))
       + [:clear]
       + typing("{[".4", "80", "1", "0.37251"][choice]}\r")
+    :import_list(list, choice) =>
+      typing("i{["x\r\r", "x\r\rn", "z\r\rn", "x\r\r7"][list]}\r{["a", "r", "ar", ""][choice]}")
     :top_up => [:char('+')]
     :undo => [:char('u')]
     :next_row => [:down]
@@ -353,7 +379,7 @@ fn Step.keys(self) -> List<Key> {
     :key(choice) => [
       (
         typing("adlrtyn170.\r\t")
-          + [:backspace, :clear, :up, :down, :left, :right, :end, :char('d'), :enter]
+          + [:backspace, :clear, :up, :down, :left, :right, :end, :char('d'), :enter, :char('i')]
       )[choice],
     ]
   }
@@ -393,6 +419,21 @@ test "so it does through one of each edit, and a refusal of each" with scenarios
     expect paper.counts == Map.of_pairs([(501, 149), (43215, 9_999_999), (43221, 75), (44101, 149)])
     expect paper.settings.values() == [400, 150, 407, 80, 433, 210_000, 5000]
   })
+}
+
+test "so it does through each kind of import, and no list is changed" with scenarios {
+  steps: List<Step> = [
+    :import_list(1, 0),
+    :import_list(2, 0),
+    :close,
+    :undo,
+    :import_list(2, 0),
+    :import_list(3, 0),
+    :close,
+    :import_list(0, 2),
+    :import_list(0, 0),
+  ]
+  play(steps, paper => expect paper.counts == Map.of_pairs([(501, 2), (43215, 4), (44102, 2)]))
 }
 
 test "Left stops at the first tab, and + in a dialog is only text" with scenarios {

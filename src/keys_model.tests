@@ -30,7 +30,8 @@ pub fn Key.sequence(self) -> Text {
   }
 }
 
-// What a dialog can ask for. Each value is kept in units of its last decimal place.
+// What a dialog can ask for. Each number is kept in units of its last decimal place, and
+// `list_text` is a list's name or a heading.
 pub table Question | places: Int | least: Int | most: Int {
   code             | 0           | 0          | 99_999
   count            | 0           | 0          | 9_999_999
@@ -41,6 +42,7 @@ pub table Question | places: Int | least: Int | most: Int {
   mixed_rate       | 3           | 0          | 99_999
   tray_depth       | 4           | 1          | 9_999_999
   piece_thickness  | 4           | 1          | 9_999_999
+  list_text        | 0           | 0          | 0
 }
 
 fn Question.read(self, text: Str) -> Int? {
@@ -68,6 +70,12 @@ pub fn Question.written(self, value: Int) -> Text {
 
 pub data Paper { settings: Map<Question, Int>, counts: Map<Int, Int> }
 
+// The code and count in each good row of the lists on the disk, whose headings are ZIP and N.
+pub const lists: Map<Text, List<(Int, Int)>> = Map.of_pairs([
+  ("x", [(43215, 1), (501, 0), (43215, 1), (44102, 149)]),
+  ("z", [(43215, 9_999_851)]),
+])
+
 data Input { question: Question, text: Text = "", cursor: Int = 0 }
 
 // `code` is set if the dialog is for that code's count.
@@ -79,6 +87,8 @@ pub type Desk {
   pub readonly tab: Int = 0,
   pub readonly has_edited: Bool = false,
   pub readonly has_just_confirmed_labels: Bool = false,
+  // The counts in the list that's being previewed.
+  pub readonly preview: Map<Int, Int>? = none,
   earlier: List<Paper> = [],
   row: Int = 0,
   dialog: Dialog? = none,
@@ -94,13 +104,15 @@ pub fn Desk.press(edit self, key: Key, offered: Map<Int, Int>) {
   @has_just_confirmed_labels = @is_asked_about_labels and key is :char('y')
   if @is_asked_about_labels {
     @is_asked_about_labels = key is not :escape | :char('y' | 'n')
+  } else if @preview.take() is some(list) {
+    @preview = @press_in_preview(key, list)
   } else if @dialog.take() is some(open) {
     @dialog = @press_in_dialog(key, open)
   } else {
     @press_on_table(key, offered)
   }
 
-  @row = @row.clamp(0, max(@paper.counts.size - 1, 0))
+  if @tab == 0 { @row = @row.clamp(0, max(@paper.counts.size - 1, 0)) }
 }
 
 fn asking(questions: [Question]) -> Dialog {
@@ -121,6 +133,7 @@ fn Desk.press_on_table(edit self, key: Key, offered: Map<Int, Int>) {
     :char('r') => @dialog = Dialog {
       inputs: next.settings.map((question, value) => filled(question, question.written(value))),
     }
+    :char('i') => @dialog = asking([:list_text, :list_text, :list_text])
     :char('l') => @is_asked_about_labels = next.counts.any((_, count) => count > 0)
     :char('u') => {
       if @earlier.pop() is some(previous) { @paper = previous }
@@ -145,7 +158,10 @@ fn Desk.press_on_table(edit self, key: Key, offered: Map<Int, Int>) {
 fn filled(question: Question, text: Str) -> Input { Input { question, text, cursor: text.size } }
 
 fn Desk.change_to(edit self, take next: Paper) {
-  if next == @paper { return }
+  if next != @paper { @step_to(next) }
+}
+
+fn Desk.step_to(edit self, take next: Paper) {
   @earlier.push(replace(edit @paper, next))
   @has_edited = true
 }
@@ -184,6 +200,7 @@ fn Desk.enter(edit self, take dialog: Dialog) -> Dialog? {
     if at > dialog.focus and input.text == "" { return Dialog { ..dialog, focus: at } }
   }
 
+  if dialog.inputs[0].question is :list_text { return @choose_list(dialog) }
   var next = copy @paper, code = dialog.code else 0
   for at, input in dialog.inputs {
     value = input.question.read(input.text) else return Dialog { ..dialog, focus: at }
@@ -212,4 +229,35 @@ fn Desk.enter(edit self, take dialog: Dialog) -> Dialog? {
   if not is_adding { return none }
   @row = @paper.counts.count((other, _) => other < code)
   asking([:code, :count])
+}
+
+fn Desk.choose_list(edit self, take dialog: Dialog) -> Dialog? {
+  [name, code_heading, count_heading] =
+    dialog.inputs.map(input => input.text) else panic("it has three inputs")
+  rows = lists.get(name) else return Dialog { ..dialog, focus: 0 }
+  if code_heading is not "" | "n" { return Dialog { ..dialog, focus: 1 } }
+  if count_heading is not "" | "n" or code_heading + count_heading == "nn" {
+    return Dialog { ..dialog, focus: 2 }
+  }
+
+  if code_heading == "n" { return Dialog { ..dialog, focus: 0 } }  // No count looks like a code.
+  var counts = Map<Int, Int>()
+  for (code, count) in rows {
+    counts.get_or_insert(code, 0) += if count_heading == "n" { count } else { 1 }
+  }
+
+  @preview = counts
+  none
+}
+
+// Returns the list that's previewed afterward.
+fn Desk.press_in_preview(edit self, key: Key, take list: Map<Int, Int>) -> Map<Int, Int>? {
+  if key is :escape { return none }
+  if key is not :char('a' | 'r') { return list }
+  var next = copy @paper
+  if key is :char('r') { next.counts = Map() }
+  for code, count in list { next.counts.get_or_insert(code, 0) += count }
+  if next.counts.any((_, count) => count > 9_999_999) { return list }
+  @step_to(next)
+  none
 }
