@@ -23,7 +23,19 @@ fn pipe_replaces_the_labels() {
   user.quit()
 }
 
+fn pipe_is_named_as_a_list() {
+  io.save("sheet.json", example)
+  file_details.make_pipe("list.csv", 0o600)
+  var user = clerk.start("43004")
+  user.press("ilist.csv\r\r\r", "Can't read the list")
+  user.press("\x1b", "")
+  user.wait_until_gone("Import a list")
+  user.quit()
+  if io.read("sheet.json") != example { panic("the sheet has changed") }
+}
+
 fn main() {
+  pipe_is_named_as_a_list()
   pipe_replaces_the_labels()
   pipe_replaces_the_sheet()
 }
