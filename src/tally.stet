@@ -1,4 +1,5 @@
 // Counts the pieces in a customer's list, and keeps track of each row that can't be counted.
+import unicode
 import ./columns { Columns }
 import ./form { Mistake }
 import ./mailing { Code, Count, Lot, Mailing, max_count }
@@ -27,16 +28,18 @@ pub fn LeftOut.text(self) -> Text {
   "{place}: {@reason.text()}"
 }
 
-// The value comes last, since a long one is cut short.
 fn Reason.text(self) -> Text {
   match self {
     :stray_quote => "a stray quote may have run several rows together"
     :field_count(found, expected) =>
       "it has {words.counted(found, "field")}, for {words.counted(expected, "heading")}"
-    :bad_code(value) => "the code isn't five digits or a ZIP+4: \"{value}\""
-    :bad_count(value) => "the count isn't a whole number up to 9,999,999: \"{value}\""
+    :bad_code(value) => "the code isn't five digits or a ZIP+4: {quoted(value)}"
+    :bad_count(value) => "the count isn't a whole number up to 9,999,999: {quoted(value)}"
   }
 }
+
+// A value may be most of the file, and would be laid out again at every key.
+fn quoted(value: Str) -> Text { "\"{unicode.truncate(value, 40)}\"" }
 
 // A ZIP+4 counts for its first five digits.
 fn code_in(text: Str) -> Code? {
@@ -94,5 +97,5 @@ fn refusal(message: Str) -> Mistake { Mistake { field: :list_name, message } }
 fn no_pieces(left_out: [LeftOut]) -> Mistake {
   first = left_out.first() else return refusal("The list has no pieces.")
   how_many = words.counted(left_out.size, "row")
-  refusal("The list has no pieces, with {how_many} left out.\n{first.text().first_bytes(200)}")
+  refusal("The list has no pieces, with {how_many} left out.\n{first.text()}")
 }

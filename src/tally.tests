@@ -68,6 +68,11 @@ test "a row that's left out has its lines and its reason, and an empty one is ig
   ]
 }
 
+test "only the start of a long value is shown" {
+  expect reasons(Tally.of("ZIP\n43215\n{"x".repeat(1000)}", "", ""))
+    == [`Line 3: the code isn't five digits or a ZIP+4: "` + "x".repeat(39) + `…"`]
+}
+
 test "a list with no pieces is refused" {
   expect refusal_of("") == "The file is empty."
   expect refusal_of(each("ZIP,Qty", "ZIP,Qty\n,\n", "ZIP,Qty\n43215,0"), "Qty")
