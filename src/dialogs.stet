@@ -42,9 +42,10 @@ pub fn show_form(edit app: App, purpose: Purpose) {
 // With any more, the warnings would cover the end of the dialog in a window of 18 rows.
 const rows_for_refusal = 6
 
+// Each message has its own scroll position, so a new one is shown from its start.
 fn refusal(why: Str) {
   ui.scroll(
-    "refusal",
+    why,
     takes_focus: false,
     height: :at_most(rows_for_refusal),
     () => notice_line(:problem(why)),

@@ -214,6 +214,17 @@ test "so does the dialog, and a long list of headings can be read to its end" wi
   })
 }
 
+test "a new refusal is shown from its start, however far the last was scrolled" with scenarios {
+  with_example(() => {
+    write_file("list.csv", List.filled_by(90, at => "Column {at + 1}").join(","))
+    window = open()
+    choose(window, "list.csv")
+    window.press("\x1b[6~".repeat(5))
+    window.press("Column 91\r\r")
+    expect window.shows(`No column is headed "Column 91".`)
+  })
+}
+
 test "the labels never replace a list, but can take its name once it has gone" with scenarios {
   choice = each("a", escape)
   with_example(() => {
