@@ -157,6 +157,9 @@ pub fn App.add_pieces(edit self, miss: TopUp) {
 }
 
 pub fn App.show_preview(edit self, take tally: Tally) {
+  // Nothing changes until the clerk chooses.
+  claim identical(self, App { ..old self, list: @list, form: none })
+
   @list = :previewing(Frozen.of(Preview.of(@sheet(), tally)))
   @form = none
 }
@@ -168,6 +171,15 @@ pub fn App.refuse_list(edit self, why: Str) {
 
 // It's a step to undo even if no count changes, so that `u` never takes back the edit before it.
 pub fn App.import_list(edit self, preview: Preview, choice: Choice) {
+  // It gives the plan that was previewed, as one step to undo, or else does nothing.
+  claim match preview.outcome(choice) {
+    :plan(shown) => identical(@plan, some(shown))
+      and @revision > old @revision
+      and old @plan is some(before)
+      and @earlier == old @earlier + [Frozen.of(before.sheet)]
+    :too_many(_) => identical(self, old self)
+  }
+
   :plan(after) = preview.outcome(choice) else return
   @earlier.push(Frozen.of(@sheet()))
   @show_plan(after)

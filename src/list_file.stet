@@ -6,6 +6,8 @@ import ./form { Mistake }
 
 // The Stat tells this file from any other, whatever names it has.
 pub fn read(name: Str) -> (List<u8>, io.Stat) {
+  claim never uses files except [files.read]
+
   {
     file = file_details.open_regular_file(system.any_path(name))
     (file.read_all(), file.stat())

@@ -72,12 +72,32 @@ pub fn Mailing.set(edit self, lot: Lot) {
 // The code would have more than `max_count` pieces.
 pub data TooMany { code: Code }
 
+spec fn has_code(lots: [Lot], code: Int) -> Bool {
+  any lot in lots { lot.code == code }
+}
+
+// `total` has just the codes in `lots`, each with all the pieces that they have for it.
+pub spec fn is_total_of(total: [Lot], lots: [Lot]) -> Bool {
+  (every lot in lots { has_code(total, lot.code) }) and every lot in total {
+    has_code(lots, lot.code) and lot.count == pieces_for(lots, lot.code)
+  }
+}
+
 // Adds up the lots for each code, which may come in any order.
 pub fn Mailing.of(lots: [Lot]) -> Mailing {
+  claim if succeeds { is_total_of(result.lots, lots) }
+  claim if fails TooMany(e) { pieces_for(lots, e.code) > max_count }
+
   var total = Mailing.new()
 
   // In order, each new code goes on the end and none has to be moved.
-  for lot in lots.sorted_by(lot => lot.code) { total.add(lot) }
+  in_order = lots.sorted_by(lot => lot.code)
+  for at, lot in in_order {
+    invariant is_total_of(total.lots, in_order[..at])
+
+    total.add(lot)
+  }
+
   total
 }
 

@@ -2,7 +2,7 @@
 import unicode
 import ./columns { Columns }
 import ./form { Mistake }
-import ./mailing { Code, Count, Lot, Mailing, max_count }
+import ./mailing { Code, Count, Lot, Mailing, is_total_of, max_count }
 import ./rows { Row }
 import ./typed
 import ./words
@@ -51,6 +51,17 @@ fn code_in(text: Str) -> Code? {
 }
 
 fn lot_in(row: Row, layout: Columns) -> Lot {
+  // A row is counted only if its fields line up with the headings, and then as they say.
+  claim if succeeds {
+    row.fields.size == layout.size
+      and code_in(row.fields[layout.code]) == result.code
+      and if layout.count is some(at) {
+        typed.count(row.fields[at]) == result.count
+      } else {
+        result.count == 1
+      }
+  }
+
   if row.may_be_several { fail Reason.stray_quote }
   if row.fields.size != layout.size { fail Reason.field_count(row.fields.size, layout.size) }
   code = code_in(row.fields[layout.code]) else fail Reason.bad_code(row.fields[layout.code])
@@ -62,6 +73,18 @@ fn lot_in(row: Row, layout: Columns) -> Lot {
 type Piles { counted: List<Lot> = [], left_out: List<LeftOut> = [] }
 
 fn Piles.add(edit self, row: Row, layout: Columns) {
+  // A row that has anything in it goes on just one pile, and the earlier ones stay where they are.
+  claim if every field in row.fields { field.is_empty() } {
+    self == old self
+  } else if lot_in(row, layout) succeeds {
+    @counted == old @counted + [lot_in(row, layout)] and @left_out == old @left_out
+  } else {
+    @counted == old @counted
+      and @left_out.last() is some(added)
+      and @left_out == old @left_out + [added]
+      and added.first_line == row.first_line
+  }
+
   if row.fields.all(field => field.is_empty()) { return }
   @counted.push(lot_in(row, layout)) catch reason {
     @left_out.push(LeftOut { first_line: row.first_line, last_line: row.last_line, reason })
@@ -77,6 +100,14 @@ fn sort_rows(list: [u8], code_heading: Str, count_heading: Str) -> Piles {
 }
 
 pub fn Tally.of(list: [u8], code_heading: Str, count_heading: Str) -> Tally {
+  // Nothing is lost from either pile.
+  claim if succeeds {
+    sort_rows(list, code_heading, count_heading) returns piles
+      and is_total_of(result.mailing.lots, piles.counted)
+      and result.rows_counted == piles.counted.size
+      and result.left_out == piles.left_out
+  }
+
   piles = sort_rows(list, code_heading, count_heading) catch rows.UnclosedQuote(quote) {
     fail refusal("The quote on line {quote.line.with_commas()} is never closed.")
   }
