@@ -50,11 +50,12 @@ None.
 - The spare's size and time are checked at each key, and its contents at each edit, every 2 s and at the end. It's written again if it has gone. One that can't be written is tried at each edit and every 2 s, and isn't named meanwhile.
 - A change by another program can't be acted on until the next check. So a kill within 2 s of one, with no key between, can still lose the edits that it overwrote.
 - A path that's too long for its warning loses its start. The messages at the end give all of it.
+- The sheet, a spare and the labels are each written under a temporary name beside their file, and then renamed to it.
 - A list's name is taken from the working folder, without any spaces around it. `~` isn't expanded.
 - A list is read once, for its preview. What happens to its file after that doesn't change the import.
 - Spaces before a field's opening quote don't matter. A quote later in a field is ordinary text, and a lone CR doesn't end a line.
 - A field that has text after its closing quote is taken as it's written, so it's no code or count. If it also holds a line break, a stray quote may have run several rows together, so its row is left out.
-- A left-out row that takes several lines is shown with its first and its last.
+- A left-out row that takes several lines is shown with its first and its last. A bad code or count is cut short at 40 characters, and a refusal's list of headings at 10,000.
 - A row whose count is blank, or is above 9,999,999 by itself, is left out. A left-out row's code isn't listed.
 - If several codes would have more than 9,999,999 pieces, the lowest is named.
 - An import is one step to undo even if it changed no count.

@@ -36,9 +36,47 @@ A list of additions gets six lines at most, which is about 34 codes in 80 column
 | `+` | Add the selected near miss's pieces to the counts |
 | `t` | Change the piece's thickness |
 | `r` | Change the rates, minimums and tray depth |
+| `i` | Import the counts from a customer's list |
 | `l` | Write the labels |
 | `u` | Undo |
 | `q` | Quit |
+
+## Importing a list
+
+Press `i`, and give the file's name, the heading of its postal code column, and the heading of its count column. Enter moves past a blank field. A blank code heading means ZIP, ZIP Code or Postal Code, and a blank count heading means one piece for each row. Headings match whatever their case and spaces. If the list is refused, the dialog says why, and Page Up and Page Down scroll a long reason.
+
+This is examples/list.csv:
+
+    Address,City,ZIP
+    "12 Elm St, Rear",Cleveland,44101
+    "40 Oak Ave
+    Apt 2",Cleveland,44101-2210
+    7 Main St,Cleveland,441021234
+
+    9 High St,Boston,2134
+    Route 4,Box,10250,Dayton,45402
+    3 Mill Rd,Marietta,45750
+
+- The first line holds the headings. Fields are separated by tabs if that line has one, and otherwise by commas.
+- A field that starts with a double quote may hold separators, line breaks and doubled quotes.
+- Windows line ends and a UTF-8 byte order mark are accepted. Other columns may hold any bytes. Spaces around a value don't matter.
+- A code is five digits, or a ZIP+4 with or without its hyphen. A count is written as you'd type one, such as 1051 or 1,051. The second needs quotes where commas separate the fields.
+- Rows with the same code add up, and a row with nothing in it is ignored. A row is left out if its code or count is bad, or if it has more or fewer fields than the headings.
+
+To try it, start on a fresh copy of the example, as above. Press `i`, type `examples/list.csv`, and press Enter three times:
+
+    4 rows counted, with 4 pieces and 3 codes
+
+    The sheet                Pieces            Trays                  Postage
+    As it is                  3,786               13               $1,460.802
+    After adding              3,790               14               $1,457.206
+    After replacing               4                1                   $1.732
+
+    2 rows left out
+    Line 7: the code isn't five digits or a ZIP+4: "2134"
+    Line 8: it has 5 fields, for 3 headings
+
+`a` adds the list's pieces to the sheet's counts, `r` replaces all of the sheet's codes and counts, and Esc cancels. Up, Down, Page Up, Page Down, Home and End scroll the rows that were left out. One `u` undoes an import.
 
 ## What's proved
 
@@ -66,6 +104,13 @@ These hold for every sheet. They're about the figures that the screen and the la
 **Counts** (src/mailing.stet)
 - No code is listed twice, and setting or removing one leaves the others alone.
 
+**Importing** (src/tally.stet, src/preview.stet, src/app.stet)
+- A row that has anything in it is either counted once or left out with its line. It's counted only if it has as many fields as the headings, and then under the code that's read from its code column. Splitting the file into rows, finding the columns, reading a code or a count, and that no good row is left out are only tested.
+- The list has just the codes of the rows that were counted, each with the sum of their pieces.
+- The sheet that's previewed for adding has just the codes of the sheet and the list, each with the pieces of both. If the preview names a code instead, that code would have more than 9,999,999. The sheet for replacing has just the list's codes and counts. Both keep the rates, minimums and sizes.
+- Opening the preview leaves the sheet alone. A choice gives the very sheet, trays and postage that were previewed for it, and is one step to undo. If adding would give a code too many, it changes nothing.
+- The code that opens a list can only read files.
+
 The proofs stop at these figures. They don't cover turning them into text, which key calls what, or the files. Nor do they rule out a panic.
 
 ## What's only tested
@@ -76,7 +121,10 @@ The proofs stop at these figures. They don't cover turning them into text, which
 - That no addition to one code beats the best near miss in its region, and that "breaks" is shown whenever it applies.
 - That a group's trays are all full but the last, and the order of the trays.
 - Reading what's typed, editing and undoing. Generated keys are typed into the whole program. After each, the saved file has to hold what a model of the keys says (src/keys_model.tests), and the screen's totals and table of codes have to match that file. A new sheet's first dialog has only fixed examples.
-- Saving and loading, including disk faults, a kill, two clerks with one file, and a file that's removed, cut short or replaced while it's open. That no file is touched but the sheet, its spares and the labels isn't enforced, since the limits in package.stet can't name the files beside a sheet.
+- Saving and loading, including disk faults, a kill, two clerks with one file, and a file that's removed, cut short or replaced while it's open.
+- That no file is written but the sheet, its spares and the labels. The limits in package.stet can't name the files beside a sheet, so the whole simulated disk is checked after each generated key, lists included.
+- Reading a list. Lists are generated from what each row means, and have to give those counts and those left-out lines. Generated imports are among the keys above, and have to give the figures that their previews showed. The refusals, and the preview in 80 columns by 18 rows, have only fixed examples.
+- Lists of a million addresses. A preview took under a second. A list is read whole, and one of 100 MB took 150 MB of memory.
 - The spare. After each generated key it has to hold what was typed, and other programs' files have to be untouched, while they take, free, change and remove spares, and whether the run ends by `q`, Ctrl-C, a hangup or a kill.
 - That OLD LABELS shows just when the labels file differs, after each generated key and after other programs' changes to it. The file is read again only if its size or times have changed, so a disk that keeps coarse times, as FAT does, can hide a change of the same size that's within 2 s of the one before.
 - That NOT SAVED can be seen in a small window, and both warnings with the selected row and its saving in 80 columns by 18 rows.
