@@ -1,7 +1,8 @@
 # Notes
 
 ## Open questions about the spec
-None.
+- Should `*` leave out a near miss that spoils another? Near misses in one region may not add up, so by rule 4 the line gives what the whole list saves together, and not the sum of its rows. Today `*` takes them all, and `+` can do better. At the example's rates, with 43201 at 140 and 43202 at 5, the rows save $4.820 and $1.735, and both together save $2.655.
+- What should `*` do if the list as a whole saves nothing? With 43201 and 43202 at 138 and 43203 at 100, each row saves $0.366, and both together cost $1.868 more. Today the line says so, and `*` does nothing, just as `+` never takes a false saving.
 
 ## Rules that must always hold
 1. Every piece lands in exactly one tray.
@@ -10,7 +11,7 @@ None.
 4. A saving that I'm shown is exactly what the whole mailing's postage drops by, after paying for the extra pieces and for what the wider group loses.
 5. The labels are numbered from 1 with no gaps, one for each tray.
 6. What I've typed isn't lost or overwritten without my being told. After each key, the saved file holds the sheet on the screen, or the screen says NOT SAVED.
-7. The pieces that I'm told to add are the ones that were priced, and the ones that + adds.
+7. The pieces that I'm told to add are the ones that were priced, and the ones that + or * adds.
 8. A region where some additions to its listed codes would pay has a near miss listed.
 9. Each row and each label shows the group and the rate that its pieces have earned, and what I'm told would happen to the wider group is what does.
 10. However the program ends, my edits are in the sheet's file or in the spare that the screen named, unless the screen said that neither could be written.
@@ -18,7 +19,9 @@ None.
 12. With no warning showing, a labels file that can be read holds just the labels for the sheet on the screen.
 13. Every row of a list that has anything in it is either counted once, under its own code, or shown to me as left out.
 14. An import gives just the pieces, trays and postage that its preview showed. Until I choose, nothing changes.
-15. No file is written but the sheet, its spares and the labels. A list is only read.
+15. No file is written but the sheet, its spares and the labels, and the temporary names that saving them uses. A list is only read.
+16. `*` only adds pieces, and only to codes that a listed near miss names. Rates, minimums and sizes stay as they are.
+17. One `u` after `*` gives back just the sheet that I had before it.
 
 ## Other rules
 - A postal code is any five digits. It isn't checked against the codes that exist.
@@ -34,8 +37,10 @@ None.
 - A top-up adds only to codes that are on the sheet. To fill a region it starts with the smallest, and keeps each below the 5-digit minimum.
 - If a code's leaving would break its region, the best of three is offered: losing the region's discount, filling the region again, or topping up its other codes as well.
 - If a top-up would form more than five groups, they're counted and not named. A long list of additions may be cut short, as README.md says.
-- In 80 columns by 18 rows, both warnings, the selected row and its saving are in sight together, and the separating lines go if that takes their room. In a smaller window, what doesn't fit ends in an ellipsis, and NOT SAVED comes first, then the spare, then OLD LABELS.
+- In 80 columns by 18 rows, both warnings, the selected row, its saving and the line for all the near misses are in sight together. The separating lines go if that takes their room, and then a long list of additions under the near misses. In a smaller window, what doesn't fit ends in an ellipsis, and NOT SAVED comes first, then the spare, then OLD LABELS.
 - Each near miss is priced by itself, so two in one region may not add up.
+- If several near misses name one code, `*` brings it to the highest count that any of them asks for, so a piece that they share is added and counted once.
+- `*` takes the list as it stood. A near miss that appears only afterward is listed, and not taken.
 - Each near miss is a true saving, but they needn't lead to a region's lowest postage.
 - The 5-digit trays come first, then the 3-digit ones, then the mixed. Within each, pieces go in order of code, and a code may run over into the next tray.
 - The labels file is written only when the clerk confirms, and doesn't follow later edits. It can't be the sheet's own file, this run's spare, or a list that this run has previewed and that hasn't changed since.
