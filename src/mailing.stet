@@ -140,6 +140,15 @@ pub fn Mailing.raise_to(edit self, targets: [Lot]) {
   @lots = @lots.map(lot => raised(lot, targets))
 }
 
+// As `raise_to`, for when there may be a target for every code.
+pub fn Mailing.raise_each(edit self, targets: Map<Code, Count>) {
+  @lots = @lots.map(lot => if targets.get(lot.code) is some(count) and count > lot.count {
+    Lot { code: lot.code, count }
+  } else {
+    lot
+  })
+}
+
 pub proof fn listed_once(lots: [Lot], at: Int) {
   require is_in_order(lots), 0 <= at < lots.size
 

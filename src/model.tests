@@ -149,6 +149,12 @@ pub fn add_by_hand(lots: [Lot], added: Map<Int, Int>) -> List<Lot> {
   lots.map(lot => Lot { code: lot.code, count: lot.count + (added.get(lot.code) else 0) })
 }
 
+// Returns the fewest pieces for each code that make all of these additions.
+pub fn most_for_each_code(additions: [Map<Int, Int>]) -> Map<Int, Int> {
+  by_size = additions.flat_map(added => added.map((code, count) => (code, count))).sorted()
+  Map.of(by_size.chunks_by(pair => pair.0), pairs => pairs[pairs.size - 1])
+}
+
 // Returns the pieces for each code that a text such as "+2 to 43215, +1 to 43221" says to add.
 pub fn additions_in(text: Str) -> Map<Int, Int> {
   all_words = text.words().list()

@@ -1,4 +1,5 @@
 // A sheet, with everything that's worked out from it. The screen and the labels read only this.
+import ./all_misses { AllMisses }
 import ./grouping { Destination }
 import ./mailing { Code, Lot, Mailing, are_above }
 import ./near_misses
@@ -14,6 +15,7 @@ pub type Plan {
   pub readonly sheet: Sheet,
   pub readonly postage: Usd,
   pub readonly near_misses: List<TopUp>,
+  pub readonly all_misses: AllMisses,
   batches: List<Batch>,
   // The number of each batch's last tray.
   last_numbers: List<Int>,
@@ -70,6 +72,7 @@ pub fn Plan.of(take sheet: Sheet) -> Plan {
     last_numbers: last_numbers(batches),
     best_miss: first_for_each_code(misses),
     subtotals: Level.all.map(level => add_up(batches, sheet.tariff, level)),
+    all_misses: AllMisses.of(misses, sheet.mailing, sheet.tariff),
     near_misses: misses,
     batches,
     sheet,

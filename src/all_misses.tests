@@ -1,0 +1,68 @@
+import ./model { CloseCall, Sample, letters, mailing_of }
+import ./near_misses
+
+// Returns the rows' savings, and then the counts, the extra pieces and the saving for them all.
+fn priced(counts: [(Int, Int)], prices: Tariff = letters) -> (List<Text>, List<Int>, Int, Text) {
+  before = mailing_of(counts)
+  misses = near_misses.find(before, prices)
+  all = AllMisses.of(misses, before, prices)
+  (
+    misses.map(miss => miss.saving.text()),
+    all.after.lots.map(lot => Int(lot.count)),
+    all.extra_pieces,
+    all.saving.text(),
+  )
+}
+
+test "with no near misses, nothing is added" {
+  expect priced([]) == ([], [], 0, "0.000")
+  expect priced([(43215, 20)]) == ([], [20], 0, "0.000")
+}
+
+test "near misses add up if their region keeps its group" {
+  expect priced([(43201, 148), (43202, 147), (43203, 100), (43204, 100)])
+    == (["4.436", "4.029"], [150, 150, 100, 100], 5, "8.465")
+}
+
+test "what a region loses only when both codes leave comes off the saving" {
+  // The 100 pieces that are left pay $2.600 more.
+  expect priced([(43201, 148), (43202, 147), (43203, 100)])
+    == (["4.436", "4.029"], [150, 150, 100], 5, "5.865")
+  expect priced([(43201, 138), (43202, 138), (43203, 100)])
+    == (["0.366", "0.366"], [150, 150, 100], 24, "-1.868")
+}
+
+test "filling a region is wasted if a code leaves it too" {
+  expect priced([(43201, 140), (43202, 5)]) == (["4.820", "1.735"], [150, 10], 15, "2.655")
+}
+
+test "a piece that two near misses share is counted once" {
+  expect priced([(43201, 149), (43202, 148), (43203, 1)])
+    == (["9.253", "4.436"], [150, 150, 1], 3, "9.253")
+}
+
+test "a code gets the highest count that's asked for, whichever row asks for it" {
+  // Filling the region takes 43202 to less than 150. That's the first row here, and then the last.
+  expect priced([(43201, 145), (43202, 144)], Tariff { ..letters, region_minimum: 290 })
+    == (["7.107", "6.985", "6.552"], [150, 150], 11, "13.537")
+  expect priced([(43201, 149), (43202, 146)], Tariff { ..letters, region_minimum: 298 })
+    == (["8.717", "7.418", "6.449"], [150, 150], 5, "16.135")
+}
+
+test "the figures are those of adding the pieces and sorting by hand" (
+  sample: Sample,
+  close: CloseCall,
+) {
+  for sheet in [sample.sheet(), close.sheet()] {
+    (before, prices) = (sheet.mailing, sheet.tariff)
+    misses = near_misses.find(before, prices)
+    added = model.most_for_each_code(
+      misses.map(miss => Map.of(miss.additions(before), lot => (Int(lot.code), Int(lot.count))))
+    )
+    after = model.add_by_hand(before.lots, added)
+    all = AllMisses.of(misses, before, prices)
+    expect all.after.lots == after and all.extra_pieces == added.values().sum()
+    expect all.saving
+      == model.postage_by_hand(before.lots, prices) - model.postage_by_hand(after, prices)
+  }
+}
