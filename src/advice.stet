@@ -112,6 +112,18 @@ fn outcome(plan: Plan, priced: TopUp) -> Text {
   "The whole mailing would cost {words.dollars(plan.postage - priced.saving)}, which is {words.dollars(priced.saving.abs())} {direction}."
 }
 
+// The line for the whole list of near misses.
+pub fn for_all_misses(plan: Plan) -> Text {
+  all = plan.all_misses
+  lead = "All {plan.near_misses.size.with_commas()}: +{all.extra_pieces.with_commas()}"
+  if all.saving > 0 {
+    return "{lead} saves {words.dollars(all.saving)}. Press * to add them."
+  }
+
+  cost = if all.saving == 0 { "the same" } else { "{words.dollars(all.saving.abs())} more" }
+  "{lead} would cost {cost}. Take them one at a time with +."
+}
+
 pub fn additions(plan: Plan, priced: TopUp) -> Text {
   priced.additions(plan.sheet.mailing)
     .map(added => "+{added.count.with_commas()} to {added.code.zero_pad(5)}")

@@ -5,6 +5,7 @@ import ./mailing { Lot, Mailing, has_added }
 import ./plan { Plan, Sheet }
 import ./preview { Choice, Preview }
 import ./tally { Tally }
+import ./tariff { Usd }
 import ./top_up { TopUp }
 import ./words
 
@@ -152,8 +153,20 @@ pub fn App.add_pieces(edit self, miss: TopUp) {
   }
 
   @change(sheet => sheet.mailing.raise_to(miss.targets))
-  @notice =
-    :done("Added {words.pieces(miss.extra_pieces)}, and saved {words.dollars(miss.saving)}.")
+  @notice = added_and_saved(miss.extra_pieces, miss.saving)
+}
+
+// Near misses that each save may not save together, and then they're left alone.
+pub fn App.take_all_misses(edit self) {
+  current = copy @plan else return
+  all = current.all_misses
+  if all.saving <= 0 { return }
+  @change(sheet => sheet.mailing = all.after)
+  @notice = added_and_saved(all.extra_pieces, all.saving)
+}
+
+fn added_and_saved(extra_pieces: Int, saving: Usd) -> Notice {
+  :done("Added {words.pieces(extra_pieces)}, and saved {words.dollars(saving)}.")
 }
 
 pub fn App.show_preview(edit self, take tally: Tally) {

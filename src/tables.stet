@@ -104,8 +104,22 @@ pub fn near_misses(edit app: App, plan: Plan, height: Size) {
 
   miss = misses.get(app.selected_miss)
     else return detail("No group is close enough to a minimum for extra pieces to pay.", height)
-  explain(Advice.near_miss(miss).explanation(plan), height)
+  color: Color = if plan.all_misses.saving > 0 { :green } else { :yellow }
+  ui.label(advice.for_all_misses(plan), style: Style { color })
+  explain_near_miss(Advice.near_miss(miss).explanation(plan), max(height - 1, 0))
   offer_top_up(edit app, miss)
+  if ui.is_pressed(:char('*')) { app.take_all_misses() }
+}
+
+// It leaves the table its titles and a row. That row lists the additions too, so a long list of
+// them is the first thing to go.
+fn explain_near_miss(explanation: Explanation, height: Size) {
+  room = max(height - 2, 0)
+  ui.column(height: :at_most(room), () => if room <= 3 and explanation.text().size > short_detail {
+    detail(explanation.result, height)
+  } else {
+    explain(explanation, height)
+  })
 }
 
 // The explanation mentions this key, since the line of help has no room for it.

@@ -140,6 +140,37 @@ test "the near misses are listed best first, and + adds the selected one's piece
   expect counts(app) == [(43215, 150), (44101, 150)]
 }
 
+test "the line for all the near misses has what they save together, and * saves just that" {
+  var app = app_with([(43201, 148), (43202, 147), (43203, 100), (43204, 45)])
+  screen = type_into(edit app, [right])
+  expect has_line(screen, "$4.436 +2 to 43201") and has_line(screen, "$4.029 +3 to 43202")
+  expect has_line(screen, "All 2: +5 saves $4.695. Press * to add them.")
+    and has_line(screen, "Total 440 5 $179.080")
+  after = type_into(edit app, ["*"])
+  expect has_line(after, "Added 5 pieces, and saved $4.695.")
+    and has_line(after, "Total 445 6 $174.385")
+
+  // The region is now a near miss itself, but it wasn't listed.
+  expect counts(app) == [(43201, 150), (43202, 150), (43203, 100), (43204, 45)]
+  expect has_line(after, "All 1: +5 saves $1.735.")
+}
+
+test "if the near misses save nothing together, the line says so, and * does nothing" {
+  (count, rest, mixed_rate, line) = each(
+    (138, 100, tariff.Usd.units(433), "All 2: +24 would cost $1.868 more."),
+    (140, 118, tariff.Usd.units(427), "All 2: +20 would cost the same."),
+  )
+  start = plan.Sheet {
+    ..sheet_of([(43201, count), (43202, count), (43203, rest)]),
+    tariff: Tariff { ..model.letters, mixed_rate },
+  }
+
+  var app = App.new(start)
+  screen = type_into(edit app, [right, "*"])
+  expect has_line(screen, "{line} Take them one at a time with +.") and not screen.contains("Added")
+  expect sheet(app) == start and app.earlier.is_empty()
+}
+
 test "+ on a code adds its near miss, but never a false saving" {
   var app = app_with([(43215, 140), (43220, 60), (43221, 60), (44101, 149)])
   _ = type_into(edit app, ["+", down, down, down, "+"])
@@ -264,6 +295,7 @@ test "however much there is to say of a row, the row and the result stay in sigh
   on_near_misses = type_into(edit app, [right], rows)
   expect has_line(on_codes, "43200 138")
   expect on_near_misses.lines().any(line => line.trim().starts_with("$") and line.contains("+12"))
+  expect on_near_misses.contains("Press * to add them.")
   for screen in [on_codes, on_near_misses] {
     expect model.squeezed(screen).contains("less. Press + to add them.")
       and screen.contains("q quit")

@@ -1,0 +1,148 @@
+// Taking all of the near misses with *, through the real main.
+import server/scenarios { read_file, read_file_bytes, write_file }
+import ./ohio { Window, down, example, open, with_example }
+import ./plan { Plan, Sheet }
+import ./sheet_file
+import ./mailing
+import ./model
+
+const right = "\x1b[C"
+const end = "\x1b[F"
+
+fn saved_in(path: Str) -> Sheet {
+  sheet_file.decode(read_file(path) else panic("it's missing"))
+}
+
+fn example_sheet() -> Sheet { sheet_file.decode(example.utf8_lossy()) }
+
+// Opens the near misses of a sheet that has the example's rates, minimums and sizes.
+fn open_with(counts: [(Int, Int)]) -> Window {
+  sheet = Sheet { ..example_sheet(), mailing: model.mailing_of(counts) }
+  write_file("mailing.json", sheet_file.encode(sheet))
+  window = open()
+  window.press(right)
+  window
+}
+
+test "* takes the example's four near misses, as one edit that's saved" with scenarios {
+  var expected = example_sheet()
+  for (code, count) in [
+    (43016, 43),
+    (44106, 75),
+    (43604, 150),
+    (44101, 150),
+    (45202, 150),
+    (45219, 150),
+  ] {
+    expected.mailing.set(mailing.Lot { code, count })
+  }
+
+  line = "All 4: +26 saves $13.616. Press * to add them."
+  with_example(() => {
+    window = open()
+    window.press(right)
+    expect window.shows(line)
+    window.press(end)
+    expect window.shows("which is $1.735 less.") and window.shows(line)
+    window.press("*")
+    expect window.shows("Added 26 pieces, and saved $13.616.")
+    expect window.shows("Total 3,812 16 $1,447.186") and saved_in("mailing.json") == expected
+    expect window.shows("Near misses (0)") and not window.shows("All")
+    window.press("*")
+    expect not window.shows("Added") and saved_in("mailing.json") == expected
+    window.press("u")
+    expect saved_in("mailing.json") == example_sheet() and window.shows(line)
+  })
+}
+
+test "the line follows +, and each of + and * is a step to undo" with scenarios {
+  with_example(() => {
+    window = open()
+    window.press("{right}+")
+    expect window.shows("All 3: +23 saves $9.587.")
+    window.press("*")
+    expect window.shows("Total 3,812 16 $1,447.186")
+    window.press("u")
+    expect window.shows("$1,456.773") and window.shows("All 3: +23 saves $9.587.")
+    window.press("u")
+    expect window.shows("Total 3,786 13 $1,460.802")
+  })
+}
+
+test "* does nothing on the other tables or in a preview, and is only text in a dialog"
+    with scenarios {
+  (keys, shown) = each(
+    ("", "Near miss 43004"),
+    ("{right}{right}", "Tray 1 holds"),
+    ("{right}ilist.csv\r\r\r", "Import preview"),
+    ("{right}t", "Piece thickness *"),
+    ("{right}l", "Write 13 labels"),
+  )
+  with_example(() => {
+    write_file("list.csv", list)
+    window = open()
+    window.press("{keys}*")
+    expect window.shows(shown)
+    window.press("\x1b")
+    expect window.shows("Total 3,786 13 $1,460.802") and read_file_bytes("mailing.json") == example
+  })
+}
+
+const list: [u8] = embed "../examples/list.csv"
+
+test "two near misses in one region are taken together" with scenarios {
+  with_example(() => {
+    window = open_with([(43201, 148), (43202, 147), (43203, 100), (43204, 100)])
+    expect window.shows("Total 495 1 $201.465") and window.shows("All 2: +5 saves $8.465.")
+    window.press("*")
+    expect window.shows("Total 500 3 $193.000")
+  })
+}
+
+test "a single near miss has the line too, and the labels are old until * is undone"
+    with scenarios {
+  with_example(() => {
+    window = open_with([(43201, 140)])
+    expect window.shows("All 1: +10 saves $4.820.")
+    window.press("ly*")
+    expect window.shows("Total 150 1 $55.800") and window.shows("OLD LABELS:")
+    window.press("u")
+    expect not window.shows("OLD LABELS:")
+  })
+}
+
+// Opens the last near miss in 18 rows, of which the warnings take three.
+fn open_with_warnings(arguments: Str = "mailing.json") -> Window {
+  window = open(arguments, rows: 18)
+  window.press("ly70\r")
+  write_file("mailing.json", ohio.changed_example())
+  window.press("{right}{end}")
+  expect window.shows("NOT SAVED:")
+    and window.shows("mailing.json.unsaved")
+    and window.shows("OLD LABELS:")
+  window
+}
+
+test "in 18 rows, the line is in sight with the warnings and the row, and * goes to the spare"
+    with scenarios {
+  with_example(() => {
+    window = open_with_warnings()
+    expect window.shows("$3.864 +2 to 43604 5-digit 43604")
+      and window.shows("All 3: +21 saves $11.881.")
+    expect window.shows("which is $3.864 less. Press + to add them.")
+    window.press("*")
+    expect window.quit() == 1
+    expect open("mailing.json.unsaved").shows("Total 3,815 16 $1,448.407")
+  })
+}
+
+test "so it is when a notice takes several lines" with scenarios {
+  path = "{"a".repeat(70)}.txt"
+  with_example(() => {
+    window = open_with_warnings("mailing.json --labels {path}")
+    scenarios.set_disk_fault(:full)
+    window.press("ly")
+    expect window.shows("Can't write the labels:") and window.shows("OLD LABELS:")
+    expect window.shows("$3.864 +2 to 43604") and window.shows("All 3: +21 saves $11.881.")
+  })
+}
