@@ -8,6 +8,7 @@ import json { Json }
 import extra/term_ui as ui
 import extra/tui
 import server/scenarios { HostProcess, read_file, start_command, wait }
+import ./advice
 import ./app { App }
 import ./keys_model { Desk, Key, Paper, Question }
 import ./labels
@@ -173,15 +174,25 @@ fn Run.check(edit self) {
   }
 }
 
-fn Run.press(edit self, key: Key) {
-  explanation = squeezed(@pane.frame(0).text().split_text("─").last() else "")
-  offered = if explanation.contains("Press + to add them.") {
-    model.additions_in(explanation)
-  } else {
-    Map()
-  }
+// The pieces that the screen says + would add.
+fn offered_by_plus(screen: Str) -> Map<Int, Int> {
+  explanation = squeezed(screen.split_text("─").last() else "")
+  if explanation.contains("Press + to add them.") { model.additions_in(explanation) } else { Map() }
+}
 
-  (before, was_previewing) = (lines_of(@pane.frame(0).text()), @desk.preview is not none)
+// The same for *. A row on the screen may be cut short, so the rows are worked out from the file.
+fn Run.offered_by_star(self, screen: Str) -> Map<Int, Int> {
+  if not screen.contains("Press * to add them.") { return Map() }
+  plan = @plan()
+  listed = plan.near_misses.map(miss => model.additions_in(advice.additions(plan, miss)))
+  model.most_for_each_code(listed)
+}
+
+fn Run.press(edit self, key: Key) {
+  screen = @pane.frame(0).text()
+  offered = if key is :char('*') { @offered_by_star(screen) } else { offered_by_plus(screen) }
+
+  (before, was_previewing) = (lines_of(screen), @desk.preview is not none)
   @desk.press(key, offered)
   if @desk.has_just_confirmed_labels { @labels_text = labels_for(@plan()) }
   @process.type_text(key.sequence())
@@ -336,7 +347,7 @@ fn play(steps: [Step], at_end: fn(Paper)) {
   })
 }
 
-type Loose = Int where 0 <= it <= 22
+type Loose = Int where 0 <= it <= 23
 
 // Whole edits as well as single keys, since random letters seldom get through a dialog. Each edit's
 // last choice is one that's usually refused, which leaves its dialog open for the keys that follow.
@@ -347,6 +358,7 @@ type Step =
   | setting(model.Digit, Quarter)
   | import_list(list: Quarter, choice: Quarter)
   | top_up
+  | take_all
   | undo
   | next_row
   | close
@@ -373,13 +385,25 @@ fn Step.keys(self) -> List<Key> {
     :import_list(list, choice) =>
       typing("i{["x\r\r", "x\r\rn", "z\r\rn", "x\r\r7"][list]}\r{["a", "r", "ar", ""][choice]}")
     :top_up => [:char('+')]
+    :take_all => [:right, :char('*'), :left]
     :undo => [:char('u')]
     :next_row => [:down]
     :close => [:escape]
     :key(choice) => [
       (
-        typing("adlrtyn170.\r\t")
-          + [:backspace, :clear, :up, :down, :left, :right, :end, :char('d'), :enter, :char('i')]
+        typing("adlrtyn170.\r\t") + [
+          :backspace,
+          :clear,
+          :up,
+          :down,
+          :left,
+          :right,
+          :end,
+          :char('d'),
+          :enter,
+          :char('i'),
+          :char('*'),
+        ]
       )[choice],
     ]
   }
@@ -434,6 +458,13 @@ test "so it does through each kind of import, and no list is changed" with scena
     :import_list(0, 0),
   ]
   play(steps, paper => expect paper.counts == Map.of_pairs([(501, 2), (43215, 4), (44102, 2)]))
+}
+
+test "so it does through *, an undo, and * again after an edit" with scenarios {
+  play([:take_all, :undo, :add(1, 0), :take_all], paper => {
+    expect paper.counts
+      == Map.of_pairs([(501, 150), (43215, 150), (43220, 75), (43221, 75), (44101, 150)])
+  })
 }
 
 test "Left stops at the first tab, and + in a dialog is only text" with scenarios {

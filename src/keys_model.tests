@@ -99,7 +99,7 @@ pub fn Desk.new(take paper: Paper) -> Desk { Desk { paper } }
 
 pub fn Desk.has_dialog(self) -> Bool { @dialog is not none or @is_asked_about_labels }
 
-// `offered` is the pieces that the screen says + would add.
+// `offered` is the pieces that the screen says this key would add, if it's + or *.
 pub fn Desk.press(edit self, key: Key, offered: Map<Int, Int>) {
   @has_just_confirmed_labels = @is_asked_about_labels and key is :char('y')
   if @is_asked_about_labels {
@@ -139,7 +139,7 @@ fn Desk.press_on_table(edit self, key: Key, offered: Map<Int, Int>) {
       if @earlier.pop() is some(previous) { @paper = previous }
       return
     }
-    :char('+') => for code, count in offered { next.counts[code] += count }
+    :char('+' | '*') => for code, count in offered { next.counts[code] += count }
     :char('d') => if selected is some(code) { _ = next.counts.swap_remove(code) }
     :enter if selected is not none => @dialog = Dialog {
       inputs: [filled(:count, "")],

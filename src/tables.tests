@@ -125,6 +125,43 @@ test "each listed near miss saves what it says, the largest first, and + takes i
   }
 }
 
+test "the line for all the near misses has what * adds and saves, and one u takes that back" (
+  sample: Sample,
+  close: CloseCall,
+) {
+  for sheet in [sample.sheet(), close.sheet()] {
+    listed = near_miss_rows(sheet).map(row => additions_in(row))
+    added = model.most_for_each_code(listed)
+    (pieces, saving) = (added.values().sum(), saving_by_hand(sheet, added))
+    lead = "All {listed.size}: +{pieces}"
+    expected: Text? = if listed.is_empty() {
+      none
+    } else if saving > 0 {
+      "{lead} saves {in_dollars(saving)}. Press * to add them."
+    } else {
+      cost = if saving == 0 { "the same" } else { "{in_dollars(-saving)} more" }
+      "{lead} would cost {cost}. Take them one at a time with +."
+    }
+
+    var state = App { ..App.new(sheet), tab: :near_misses }
+    for keys in ["", down.repeat(listed.size)] {
+      expect press(edit state, keys).first_where(line => line.starts_with("All ")) == expected
+    }
+
+    lines = press(edit state, "*")
+    expect state.earlier.size == if saving > 0 { 1 } else { 0 }
+    if saving > 0 {
+      expect state.plan?.sheet.mailing.lots == add_by_hand(sheet.mailing.lots, added)
+      expect lines.has(
+        "Added {pieces.with_noun("piece", "pieces")}, and saved {in_dollars(saving)}."
+      )
+      _ = press(edit state, "u")
+    }
+
+    expect state.plan?.sheet == sheet
+  }
+}
+
 test "a code's row shows the first listed near miss that adds to it, and + takes that" (
   sample: Sample,
   close: CloseCall,

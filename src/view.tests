@@ -215,6 +215,7 @@ table Keys | text: Str {
   thickest | "t21\r"
   rates    | "r"
   top_up   | "+"
+  take_all | "*"
   delete   | "d"
   undo     | "u"
   labels   | "l"

@@ -45,12 +45,24 @@ fn every_code_is_a_near_miss() {
   if pieces_on_labels() != 149 * codes + 1 { panic("the labels don't list every piece") }
 }
 
+fn every_near_miss_is_taken_at_once() {
+  write_sheet(149, (150, 150), letter_rates, "0.04")
+  var user = clerk.start("Near misses (100,000)")
+  user.press("\x1b[C", "All 100,000: +100,000 saves $484,300.000.")
+  user.press("\x1b[F", "+1 to 99999 would form")
+  user.press("*", "Added 100,000 pieces, and saved $484,300.000.")
+  for figure in ["15,000,000", "Trays (100,000)", "$5,580,000.000"] { user.press("", figure) }
+  user.press("u", "Near misses (100,000)")
+  user.quit()
+}
+
 // This is the slowest search. Any code that leaves breaks its region, which takes 98 codes to
 // refill.
 fn every_code_breaks_its_region() {
   write_sheet(98, (100, 9800), letter_rates, "0.04")
   var user = clerk.start("Near misses (1,000)")
   user.press("+", "Added 200 pieces")
+  user.press("\x1b[C*", "Added 199,800 pieces")
   user.quit()
 }
 
@@ -76,6 +88,7 @@ fn every_code_has_labels_and_the_sheet_is_unsaved() {
 
 fn main() {
   every_code_is_a_near_miss()
+  every_near_miss_is_taken_at_once()
   every_code_breaks_its_region()
   every_figure_is_at_its_limit()
   every_code_has_labels_and_the_sheet_is_unsaved()
