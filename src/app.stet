@@ -1,5 +1,6 @@
 // The state of the interface, and what the clerk can do to it. This module knows nothing about the
 // screen or about files.
+import ./all_misses { has_taken }
 import ./form { Field, Form, Mistake }
 import ./mailing { Lot, Mailing, has_added }
 import ./plan { Plan, Sheet }
@@ -64,6 +65,11 @@ fn App.show_plan(edit self, take next: Frozen<Plan>) {
 }
 
 pub fn App.undo(edit self) {
+  // It gives back just the sheet from before the last step.
+  claim if (old @earlier).last() is some(previous) {
+    @plan is some(after) and after.sheet == previous and @earlier + [previous] == old @earlier
+  }
+
   sheet = @earlier.pop() else return
   @show_sheet(sheet.into_owned())
   @notice = :done("Undid the last change.")
@@ -158,11 +164,45 @@ pub fn App.add_pieces(edit self, miss: TopUp) {
 
 // Near misses that each save may not save together, and then they're left alone.
 pub fn App.take_all_misses(edit self) {
+  // It takes the listed near misses for just the pieces and the saving that were shown, as one step
+  // to undo, or else does nothing.
+  claim if old @plan is some(before) and before.all_misses.saving > 0 {
+    @plan is some(after)
+      and has_taken(after.sheet.mailing.lots, before.sheet.mailing.lots, before.near_misses)
+      and after.sheet.mailing.lots.sum(lot => lot.count)
+          - before.sheet.mailing.lots.sum(lot => lot.count)
+        == before.all_misses.extra_pieces
+      and before.postage.units - after.postage.units == before.all_misses.saving.units
+      and @revision > old @revision
+      and @earlier == old @earlier + [Frozen.of(before.sheet)]
+  } else {
+    identical(self, old self)
+  }
+
+  // It never raises the postage, takes a piece away, or touches what no listed near miss names.
+  claim if old @plan is some(before) {
+    @plan is some(after)
+      and after.postage <= before.postage
+      and after.sheet == Sheet { ..before.sheet, mailing: after.sheet.mailing }
+      and only_adds_to_named(
+        after.sheet.mailing.lots, before.sheet.mailing.lots, before.near_misses,
+      )
+  }
+
   current = copy @plan else return
   all = current.all_misses
   if all.saving <= 0 { return }
   @change(sheet => sheet.mailing = all.after)
   @notice = added_and_saved(all.extra_pieces, all.saving)
+}
+
+spec fn only_adds_to_named(after: [Lot], before: [Lot], misses: [TopUp]) -> Bool {
+  after.size == before.size and every i in 0..before.size {
+    after[i] == before[i]
+      or (after[i].code == before[i].code
+        and after[i].count > before[i].count
+        and any miss in misses { top_up.adds_to(miss, before[i].code) })
+  }
 }
 
 fn added_and_saved(extra_pieces: Int, saving: Usd) -> Notice {

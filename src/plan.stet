@@ -44,6 +44,10 @@ pub type Plan {
     miss.saving > 0 and top_up.is_exact(miss, @sheet.mailing.lots, @sheet.tariff)
   }
 
+  // So is the figure for them all.
+  claim all_misses.has_taken(@all_misses.after.lots, @sheet.mailing.lots, @near_misses)
+  claim all_misses.is_exact(@all_misses, @sheet.mailing.lots, @sheet.tariff)
+
   // No region that could save goes without a near miss, and nor does a code that could by itself.
   claim near_misses.covers_every_region(@near_misses, @sheet.mailing.lots, @sheet.tariff)
   claim near_misses.covers_every_code(@near_misses, @sheet.mailing.lots, @sheet.tariff)
