@@ -26,6 +26,12 @@ Labels go to labels.txt, or to the file that you name with `--labels FILE`. When
 
 A list of additions gets six lines at most, which is about 34 codes in 80 columns, and fewer in a short window. A longer one ends in an ellipsis, but its saving is still shown, and `+` adds it all. Read the rest in the table of codes: press `+`, and each code's count is what it needs. `u` puts the counts back, to compare.
 
+The table of near misses has a line for its whole list:
+
+    All 4: +26 saves $13.616. Press * to add them.
+
+That's what they save together, which may differ from the sum of the rows. Two in one region can share pieces, or leave it short of its minimum where neither would alone, and then taking just some of them with `+` may save more. If the whole list would save nothing, the line says what it would cost, and `*` does nothing.
+
 | Key | What it does |
 |-|-|
 | Up, Down, Page Up, Page Down, Home, End | Select a row |
@@ -34,6 +40,7 @@ A list of additions gets six lines at most, which is about 34 codes in 80 column
 | Enter, or a digit | Change the selected code's count |
 | `d` | Delete the selected code |
 | `+` | Add the selected near miss's pieces to the counts |
+| `*` | On the table of near misses, add the pieces for all of them, as one edit |
 | `t` | Change the piece's thickness |
 | `r` | Change the rates, minimums and tray depth |
 | `i` | Import the counts from a customer's list |
@@ -101,6 +108,12 @@ These hold for every sheet. They're about the figures that the screen and the la
 - A row gets "breaks" only if its region has its minimum, would be left with some pieces but too few, and the total wouldn't fall.
 - The groups that "would form" are just those that are short now and wouldn't be. The pieces that "drop" are just those that would go from a discount to mixed. A region is "kept" just when it has its minimum before and after, and wouldn't without the pieces that are added to it.
 
+**Taking them all** (src/all_misses.stet, src/plan.stet, src/app.stet)
+- The pieces and the saving for the whole list are exactly what comes of bringing each code to the highest count that a listed near miss asks of it, and regrouping the whole mailing.
+- If that saves anything, taking them all gives just those counts, and lowers the total by that much. Otherwise it changes nothing, so it never raises the postage.
+- It only adds pieces, and only to codes that a listed near miss names. The rates, minimums and sizes stay as they are.
+- It's one step to undo, and undoing that step gives back just the sheet from before it.
+
 **Counts** (src/mailing.stet)
 - No code is listed twice, and setting or removing one leaves the others alone.
 
@@ -118,6 +131,7 @@ The proofs stop at these figures. They don't cover turning them into text, which
 - The total number of pieces, and the pieces, trays and postage at each level, at the top of the screen.
 - The text of the three tables, the explanations and the labels. On generated sheets with small counts, it's compared with a model that sorts and packs the pieces one at a time (src/model.tests). Large figures and long explanations have only fixed examples.
 - That `+` takes the near miss which the selected row shows, on the same sheets.
+- The wording of the line for all the near misses, and that `*` takes them, on the same sheets. That `*` does nothing elsewhere has fixed examples, and it's among the generated keys below.
 - That no addition to one code beats the best near miss in its region, and that "breaks" is shown whenever it applies.
 - That a group's trays are all full but the last, and the order of the trays.
 - Reading what's typed, editing and undoing. Generated keys are typed into the whole program. After each, the saved file has to hold what a model of the keys says (src/keys_model.tests), and the screen's totals and table of codes have to match that file. A new sheet's first dialog has only fixed examples.
@@ -127,8 +141,8 @@ The proofs stop at these figures. They don't cover turning them into text, which
 - Lists of a million addresses. A preview took under a second. A list is read whole, and one of 100 MB took 150 MB of memory.
 - The spare. After each generated key it has to hold what was typed, and other programs' files have to be untouched, while they take, free, change and remove spares, and whether the run ends by `q`, Ctrl-C, a hangup or a kill.
 - That OLD LABELS shows just when the labels file differs, after each generated key and after other programs' changes to it. The file is read again only if its size or times have changed, so a disk that keeps coarse times, as FAT does, can hide a change of the same size that's within 2 s of the one before.
-- That NOT SAVED can be seen in a small window, and both warnings with the selected row and its saving in 80 columns by 18 rows.
-- Sheets with all 100,000 codes. An edit took about 0.3 s when every code was a near miss, and 1.2 s on the slowest sheet that we could devise. Having 300,000 labels written adds a few milliseconds to an edit, and nothing to moving about. Reading them takes 0.2 s, once for each change to their file.
+- That NOT SAVED can be seen in a small window, and both warnings with the selected row, its saving and the line for all the near misses in 80 columns by 18 rows.
+- Sheets with all 100,000 codes. An edit took about 0.3 s when every code was a near miss, and 1.2 s on the slowest sheet that we could devise. Taking 100,000 near misses with `*` took about 0.1 s. Having 300,000 labels written adds a few milliseconds to an edit, and nothing to moving about. Reading them takes 0.2 s, once for each change to their file.
 
 ## What's checked at run time
 
