@@ -194,8 +194,13 @@ fn Run.press(edit self, key: Key) {
 
   (before, was_previewing) = (lines_of(screen), @desk.preview is not none)
   @desk.press(key, offered)
-  if @desk.has_just_confirmed_labels { @labels_text = labels_for(@plan()) }
   @process.type_text(key.sequence())
+  if @desk.has_just_confirmed_labels {
+    plan = @plan()
+    @labels_text = labels_for(plan)
+    wait(1ms * (plan.tray_count() / 50))  // The simulated disk takes over a second for 100,000.
+  }
+
   @check()
   if was_previewing and @desk.preview is none {
     title = match key {
@@ -572,6 +577,14 @@ test "so there is after each kind of change to the labels, and an edit that's un
   ]
   with_run((edit run) => {
     for turn in turns { run.take_turn(turn) }
+    run.quit()
+  })
+}
+
+test "so there is after writing 100,000 labels, which takes longer than other keys" with scenarios {
+  with_run((edit run) => {
+    for key in typing("9999999\rly") { run.press(key) }
+    expect run.screen().contains("Wrote 100,003 labels")
     run.quit()
   })
 }
