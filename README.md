@@ -94,18 +94,18 @@ These hold for every sheet. They're about the figures that the screen and the la
 - No tray is empty or filled past its depth, and a tray holds only codes of its own group.
 - The trays are numbered from 1, with one number for each.
 - A label's group and rate are those that every code in its tray has earned. Its piece total is what the tray holds, and its depth is that many pieces thick.
-- After an edit, the first label whose group, contents, rate or depth has changed is found exactly. Comparing the labels with their file is only tested.
+- The OLD LABELS check finds the first label whose group, contents, rate or depth an edit has changed. Comparing the labels with their file, and so the warning itself, is only tested.
 
 **Postage** (src/grouping.stet, src/plan.stet)
 - A group gets a discount only if it has the clerk's minimum. Each piece is in the narrowest group that does, and the total postage is each piece at its group's rate. That's never more than sending it all mixed.
 - A code's row has the group and the rate that it has earned, and its postage is its count at that rate. The rows add up to the total.
 
 **Near misses** (src/top_up.stet, src/near_misses.stet, src/advice.stet, src/app.stet)
-- Each near miss saves something. Adding just the pieces that it lists, and regrouping the whole mailing, lowers the total by exactly that much. That counts their own postage, and any discount that the wider group loses. The program regroups just the region, and the proof shows that the rest of the mailing can't change the answer.
+- Each near miss saves something. Adding just the pieces that it lists, and regrouping the whole mailing, lowers the total by exactly that much. That counts their own postage, and any discount that the wider group loses.
 - Taking a near miss adds those pieces, and changes nothing else on the sheet.
-- If any additions to a region's listed codes would lower the total, however many codes they take, then that region has a near miss. It isn't always the largest saving there is. Another may appear once it's taken, and taking it may rule out a better one.
+- If adding pieces to one or more of a region's codes on the sheet would lower the total, then that region has a near miss. It isn't always the largest saving there is. Another may appear once it's taken, and taking it may rule out a better one.
 - The near misses are ranked by saving. A code's row gets the best of those that add to it, and has one whenever bringing just that code up to the 5-digit minimum would pay.
-- A row gets "breaks" only if its region has its minimum, would be left with some pieces but too few, and the total wouldn't fall.
+- A row says "breaks" only if bringing its code up to the 5-digit minimum would cost the rest of its region their discount, and the total wouldn't fall.
 - The groups that "would form" are just those that are short now and wouldn't be. The pieces that "drop" are just those that would go from a discount to mixed. A region is "kept" just when it has its minimum before and after, and wouldn't without the pieces that are added to it.
 
 **Taking them all** (src/all_misses.stet, src/plan.stet, src/app.stet)
@@ -118,9 +118,10 @@ These hold for every sheet. They're about the figures that the screen and the la
 - No code is listed twice, and setting or removing one leaves the others alone.
 
 **Importing** (src/tally.stet, src/preview.stet, src/app.stet)
-- A row that has anything in it is either counted once or left out with its line. It's counted only if it has as many fields as the headings, and then under the code that's read from its code column. Splitting the file into rows, finding the columns, reading a code or a count, and that no good row is left out are only tested.
+- Every row that has anything in it should be counted once, or left out with its line. That's proved for each row that's found, but not that every row of the file is found. A stray quote can hide rows with no warning, as REVIEWS.md shows.
+- A row is counted only if it has as many fields as the headings, and then under the code that's read from its code column. Finding the columns, reading a code or a count, and that no good row is left out are only tested.
 - The list has just the codes of the rows that were counted, each with the sum of their pieces.
-- The sheet that's previewed for adding has just the codes of the sheet and the list, each with the pieces of both. If the preview names a code instead, that code would have more than 9,999,999. The sheet for replacing has just the list's codes and counts. Both keep the rates, minimums and sizes.
+- Adding a list to a sheet gives just the codes of the two, each with the pieces of both. It's refused only for a code that would have more than 9,999,999. Replacing gives just the list's codes and counts. Both keep the rates, minimums and sizes. That the preview works these out from your sheet and your list, and offers each under the right choice, is only tested.
 - Opening the preview leaves the sheet alone. A choice gives the very sheet, trays and postage that were previewed for it, and is one step to undo. If adding would give a code too many, it changes nothing.
 - The code that opens a list can only read files.
 
