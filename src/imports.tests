@@ -37,7 +37,9 @@ test "the preview has the list's figures and each row that's left out, and Esc c
     expect window.shows("4 rows counted, with 4 pieces and 3 codes")
       and window.shows("2 rows left out")
     expect window.shows(`Line 7: the code isn't five digits or a ZIP+4: "2134"`)
-    expect window.shows("Line 8: it has 5 fields, for 3 headings")
+    expect window.shows(
+      "Line 8: it has 5 fields, for 3 headings Lines 3 to 4 were counted as one row"
+    )
     expect window.shows("After adding 3,790 14 $1,457.206")
     expect window.shows("After replacing 4 1 $1.732")
     window.press(escape)
@@ -89,6 +91,41 @@ test "a list that's refused changes nothing" with scenarios {
     expect window.shows(why) and window.shows("File {name}".trim())
     window.press(escape)
     expect is_unchanged(window) and not window.shows("u undo")
+  })
+}
+
+test "a stray quote in the headings gets the list refused, with their lines" with scenarios {
+  list = "ZIP,\"Name\n44101,Al\n44102,Bo\n44103,Robert \"Bob\" Lee\n44104,Di\n"
+  separator = each(",", "\t")
+  with_example(() => {
+    write_file("list.csv", list.replace(",", separator))
+    window = open()
+    choose(window, "list.csv")
+    expect window.shows("A stray quote in lines 1 to 4") and window.shows("File list.csv")
+    window.press(escape)
+    expect is_unchanged(window) and not window.shows("u undo")
+  })
+}
+
+test "headings that take several lines are listed" with scenarios {
+  with_example(() => {
+    write_file("list.csv", "ZIP,\"Name\n44101,Al\n44102,Bo\"\n44104,Di\n")
+    window = open()
+    choose(window, "list.csv")
+    expect window.shows("1 row counted,") and window.shows("0 rows left out")
+    expect window.shows("Lines 1 to 3 were read as the headings")
+  })
+}
+
+test "two ditto marks are counted as one row, and the preview says so" with scenarios {
+  with_example(() => {
+    write_file("list.csv", "City,ZIP\nCleveland,44101\n\",44102\n\",44103\n")
+    window = open()
+    choose(window, "list.csv")
+    expect window.shows("2 rows counted,") and window.shows("0 rows left out")
+    expect window.shows("1 row takes several lines")
+    expect window.shows("Lines 3 to 4 were counted as one row")
+    expect window.shows("After adding 3,788 13 $1,461.616")
   })
 }
 
@@ -199,6 +236,30 @@ test "in 18 rows with the warnings, the figures stay in sight as each left-out r
     expect window.shows("43004 71") and window.shows("Imported 1 piece, and left out 500 rows.")
     expect open("mailing.json.unsaved").shows("Total 3,795 14 $1,460.695")
     expect read_file("mailing.json") == ohio.changed_example()
+  })
+}
+
+test "so do both numbers of rows, as those that take several lines scroll by too" with scenarios {
+  rows = "a,none\n\"b\nc\",43004\n".repeat(20)
+  with_example(() => {
+    write_file("list.csv", "\"Full\nname\",ZIP\n{rows}")
+    window = open_with_three_warnings()
+    choose(window, "list.csv")
+    var seen = ""
+    for _ in 0..41 {
+      text = window.text()
+      expect text.contains("20 rows counted,") and text.contains("20 rows left out")
+      expect text.contains("20 rows take several lines")
+      expect text.contains("escape cancel NOT SAVED:")
+      seen.add(text)
+      window.press(down)
+    }
+
+    expect seen.contains("Lines 1 to 2 were read as the headings") and has_three_warnings(window)
+    for line in 3..63 by 3 {
+      expect seen.contains("Line {line}: the code")
+      expect seen.contains("Lines {line + 1} to {line + 2} were counted as one row")
+    }
   })
 }
 
