@@ -17,7 +17,7 @@
 10. However the program ends, my edits are in the sheet's file or in the spare that the screen named, unless the screen said that neither could be written.
 11. Keeping my work never destroys anyone else's.
 12. With no warning showing, a labels file that can be read holds just the labels for the sheet on the screen.
-13. Every row of a list that has anything in it is either counted once, under its own code, or shown to me as left out.
+13. Every row of a list that has anything in it is either counted once, under its own code, or shown to me as left out. Every line that has anything in it is the first line, is counted as a row of its own, or is named in the preview, alone or within a range.
 14. An import gives just the pieces, trays and postage that its preview showed. Until I choose, nothing changes.
 15. No file is written but the sheet, its spares and the labels, and the temporary names that saving them uses. A list is only read.
 16. `*` only adds pieces, and only to codes that a listed near miss names. Rates, minimums and sizes stay as they are.
@@ -59,7 +59,9 @@
 - A list's name is taken from the working folder, without any spaces around it. `~` isn't expanded.
 - A list is read once, for its preview. What happens to its file after that doesn't change the import.
 - Spaces before a field's opening quote don't matter. A quote later in a field is ordinary text, and a lone CR doesn't end a line.
-- A field that has text after its closing quote is taken as it's written, so it's no code or count. If it also holds a line break, a stray quote may have run several rows together, so its row is left out.
+- A field that has text after its closing quote is taken as it's written, so it's no code or count.
+- A row that takes several lines is never ignored. If its fields are all empty, as with two ditto marks that have nothing beside them, it's left out.
+- Headings that take several lines are listed after the left-out rows, and before the counted rows that do. They aren't in the number of such rows, which is shown only if there are any.
 - A left-out row that takes several lines is shown with its first and its last. A bad code or count is cut short at 40 characters, and a refusal's list of headings at 10,000.
 - A row whose count is blank, or is above 9,999,999 by itself, is left out. A left-out row's code isn't listed.
 - If several codes would have more than 9,999,999 pieces, the lowest is named.

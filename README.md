@@ -66,6 +66,8 @@ This is examples/list.csv:
 
 - The first line holds the headings. Fields are separated by tabs if that line has one, and otherwise by commas.
 - A field that starts with a double quote may hold separators, line breaks and doubled quotes.
+- A ditto mark can look like such a quote, and the program doesn't guess. Two in one column join their lines, and any between, into one row, which is counted once at most. So the preview lists every row that takes several lines, and the headings if they do. Check those in the list.
+- A quote that's closed on a later line, with more text after it in its field, is taken for a stray one. Its row is left out, and if it's in the headings, the list is refused.
 - Windows line ends and a UTF-8 byte order mark are accepted. Other columns may hold any bytes. Spaces around a value don't matter.
 - A code is five digits, or a ZIP+4 with or without its hyphen. A count is written as you'd type one, such as 1051 or 1,051. The second needs quotes where commas separate the fields.
 - Rows with the same code add up, and a row with nothing in it is ignored. A row is left out if its code or count is bad, or if it has more or fewer fields than the headings.
@@ -79,11 +81,12 @@ To try it, start on a fresh copy of the example, as above. Press `i`, type `exam
     After adding              3,790               14               $1,457.206
     After replacing               4                1                   $1.732
 
-    2 rows left out
+    2 rows left out   1 row takes several lines
     Line 7: the code isn't five digits or a ZIP+4: "2134"
     Line 8: it has 5 fields, for 3 headings
+    Lines 3 to 4 were counted as one row
 
-`a` adds the list's pieces to the sheet's counts, `r` replaces all of the sheet's codes and counts, and Esc cancels. Up, Down, Page Up, Page Down, Home and End scroll the rows that were left out. One `u` undoes an import.
+`a` adds the list's pieces to the sheet's counts, `r` replaces all of the sheet's codes and counts, and Esc cancels. Up, Down, Page Up, Page Down, Home and End scroll the lines that are listed. One `u` undoes an import.
 
 ## What's proved
 
@@ -118,7 +121,7 @@ These hold for every sheet. They're about the figures that the screen and the la
 - No code is listed twice, and setting or removing one leaves the others alone.
 
 **Importing** (src/tally.stet, src/preview.stet, src/app.stet)
-- Every row that has anything in it should be counted once, or left out with its line. That's proved for each row that's found, but not that every row of the file is found. A stray quote can hide rows with no warning, as REVIEWS.md shows.
+- Each row that's found, and has anything in it, is counted once or is left out with its lines. One that takes several lines is never ignored, and its lines are kept for the preview even if it's counted. That the rows and the headings cover every line of the file, and that the preview lists them, is only tested.
 - A row is counted only if it has as many fields as the headings, and then under the code that's read from its code column. Finding the columns, reading a code or a count, and that no good row is left out are only tested.
 - The list has just the codes of the rows that were counted, each with the sum of their pieces.
 - Adding a list to a sheet gives just the codes of the two, each with the pieces of both. It's refused only for a code that would have more than 9,999,999. Replacing gives just the list's codes and counts. Both keep the rates, minimums and sizes. That the preview works these out from your sheet and your list, and offers each under the right choice, is only tested.
@@ -138,7 +141,7 @@ The proofs stop at these figures. They don't cover turning them into text, which
 - Reading what's typed, editing and undoing. Generated keys are typed into the whole program. After each, the saved file has to hold what a model of the keys says (src/keys_model.tests), and the screen's totals and table of codes have to match that file. A new sheet's first dialog has only fixed examples.
 - Saving and loading, including disk faults, a kill, two clerks with one file, and a file that's removed, cut short or replaced while it's open.
 - That no file is written but the sheet, its spares and the labels. The limits in package.stet can't name the files beside a sheet, so the whole simulated disk is checked after each generated key, lists included.
-- Reading a list. Lists are generated from what each row means, and have to give those counts and those left-out lines. Generated imports are among the keys above, and have to give the figures that their previews showed. The refusals, and the preview in 80 columns by 18 rows, have only fixed examples.
+- Reading a list. Lists are generated from what each row means, and have to give those counts and those left-out lines. In lists with stray quotes anywhere, each line that has anything in it has to be the first, be counted by itself, or be named on the screen. Generated imports are among the keys above, and have to give the figures that their previews showed. The refusals, and the preview in 80 columns by 18 rows, have only fixed examples.
 - Lists of a million addresses. A preview took under a second. A list is read whole, and one of 100 MB took 150 MB of memory.
 - The spare. After each generated key it has to hold what was typed, and other programs' files have to be untouched, while they take, free, change and remove spares, and whether the run ends by `q`, Ctrl-C, a hangup or a kill.
 - That OLD LABELS shows just when the labels file differs, after each generated key and after other programs' changes to it. The file is read again only if its size or times have changed, so a disk that keeps coarse times, as FAT does, can hide a change of the same size that's within 2 s of the one before.

@@ -1,7 +1,14 @@
 import ./model { Sample, sheet_of }
+import ./rows { Lines }
 
 fn preview_of(sheet: Sheet, list: Mailing) -> Preview {
-  Preview.of(sheet, Tally { mailing: list, rows_counted: list.lots.size, left_out: [] })
+  Preview.of(sheet, Tally {
+    mailing: list,
+    rows_counted: list.lots.size,
+    left_out: [],
+    heading_lines: Lines { first: 1, last: 1 },
+    joined: [],
+  })
 }
 
 fn sheet_after(preview: Preview, choice: Choice) -> Sheet? {

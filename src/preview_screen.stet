@@ -6,6 +6,7 @@ import ./app { App }
 import ./mailing { max_count }
 import ./plan { Plan }
 import ./preview { Choice, Preview }
+import ./tally { Tally }
 import ./words
 
 pub fn show(edit app: App, preview: Preview) {
@@ -19,15 +20,7 @@ pub fn show(edit app: App, preview: Preview) {
   if app.plan is some(current) { plan_line("As it is", current) }
   for choice in Choice.all { outcome_line(preview, choice) }
   ui.separator()
-  left_out = tally.left_out
-  ui.row(() => {
-    style = if left_out.is_empty() { Style {} } else { Style { color: :yellow, bold: true } }
-    ui.label("{words.counted(left_out.size, "row")} left out", style: style)
-    ui.spacer()
-    if left_out.size > 1 { ui.label("Up and Down scroll", style: ui.theme().muted) }
-  })
-
-  ui.scroll_list("left out", left_out.size, at => ui.label(left_out[at].text()))
+  lines_to_check(tally)
   if preview.added is :plan(_) and ui.is_pressed(:char('a'), help: "add to the counts") {
     app.import_list(preview, :add)
   }
@@ -35,6 +28,40 @@ pub fn show(edit app: App, preview: Preview) {
   if ui.is_pressed(:char('r'), help: "replace them all") { app.import_list(preview, :replace) }
   if ui.is_pressed(:escape, help: "cancel") { app.list = :idle }
   ui.key_help()
+}
+
+const attention = Style { color: :yellow, bold: true }
+
+// Lists the rows that were left out, and then the lines that a quote has joined.
+fn lines_to_check(tally: Tally) {
+  (left_out, joined) = (tally.left_out, tally.joined)
+  first_joined = left_out.size + if tally.heading_lines.are_several() { 1 } else { 0 }
+  listed = first_joined + joined.size
+  ui.row(() => {
+    style = if left_out.is_empty() { Style {} } else { attention }
+    ui.label("{words.counted(left_out.size, "row")} left out", style: style)
+    if not joined.is_empty() {
+      verb = if joined.size == 1 { "takes" } else { "take" }
+      ui.label("   {words.counted(joined.size, "row")} {verb} several lines", style: attention)
+    }
+
+    ui.spacer()
+    if listed > 1 { ui.label("Up and Down scroll", style: ui.theme().muted) }
+  })
+
+  ui.scroll_list(
+    "lines",
+    listed,
+    at => ui.label(
+      if at < left_out.size {
+        left_out[at].text()
+      } else if at < first_joined {
+        "{tally.heading_lines.text()} were read as the headings"
+      } else {
+        "{joined[at - first_joined].text()} were counted as one row"
+      }
+    ),
+  )
 }
 
 table title(choice: Choice) -> Str {

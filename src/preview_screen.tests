@@ -1,6 +1,5 @@
 // What the preview says of each line of a list, wherever its quotes fall.
 import ./model { Quarter, sheet_of, squeezed }
-import ./tally { Tally }
 
 // What's in the column that isn't counted. A stray quote may open a field, close one, or do both.
 table Name | text: Str          | is_stray: Bool {

@@ -1,10 +1,18 @@
 // Splits a customer's list into rows and fields. The csv library isn't used, since it rejects a row
 // for a stray quote or CR in any column, and the columns that aren't counted may hold any bytes.
 
+pub data Lines { first: Int, last: Int }
+
+pub fn Lines.are_several(self) -> Bool { @first != @last }
+
+pub fn Lines.text(self) -> Text {
+  first = @first.with_commas()
+  if @are_several() { "Lines {first} to {@last.with_commas()}" } else { "Line {first}" }
+}
+
 pub data Row {
   // A row takes several lines if a quoted field has a line break.
-  first_line: Int,
-  last_line: Int,
+  lines: Lines,
   // These have no quotes or spaces around them.
   fields: List<Text> = [],
   // A quote was closed on a later line and in the middle of a field, so it may have been a stray
@@ -24,7 +32,7 @@ pub fn Reader.new(list: [u8]) -> Reader {
 // Returns none at the end of the list.
 pub fn Reader.next_row(edit self) -> Row? {
   if @rest.is_empty() { return none }
-  var row = Row { first_line: @line, last_line: @line }
+  var row = Row { lines: Lines { first: @line, last: @line } }
   loop {
     @read_field(edit row)
     ending = @rest.first() else return row
@@ -57,7 +65,7 @@ fn Reader.read_field(edit self, edit row: Row) {
 
   @rest = after[plain_size..]
   @line += line_breaks
-  row.last_line = @line
+  row.lines.last = @line
 }
 
 // `start` begins with an opening quote. Returns none if that's never closed.

@@ -17,7 +17,7 @@ test "tabs separate the fields only if the first line has one" {
 test "a quoted field may hold separators, line breaks and doubled quotes" {
   list = "\"a, b\",\"say \"\"hi\"\"\"\n\"two\nlines\",\"\"\n\nlast"
   expect fields_in(list) == [`a, b|say "hi"`, "two\nlines|", "", "last"]
-  expect rows_in(list).map(row => (row.first_line, row.last_line))
+  expect rows_in(list).map(row => (row.lines.first, row.lines.last))
     == [(1, 1), (2, 3), (4, 4), (5, 5)]
 }
 
@@ -33,13 +33,13 @@ test "a field may hold any bytes" {
 
 test "a field with text after its closing quote is taken as it's written" {
   expect rows_in(`"Bud, Jr." Lee,"432"15`)
-    == [Row { first_line: 1, last_line: 1, fields: [`"Bud, Jr." Lee`, `"432"15`] }]
+    == [Row { lines: Lines { first: 1, last: 1 }, fields: [`"Bud, Jr." Lee`, `"432"15`] }]
 }
 
 test "rows that a stray quote may have run together are marked" {
   [joined, next] = rows_in("\"Elm,44101\nMain,44102\n\"Oak\",44103\nHigh,44104") else panic("two")
-  expect joined.may_be_several and (joined.first_line, joined.last_line) == (1, 3)
-  expect not next.may_be_several and next.first_line == 4
+  expect joined.may_be_several and (joined.lines.first, joined.lines.last) == (1, 3)
+  expect not next.may_be_several and next.lines.first == 4
 }
 
 test "a quote that's never closed is reported with its own line" {
@@ -73,7 +73,7 @@ test "what the csv library writes is read back" (
   expect found.size == written.size
   for at, (left, right) in written {
     expect found[at].fields == [left.trim(), right.trim()] and not found[at].may_be_several
-    expect found[at].last_line - found[at].first_line == (left + right).count("\n")
+    expect found[at].lines.last - found[at].lines.first == (left + right).count("\n")
   }
 }
 
@@ -86,8 +86,8 @@ test "whatever a list holds, each of its lines is in just one row" (symbols: Lis
 
   var line = 0
   for row in found {
-    expect row.first_line == line + 1 and row.last_line >= row.first_line
-    line = row.last_line
+    expect row.lines.first == line + 1 and row.lines.last >= row.lines.first
+    line = row.lines.last
   }
 
   expect line == list.lines().size

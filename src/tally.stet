@@ -1,15 +1,23 @@
-// Counts the pieces in a customer's list, and keeps track of each row that can't be counted.
+// Counts the pieces in a customer's list, and keeps track of each line that isn't counted alone.
 import unicode
 import ./columns { Columns }
 import ./form { Mistake }
 import ./mailing { Code, Count, Lot, Mailing, is_total_of, max_count }
-import ./rows { Row }
+import ./rows { Lines, Row }
 import ./typed
 import ./words
 
-pub data Tally { mailing: Mailing, rows_counted: Size, left_out: List<LeftOut> }
+pub data Tally {
+  mailing: Mailing,
+  rows_counted: Size,
+  left_out: List<LeftOut>,
+  // A ditto mark can look like real quoting, so the clerk is shown where a quote has joined lines:
+  // in the headings, and in the rows that were counted.
+  heading_lines: Lines,
+  joined: List<Lines>,
+}
 
-pub data LeftOut { first_line: Int, last_line: Int, reason: Reason }
+pub data LeftOut { lines: Lines, reason: Reason }
 
 pub type Reason =
   | stray_quote
@@ -17,16 +25,7 @@ pub type Reason =
   | bad_code(Text)
   | bad_count(Text)
 
-pub fn LeftOut.text(self) -> Text {
-  first = @first_line.with_commas()
-  place = if @last_line == @first_line {
-    "Line {first}"
-  } else {
-    "Lines {first} to {@last_line.with_commas()}"
-  }
-
-  "{place}: {@reason.text()}"
-}
+pub fn LeftOut.text(self) -> Text { "{@lines.text()}: {@reason.text()}" }
 
 fn Reason.text(self) -> Text {
   match self {
@@ -70,42 +69,66 @@ fn lot_in(row: Row, layout: Columns) -> Lot {
 }
 
 // The rows that have been read so far.
-type Piles { counted: List<Lot> = [], left_out: List<LeftOut> = [] }
+type Piles {
+  heading_lines: Lines,
+  counted: List<Lot> = [],
+  left_out: List<LeftOut> = [],
+  joined: List<Lines> = [],
+}
 
 fn Piles.add(edit self, row: Row, layout: Columns) {
-  // A row that has anything in it goes on just one pile, and the earlier ones stay where they are.
-  claim if every field in row.fields { field.is_empty() } {
+  // A row that has anything in it is counted or left out, and the earlier ones stay where they are.
+  // If it takes several lines, then either way they're named.
+  spec is_one_line = row.lines.first == row.lines.last
+  claim @heading_lines == old @heading_lines
+  claim if is_one_line and every field in row.fields { field.is_empty() } {
     self == old self
   } else if lot_in(row, layout) succeeds {
-    @counted == old @counted + [lot_in(row, layout)] and @left_out == old @left_out
+    @counted == old @counted + [lot_in(row, layout)]
+      and @left_out == old @left_out
+      and @joined == if is_one_line { old @joined } else { old @joined + [row.lines] }
   } else {
     @counted == old @counted
+      and @joined == old @joined
       and @left_out.last() is some(added)
       and @left_out == old @left_out + [added]
-      and added.first_line == row.first_line
+      and added.lines == row.lines
   }
 
-  if row.fields.all(field => field.is_empty()) { return }
-  @counted.push(lot_in(row, layout)) catch reason {
-    @left_out.push(LeftOut { first_line: row.first_line, last_line: row.last_line, reason })
+  // Two ditto marks with nothing beside them read as one empty field.
+  if not row.lines.are_several() and row.fields.all(field => field.is_empty()) { return }
+  lot = lot_in(row, layout) catch reason {
+    return @left_out.push(LeftOut { lines: row.lines, reason })
   }
+
+  @counted.push(lot)
+  if row.lines.are_several() { @joined.push(row.lines) }
 }
 
 fn sort_rows(list: [u8], code_heading: Str, count_heading: Str) -> Piles {
-  var reader = rows.Reader.new(list), piles = Piles {}
+  var reader = rows.Reader.new(list)
   headings = reader.next_row() else fail refusal("The file is empty.")
+  if headings.may_be_several {
+    fail refusal(
+      "A stray quote in {headings.lines.text().lower_ascii()} may have run rows into the headings."
+    )
+  }
+
   layout = columns.find(headings.fields, code_heading, count_heading)
+  var piles = Piles { heading_lines: headings.lines }
   while reader.next_row() is some(row) { piles.add(row, layout) }
   piles
 }
 
 pub fn Tally.of(list: [u8], code_heading: Str, count_heading: Str) -> Tally {
-  // Nothing is lost from either pile.
+  // Nothing is lost from any pile.
   claim if succeeds {
     sort_rows(list, code_heading, count_heading) returns piles
       and is_total_of(result.mailing.lots, piles.counted)
       and result.rows_counted == piles.counted.size
       and result.left_out == piles.left_out
+      and result.heading_lines == piles.heading_lines
+      and result.joined == piles.joined
   }
 
   piles = sort_rows(list, code_heading, count_heading) catch rows.UnclosedQuote(quote) {
@@ -119,7 +142,13 @@ pub fn Tally.of(list: [u8], code_heading: Str, count_heading: Str) -> Tally {
   }
 
   if total.pieces() == 0 { fail no_pieces(piles.left_out) }
-  Tally { mailing: total, rows_counted: piles.counted.size, left_out: piles.left_out }
+  Tally {
+    mailing: total,
+    rows_counted: piles.counted.size,
+    left_out: piles.left_out,
+    heading_lines: piles.heading_lines,
+    joined: piles.joined,
+  }
 }
 
 fn refusal(message: Str) -> Mistake { Mistake { field: :list_name, message } }

@@ -88,6 +88,12 @@ test "so is one with too many for a code, or with a quote that's never closed" {
   expect refusal_of("ZIP\n43215\n\"43220\n43201") == "The quote on line 3 is never closed."
 }
 
+test "so is one with a stray quote in its headings, even if that hides the code's" {
+  expect refusal_of("\"Name,ZIP\nAl,44101\n\"Bob\" Lee,44102\nDi,44104")
+    == "A stray quote in lines 1 to 3 may have run rows into the headings."
+  expect refusal_of("\"Full\" name,ZIP\nAl,44101") is none
+}
+
 // A list is generated from what each row means, so the right answer needs no reading.
 type Entry =
   | good(code: Quarter, ending: Quarter, count: Digit, name: Digit)
@@ -138,15 +144,19 @@ test "every row with anything in it is counted once under its own code, or shown
   (start, line_end) = if is_from_windows { ("\u{feff}", "\r\n") } else { ("", "\n") }
   var list = concat([start, "Name|ZIP|Qty".replace("|", separator)])
   var totals = Map<Int, Int>(), counted = 0, lines_left_out = List<Int>()
+  var joined = List<Lines>()
   for entry in entries + [:good(2, 0, 1, 0)] + entries.first_items(1) {
     list.extend(line_end)
+    first = list.count(byte => byte == '\n') + 1
     match entry {
-      :good(code, _, count, _) => {
+      :good(code, _, count, name) => {
+        last = first + names[name].count(byte => byte == '\n')
+        if last > first { joined.push(Lines { first, last }) }
         totals.get_or_insert(codes[code], 0) += count * 500
         counted += 1
       }
       :empty(_) => {}
-      else => lines_left_out.push(list.count(byte => byte == '\n') + 1)
+      else => lines_left_out.push(first)
     }
 
     list.append(entry.written(separator))
@@ -155,5 +165,6 @@ test "every row with anything in it is counted once under its own code, or shown
   if ends_its_last_line { list.extend(line_end) }
   tally = Tally.of(list, "", "qty")
   expect Map.of_pairs(counts(tally)) == totals and tally.rows_counted == counted
-  expect tally.left_out.map(row => row.first_line) == lines_left_out
+  expect tally.left_out.map(row => row.lines.first) == lines_left_out
+  expect tally.joined == joined and tally.heading_lines == Lines { first: 1, last: 1 }
 }

@@ -71,9 +71,19 @@ fn million_rows_are_left_out() {
   user.quit()
 }
 
+fn million_rows_take_several_lines() {
+  io.save("list.csv", "City,ZIP\n" + "\",43215\n\",43220\nnone\n".repeat(million))
+  var user = preview("1,000,000 rows take several lines")
+  user.press("", "1,000,000 rows left out")
+  user.press("\x1b[F", "Lines 2,999,999 to 3,000,000 were counted as one row")
+  user.press("a", "Imported 1,000,000 pieces")
+  user.quit()
+}
+
 fn main() {
   example_is_imported_and_only_read()
   million_addresses_replace_the_sheet()
   million_addresses_add_every_code()
   million_rows_are_left_out()
+  million_rows_take_several_lines()
 }
