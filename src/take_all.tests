@@ -99,6 +99,48 @@ test "two near misses in one region are taken together" with scenarios {
   })
 }
 
+fn saved_counts() -> List<Int> {
+  saved_in("mailing.json").mailing.lots.map(lot => Int(lot.count))
+}
+
+test "* doesn't buy pieces that would raise the postage" with scenarios {
+  with_example(() => {
+    window = open_with([(43201, 140), (43202, 5)])
+    expect window.shows("1 of 2: +10 saves $4.820. Press * to add them.")
+    window.press("*")
+    expect window.shows("Total 155 2 $57.965") and saved_counts() == [150, 5]
+    window.press("u")
+    expect window.shows("$62.785") and saved_counts() == [140, 5]
+  })
+}
+
+test "of two that would cost more together, * takes the first" with scenarios {
+  with_example(() => {
+    window = open_with([(43201, 138), (43202, 138), (43203, 100)])
+    expect window.shows("1 of 2: +12 saves $0.366.")
+    window.press("*")
+    expect window.shows("$152.666") and saved_counts() == [150, 138, 100]
+  })
+}
+
+test "* chooses in each region by itself" with scenarios {
+  with_example(() => {
+    window = open_with([(43201, 138), (43202, 138), (43203, 130), (44101, 140)])
+    expect window.shows("2 of 3: +22 saves $5.186.")
+    window.press("*")
+    expect window.shows("Total 568 3 $220.676") and saved_counts() == [150, 138, 130, 150]
+  })
+}
+
+test "* looks past a second near miss that loses, to a third that gains" with scenarios {
+  with_example(() => {
+    window = open_with([(43201, 146), (43202, 147), (43203, 141)])
+    expect window.shows("All 3: +16 saves $9.238.")
+    window.press("*")
+    expect window.shows("Total 450 3 $167.400")
+  })
+}
+
 test "a single near miss has the line too, and the labels are old until * is undone"
     with scenarios {
   with_example(() => {
