@@ -30,6 +30,21 @@ pub spec fn is_exact(all: AllMisses, before: [Lot], tariff: Tariff) -> Bool {
     and all.extra_pieces == all.after.lots.sum(lot => lot.count) - before.sum(lot => lot.count)
 }
 
+// What one region's pieces cost, in tenths of a cent.
+pub spec fn due_in(region: Int, lots: [Lot], tariff: Tariff) -> Int {
+  postage_due(lots.filter(lot => lot.code / 100 == region), tariff)
+}
+
+// In no region would the clerk have done better to take any one near miss alone, or all of them.
+pub spec fn is_no_worse(after: [Lot], before: [Lot], misses: [TopUp], tariff: Tariff) -> Bool {
+  every miss in misses {
+    cost = due_in(miss.region, after, tariff)
+    due_in(miss.region, before, tariff) - cost >= miss.saving.units and every all: List<Lot> {
+      if has_taken(all, before, misses) { cost <= due_in(miss.region, all, tariff) }
+    }
+  }
+}
+
 pub fn AllMisses.of(misses: [TopUp], before: Mailing, tariff: Tariff) -> AllMisses {
   claim has_taken(result.after.lots, before.lots, misses)
   claim is_exact(result, before.lots, tariff)

@@ -49,6 +49,10 @@ test "a code gets the highest count that's asked for, whichever row asks for it"
     == (["8.717", "7.418", "6.449"], [150, 150], 5, "16.135")
 }
 
+fn additions(misses: [TopUp], before: Mailing) -> List<Map<Int, Int>> {
+  misses.map(miss => Map.of(miss.additions(before), lot => (Int(lot.code), Int(lot.count))))
+}
+
 test "the figures are those of adding the pieces and sorting by hand" (
   sample: Sample,
   close: CloseCall,
@@ -56,13 +60,30 @@ test "the figures are those of adding the pieces and sorting by hand" (
   for sheet in [sample.sheet(), close.sheet()] {
     (before, prices) = (sheet.mailing, sheet.tariff)
     misses = near_misses.find(before, prices)
-    added = model.most_for_each_code(
-      misses.map(miss => Map.of(miss.additions(before), lot => (Int(lot.code), Int(lot.count))))
-    )
+    added = model.most_for_each_code(additions(misses, before))
     after = model.add_by_hand(before.lots, added)
     all = AllMisses.of(misses, before, prices)
     expect all.after.lots == after and all.extra_pieces == added.values().sum()
     expect all.saving
       == model.postage_by_hand(before.lots, prices) - model.postage_by_hand(after, prices)
+  }
+}
+
+test "in each region it saves as much as the first near miss alone, and as all of them" (
+  sample: Sample,
+  close: CloseCall,
+) {
+  for sheet in [sample.sheet(), close.sheet()] {
+    (before, prices) = (sheet.mailing, sheet.tariff)
+    misses = near_misses.find(before, prices)
+    after = AllMisses.of(misses, before, prices).after
+    for region, listed in misses.group_by(miss => miss.region) {
+      lots = before.lots.filter(lot => lot.code / 100 == region)
+      cost = model.postage_by_hand(after.lots.filter(lot => lot.code / 100 == region), prices)
+      for instead in [listed[..1], listed[..]] {
+        added = model.most_for_each_code(additions(instead, before))
+        expect cost <= model.postage_by_hand(model.add_by_hand(lots, added), prices)
+      }
+    }
   }
 }

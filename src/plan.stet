@@ -48,6 +48,11 @@ pub type Plan {
   claim all_misses.has_taken(@all_misses.after.lots, @sheet.mailing.lots, @near_misses)
   claim all_misses.is_exact(@all_misses, @sheet.mailing.lots, @sheet.tariff)
 
+  // It buys no pieces that raise the postage.
+  claim all_misses.is_no_worse(
+    @all_misses.after.lots, @sheet.mailing.lots, @near_misses, @sheet.tariff,
+  )
+
   // No region that could save goes without a near miss, and nor does a code that could by itself.
   claim near_misses.covers_every_region(@near_misses, @sheet.mailing.lots, @sheet.tariff)
   claim near_misses.covers_every_code(@near_misses, @sheet.mailing.lots, @sheet.tariff)
