@@ -1,8 +1,7 @@
 # Notes
 
 ## Open questions about the spec
-- Should `*` leave out a near miss that spoils another? Near misses in one region may not add up, so by rule 4 the line gives what the whole list saves together, and not the sum of its rows. Today `*` takes them all, and `+` can do better. At the example's rates, with 43201 at 140 and 43202 at 5, the rows save $4.820 and $1.735, and both together save $2.655.
-- What should `*` do if the list as a whole saves nothing? With 43201 and 43202 at 138 and 43203 at 100, each row saves $0.366, and both together cost $1.868 more. Today the line says so, and `*` does nothing, just as `+` never takes a false saving.
+None.
 
 ## Rules that must always hold
 1. Every piece lands in exactly one tray.
@@ -22,6 +21,7 @@
 15. No file is written but the sheet, its spares and the labels, and the temporary names that saving them uses. A list is only read.
 16. `*` only adds pieces, and only to codes that a listed near miss names. Rates, minimums and sizes stay as they are.
 17. One `u` after `*` gives back just the sheet that I had before it.
+18. In every region, `*` saves at least as much as its first near miss alone, and as all of them together.
 
 ## Other rules
 - A postal code is any five digits. It isn't checked against the codes that exist.
@@ -39,7 +39,7 @@
 - If a top-up would form more than five groups, they're counted and not named. A long list of additions may be cut short, as README.md says.
 - In 80 columns by 18 rows, both warnings, the selected row, its saving and the line for all the near misses are in sight together. The separating lines go if that takes their room, and then a long list of additions under the near misses. In a smaller window, what doesn't fit ends in an ellipsis, and NOT SAVED comes first, then the spare, then OLD LABELS.
 - Each near miss is priced by itself, so two in one region may not add up.
-- If several near misses name one code, `*` brings it to the highest count that any of them asks for, so a piece that they share is added and counted once.
+- If several of the near misses that `*` takes name one code, it brings it to the highest count that any of them asks for, so a piece that they share is added and counted once.
 - `*` takes the list as it stood. A near miss that appears only afterward is listed, and not taken.
 - Each near miss is a true saving, but they needn't lead to a region's lowest postage.
 - The 5-digit trays come first, then the 3-digit ones, then the mixed. Within each, pieces go in order of code, and a code may run over into the next tray.

@@ -30,7 +30,9 @@ The table of near misses has a line for its whole list:
 
     All 4: +26 saves $13.616. Press * to add them.
 
-That's what they save together, which may differ from the sum of the rows. Two in one region can share pieces, or leave it short of its minimum where neither would alone, and then taking just some of them with `+` may save more. If the whole list would save nothing, the line says what it would cost, and `*` does nothing.
+That's what they save together, which may differ from the sum of the rows. Two in one region can share pieces, or leave it short of its minimum where neither would alone. So in each region `*` takes the first near miss as listed, or the first two, or the first three and so on, whichever saves most together. On a tie, it takes the fewest. If it leaves any out, the line prices just those that it takes:
+
+    1 of 2: +10 saves $4.820. Press * to add them.
 
 | Key | What it does |
 |-|-|
@@ -40,7 +42,7 @@ That's what they save together, which may differ from the sum of the rows. Two i
 | Enter, or a digit | Change the selected code's count |
 | `d` | Delete the selected code |
 | `+` | Add the selected near miss's pieces to the counts |
-| `*` | On the table of near misses, add the pieces for all of them, as one edit |
+| `*` | On the table of near misses, add the pieces that the line for them all has priced, as one edit |
 | `t` | Change the piece's thickness |
 | `r` | Change the rates, minimums and tray depth |
 | `i` | Import the counts from a customer's list |
@@ -111,9 +113,11 @@ These hold for every sheet. They're about the figures that the screen and the la
 - A row says "breaks" only if bringing its code up to the 5-digit minimum would cost the rest of its region their discount, and the total wouldn't fall.
 - The groups that "would form" are just those that are short now and wouldn't be. The pieces that "drop" are just those that would go from a discount to mixed. A region is "kept" just when it has its minimum before and after, and wouldn't without the pieces that are added to it.
 
-**Taking them all** (src/all_misses.stet, src/plan.stet, src/app.stet)
-- The pieces and the saving for the whole list are exactly what comes of bringing each code to the highest count that a listed near miss asks of it, and regrouping the whole mailing.
-- If that saves anything, taking them all gives just those counts, and lowers the total by that much. Otherwise it changes nothing, so it never raises the postage.
+**Taking them together** (src/all_misses.stet, src/plan.stet, src/app.stet)
+- In each region, those that are chosen are the first few as listed. No other number of them, from the first on, would save more, and no smaller number as much. Other choices, such as the first and the third, aren't tried.
+- So each region saves at least as much as by any one of its near misses alone, and as by all of them together. The whole mailing saves at least as much as any one row says.
+- The pieces and the saving on the line are exactly what comes of bringing each code to the highest count that a chosen near miss asks of it, and regrouping the whole mailing.
+- If any near miss is listed, taking them gives just those counts, and lowers the total by that much. Otherwise it changes nothing.
 - It only adds pieces, and only to codes that a listed near miss names. The rates, minimums and sizes stay as they are.
 - It's one step to undo, and undoing that step gives back just the sheet from before it.
 
@@ -135,7 +139,7 @@ The proofs stop at these figures. They don't cover turning them into text, which
 - The total number of pieces, and the pieces, trays and postage at each level, at the top of the screen.
 - The text of the three tables, the explanations and the labels. On generated sheets with small counts, it's compared with a model that sorts and packs the pieces one at a time (src/model.tests). Large figures and long explanations have only fixed examples.
 - That `+` takes the near miss which the selected row shows, on the same sheets.
-- The wording of the line for all the near misses, and that `*` takes them, on the same sheets. That `*` does nothing elsewhere has fixed examples, and it's among the generated keys below.
+- The wording of the line for all the near misses, and that `*` takes those that it prices, on the same sheets. That `*` does nothing elsewhere has fixed examples, and it's among the generated keys below.
 - That no addition to one code beats the best near miss in its region, and that "breaks" is shown whenever it applies.
 - That a group's trays are all full but the last, and the order of the trays.
 - Reading what's typed, editing and undoing. Generated keys are typed into the whole program. After each, the saved file has to hold what a model of the keys says (src/keys_model.tests), and the screen's totals and table of codes have to match that file. A new sheet's first dialog has only fixed examples.

@@ -112,16 +112,12 @@ fn outcome(plan: Plan, priced: TopUp) -> Text {
   "The whole mailing would cost {words.dollars(plan.postage - priced.saving)}, which is {words.dollars(priced.saving.abs())} {direction}."
 }
 
-// The line for the whole list of near misses.
+// The line for the near misses that * takes.
 pub fn for_all_misses(plan: Plan) -> Text {
   all = plan.all_misses
-  lead = "All {plan.near_misses.size.with_commas()}: +{all.extra_pieces.with_commas()}"
-  if all.saving > 0 {
-    return "{lead} saves {words.dollars(all.saving)}. Press * to add them."
-  }
-
-  cost = if all.saving == 0 { "the same" } else { "{words.dollars(all.saving.abs())} more" }
-  "{lead} would cost {cost}. Take them one at a time with +."
+  (taken, listed) = (all.taken.size.with_commas(), plan.near_misses.size.with_commas())
+  which = if taken == listed { "All {listed}" } else { "{taken} of {listed}" }
+  "{which}: +{all.extra_pieces.with_commas()} saves {words.dollars(all.saving)}. Press * to add them."
 }
 
 pub fn additions(plan: Plan, priced: TopUp) -> Text {

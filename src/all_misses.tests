@@ -1,7 +1,7 @@
 import ./model { CloseCall, Sample, letters, mailing_of }
 import ./near_misses
 
-// Returns the rows' savings, and then the counts, the extra pieces and the saving for them all.
+// Returns the rows' savings, and then the counts, the extra pieces and the saving for those taken.
 fn priced(counts: [(Int, Int)], prices: Tariff = letters) -> (List<Text>, List<Int>, Int, Text) {
   before = mailing_of(counts)
   misses = near_misses.find(before, prices)
@@ -28,12 +28,15 @@ test "what a region loses only when both codes leave comes off the saving" {
   // The 100 pieces that are left pay $2.600 more.
   expect priced([(43201, 148), (43202, 147), (43203, 100)])
     == (["4.436", "4.029"], [150, 150, 100], 5, "5.865")
-  expect priced([(43201, 138), (43202, 138), (43203, 100)])
-    == (["0.366", "0.366"], [150, 150, 100], 24, "-1.868")
 }
 
-test "filling a region is wasted if a code leaves it too" {
-  expect priced([(43201, 140), (43202, 5)]) == (["4.820", "1.735"], [150, 10], 15, "2.655")
+test "the second is left if that loss is more than it saves" {
+  expect priced([(43201, 138), (43202, 138), (43203, 100)])
+    == (["0.366", "0.366"], [150, 138, 100], 12, "0.366")
+}
+
+test "a region isn't filled if a code is leaving it" {
+  expect priced([(43201, 140), (43202, 5)]) == (["4.820", "1.735"], [150, 5], 10, "4.820")
 }
 
 test "a piece that two near misses share is counted once" {
@@ -60,9 +63,11 @@ test "the figures are those of adding the pieces and sorting by hand" (
   for sheet in [sample.sheet(), close.sheet()] {
     (before, prices) = (sheet.mailing, sheet.tariff)
     misses = near_misses.find(before, prices)
-    added = model.most_for_each_code(additions(misses, before))
+    taken = model.taken_by_hand(sheet, additions(misses, before))
+    added = model.most_for_each_code(taken)
     after = model.add_by_hand(before.lots, added)
     all = AllMisses.of(misses, before, prices)
+    expect all.taken.size == taken.size
     expect all.after.lots == after and all.extra_pieces == added.values().sum()
     expect all.saving
       == model.postage_by_hand(before.lots, prices) - model.postage_by_hand(after, prices)

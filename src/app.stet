@@ -162,13 +162,12 @@ pub fn App.add_pieces(edit self, miss: TopUp) {
   @notice = added_and_saved(miss.extra_pieces, miss.saving)
 }
 
-// Near misses that each save may not save together, and then they're left alone.
 pub fn App.take_all_misses(edit self) {
-  // It takes the listed near misses for just the pieces and the saving that were shown, as one step
-  // to undo, or else does nothing.
-  claim if old @plan is some(before) and before.all_misses.saving > 0 {
+  // If any near miss is listed, it takes those that were chosen, for just the pieces and the saving
+  // that were shown, as one step to undo.
+  claim if old @plan is some(before) and before.near_misses.size > 0 {
     @plan is some(after)
-      and has_taken(after.sheet.mailing.lots, before.sheet.mailing.lots, before.near_misses)
+      and has_taken(after.sheet.mailing.lots, before.sheet.mailing.lots, before.all_misses.taken)
       and after.sheet.mailing.lots.sum(lot => lot.count)
           - before.sheet.mailing.lots.sum(lot => lot.count)
         == before.all_misses.extra_pieces
@@ -191,7 +190,7 @@ pub fn App.take_all_misses(edit self) {
 
   current = copy @plan else return
   all = current.all_misses
-  if all.saving <= 0 { return }
+  if current.near_misses.is_empty() { return }
   @change(sheet => sheet.mailing = all.after)
   @notice = added_and_saved(all.extra_pieces, all.saving)
 }

@@ -185,7 +185,7 @@ fn Run.offered_by_star(self, screen: Str) -> Map<Int, Int> {
   if not screen.contains("Press * to add them.") { return Map() }
   plan = @plan()
   listed = plan.near_misses.map(miss => model.additions_in(advice.additions(plan, miss)))
-  model.most_for_each_code(listed)
+  model.most_for_each_code(model.taken_by_hand(plan.sheet, listed))
 }
 
 fn Run.press(edit self, key: Key) {

@@ -124,6 +124,13 @@ pub spec fn are_above(targets: [Lot], lots: [Lot]) -> Bool {
   }
 }
 
+// No code has two different targets.
+pub spec fn are_distinct(targets: [Lot]) -> Bool {
+  every a in targets {
+    every b in targets { a.code != b.code or a == b }
+  }
+}
+
 // Returns the lot with its count brought up to its code's target, if it has one.
 pub fn raised(lot: Lot, targets: [Lot]) -> Lot {
   claim result.code == lot.code and result.count >= lot.count

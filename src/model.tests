@@ -155,6 +155,27 @@ pub fn most_for_each_code(additions: [Map<Int, Int>]) -> Map<Int, Int> {
   Map.of(by_size.chunks_by(pair => pair.0), pairs => pairs[pairs.size - 1])
 }
 
+// Returns those of the listed additions that * takes: in each region, the shortest run from its
+// first that no other such run beats.
+pub fn taken_by_hand(sheet: Sheet, listed: [Map<Int, Int>]) -> List<Map<Int, Int>> {
+  var taken = List<Map<Int, Int>>()
+  for region in Set.of(listed.map(added => added.keys()[0] / 100)) {
+    here = listed.filter(added => added.keys()[0] / 100 == region)
+    var number = 1
+    for more in 2..=here.size {
+      if postage_with(sheet, here[..more]) < postage_with(sheet, here[..number]) { number = more }
+    }
+
+    taken.extend(here[..number])
+  }
+
+  taken
+}
+
+fn postage_with(sheet: Sheet, additions: [Map<Int, Int>]) -> Usd {
+  postage_by_hand(add_by_hand(sheet.mailing.lots, most_for_each_code(additions)), sheet.tariff)
+}
+
 // Returns the pieces for each code that a text such as "+2 to 43215, +1 to 43221" says to add.
 pub fn additions_in(text: Str) -> Map<Int, Int> {
   all_words = text.words().list()

@@ -3,7 +3,7 @@
 // The search only proposes counts. Each proposal is priced by `top_up.price`, and is kept only if
 // that finds a saving.
 import ./grouping { Region, region_of }
-import ./mailing { Lot, Mailing, are_above, is_in_order, raised }
+import ./mailing { Lot, Mailing, are_above, are_distinct, is_in_order, raised }
 import ./region_cost {
   can_reach_region, fill_pays, gain, has_opening, own_trays_pay, pieces, saving, small_in,
 }
@@ -112,7 +112,7 @@ fn find_in_region(mailing: Mailing, tariff: Tariff, lots: [Lot]) -> List<TopUp> 
 // Returns the way that saves the most, and of those the one with the fewest pieces.
 fn best_of(ways: [List<Lot>], mailing: Mailing, tariff: Tariff, region: Region) -> TopUp? {
   spec small = small_in(mailing.lots, tariff, region)
-  proved require every targets in ways { are_above(targets, small) }
+  proved require every targets in ways { are_above(targets, small) and are_distinct(targets) }
 
   claim if result is some(best) {
     best.region == region and ways.has(best.targets) and top_up.is_exact(best, mailing.lots, tariff)
@@ -136,7 +136,7 @@ fn proposals(small: [Lot], tariff: Tariff) -> List<List<List<Lot>>> {
   proved require are_small_and_in_order(small, tariff)
 
   claim every ways in result {
-    every targets in ways { are_above(targets, small) }
+    every targets in ways { are_above(targets, small) and are_distinct(targets) }
   }
 
   claim if fill_pays(small, tariff) {
@@ -172,7 +172,7 @@ pub fn at_code_minimum(lot: Lot, tariff: Tariff) -> Lot {
 fn ways_to_own_trays(lot: Lot, small: [Lot], tariff: Tariff) -> List<List<Lot>> {
   proved require are_small_and_in_order(small, tariff), small.has(lot)
 
-  claim every targets in result { are_above(targets, small) }
+  claim every targets in result { are_above(targets, small) and are_distinct(targets) }
   claim if could_pay(lot, tariff) {
     every targets in result { targets.has(at_code_minimum(lot, tariff)) }
   }
@@ -202,6 +202,7 @@ fn with_refill(lot: Lot, small: [Lot], tariff: Tariff) -> List<Lot>? {
       and can_reach_region(small.size - 1, tariff))
   claim if result is some(targets) {
     are_above(targets, small)
+      and are_distinct(targets)
       and targets.has(at_code_minimum(lot, tariff))
       and region_cost.own_after(small, tariff, targets) == tariff.code_minimum
       and region_cost.leftover_after(small, tariff, targets) == tariff.region_minimum
@@ -220,7 +221,7 @@ fn with_refill(lot: Lot, small: [Lot], tariff: Tariff) -> List<Lot>? {
 fn all_that_could_pay(small: [Lot], tariff: Tariff) -> List<Lot> {
   proved require are_small_and_in_order(small, tariff)
 
-  claim are_above(result, small)
+  claim are_above(result, small) and are_distinct(result)
   claim every lot in small {
     if could_pay(lot, tariff) { result.has(at_code_minimum(lot, tariff)) }
   }

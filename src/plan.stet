@@ -44,11 +44,16 @@ pub type Plan {
     miss.saving > 0 and top_up.is_exact(miss, @sheet.mailing.lots, @sheet.tariff)
   }
 
-  // So is the figure for them all.
-  claim all_misses.has_taken(@all_misses.after.lots, @sheet.mailing.lots, @near_misses)
+  // So is the figure for those that are taken together.
+  claim all_misses.has_taken(@all_misses.after.lots, @sheet.mailing.lots, @all_misses.taken)
   claim all_misses.is_exact(@all_misses, @sheet.mailing.lots, @sheet.tariff)
 
-  // It buys no pieces that raise the postage.
+  // They're the first few in each region that save most, so no pieces are bought that raise the
+  // postage.
+  claim all_misses.are_best_runs(
+    @all_misses.taken, @near_misses, @sheet.mailing.lots, @sheet.tariff,
+  )
+  claim every miss in @near_misses { @all_misses.saving >= miss.saving }
   claim all_misses.is_no_worse(
     @all_misses.after.lots, @sheet.mailing.lots, @near_misses, @sheet.tariff,
   )
@@ -75,13 +80,15 @@ pub fn Plan.of(take sheet: Sheet) -> Plan {
 
   batches = trays.pack(sheet.mailing.lots, sheet.tariff, sheet.sizes)
   misses = near_misses.find(sheet.mailing, sheet.tariff)
+  together = AllMisses.of(misses, sheet.mailing, sheet.tariff)
+  proof all_misses.best_runs_are_no_worse(together, sheet.mailing.lots, misses, sheet.tariff)
   Plan {
     postage: grouping.postage(sheet.mailing.lots, sheet.tariff),
     leftovers: grouping.leftovers(sheet.mailing.lots, sheet.tariff),
     last_numbers: last_numbers(batches),
     best_miss: first_for_each_code(misses),
     subtotals: Level.all.map(level => add_up(batches, sheet.tariff, level)),
-    all_misses: AllMisses.of(misses, sheet.mailing, sheet.tariff),
+    all_misses: together,
     near_misses: misses,
     batches,
     sheet,

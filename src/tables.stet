@@ -104,8 +104,7 @@ pub fn near_misses(edit app: App, plan: Plan, height: Size) {
 
   miss = misses.get(app.selected_miss)
     else return detail("No group is close enough to a minimum for extra pieces to pay.", height)
-  color: Color = if plan.all_misses.saving > 0 { :green } else { :yellow }
-  ui.label(advice.for_all_misses(plan), style: Style { color })
+  ui.label(advice.for_all_misses(plan), style: Style { color: :green })
   explain_near_miss(Advice.near_miss(miss).explanation(plan), max(height - 1, 0))
   offer_top_up(edit app, miss)
   if ui.is_pressed(:char('*')) { app.take_all_misses() }

@@ -131,21 +131,20 @@ test "the line for all the near misses has what * adds and saves, and one u take
 ) {
   for sheet in [sample.sheet(), close.sheet()] {
     listed = near_miss_rows(sheet).map(row => additions_in(row))
-    added = model.most_for_each_code(listed)
+    taken = model.taken_by_hand(sheet, listed)
+    added = model.most_for_each_code(taken)
     (pieces, saving) = (added.values().sum(), saving_by_hand(sheet, added))
-    lead = "All {listed.size}: +{pieces}"
+    which = if taken.size == listed.size { "All" } else { "{taken.size} of" }
     expected: Text? = if listed.is_empty() {
       none
-    } else if saving > 0 {
-      "{lead} saves {in_dollars(saving)}. Press * to add them."
     } else {
-      cost = if saving == 0 { "the same" } else { "{in_dollars(-saving)} more" }
-      "{lead} would cost {cost}. Take them one at a time with +."
+      "{which} {listed.size}: +{pieces} saves {in_dollars(saving)}. Press * to add them."
     }
 
+    expect (saving > 0) == (listed.size > 0)
     var state = App { ..App.new(sheet), tab: :near_misses }
     for keys in ["", down.repeat(listed.size)] {
-      expect press(edit state, keys).first_where(line => line.starts_with("All ")) == expected
+      expect press(edit state, keys).first_where(line => line.contains("*")) == expected
     }
 
     lines = press(edit state, "*")

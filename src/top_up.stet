@@ -2,7 +2,9 @@
 import ./grouping {
   Destination, Region, earned_level, earned_rate, leftover, postage_due, qualifies, region_of,
 }
-import ./mailing { Lot, Mailing, has_added, is_in_order, listed_once, pieces_for, raised }
+import ./mailing {
+  Lot, Mailing, are_distinct, has_added, is_in_order, listed_once, pieces_for, raised,
+}
 import ./tariff { Tariff, Usd }
 
 // Extra pieces for some codes in one region. `targets` has the counts that those codes would reach.
@@ -14,6 +16,7 @@ pub type TopUp {
   pub readonly saving: Usd,
 }
   claim every target in @targets { target.code / 100 == @region }
+  claim are_distinct(@targets)
 
 pub spec fn adds_to(top_up: TopUp, code: Int) -> Bool {
   any target in top_up.targets { target.code == code }
@@ -31,7 +34,7 @@ pub spec fn is_exact(top_up: TopUp, lots: [Lot], tariff: Tariff) -> Bool {
 }
 
 // Returns where the region's lots start and end.
-fn span(mailing: Mailing, region: Region) -> (Size, Size) {
+pub fn span(mailing: Mailing, region: Region) -> (Size, Size) {
   claim result.0 <= result.1 <= mailing.lots.size
   claim every i in 0..mailing.lots.size {
     (i < result.0) == (mailing.lots[i].code / 100 < region)
@@ -45,6 +48,7 @@ fn span(mailing: Mailing, region: Region) -> (Size, Size) {
 // the whole mailing, so a rule that made one region depend on another would break it.
 pub fn price(mailing: Mailing, tariff: Tariff, region: Region, take targets: List<Lot>) -> TopUp {
   require targets.all(target => region_of(target.code) == region)
+  proved require are_distinct(targets)
 
   claim result.region == region and result.targets == old targets
   claim is_exact(result, mailing.lots, tariff)

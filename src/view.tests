@@ -155,20 +155,24 @@ test "the line for all the near misses has what they save together, and * saves 
   expect has_line(after, "All 1: +5 saves $1.735.")
 }
 
-test "if the near misses save nothing together, the line says so, and * does nothing" {
+test "if the near misses save nothing together, the line and * have just the first" {
   (count, rest, mixed_rate, line) = each(
-    (138, 100, tariff.Usd.units(433), "All 2: +24 would cost $1.868 more."),
-    (140, 118, tariff.Usd.units(427), "All 2: +20 would cost the same."),
+    (138, 100, tariff.Usd.units(433), "1 of 2: +12 saves $0.366."),
+    (140, 118, tariff.Usd.units(427), "1 of 2: +10 saves $1.180."),
   )
-  start = plan.Sheet {
+  var app = App.new(plan.Sheet {
     ..sheet_of([(43201, count), (43202, count), (43203, rest)]),
     tariff: Tariff { ..model.letters, mixed_rate },
-  }
+  })
 
-  var app = App.new(start)
-  screen = type_into(edit app, [right, "*"])
-  expect has_line(screen, "{line} Take them one at a time with +.") and not screen.contains("Added")
-  expect sheet(app) == start and app.earlier.is_empty()
+  expect has_line(type_into(edit app, [right]), "{line} Press * to add them.")
+  _ = type_into(edit app, ["*"])
+  expect counts(app) == [(43201, 150), (43202, count), (43203, rest)]
+}
+
+test "on a tie, * takes the fewest" {
+  var app = app_with([(43201, 149), (43202, 148), (43203, 1)])
+  expect has_line(type_into(edit app, [right]), "1 of 2: +3 saves $9.253.")
 }
 
 test "+ on a code adds its near miss, but never a false saving" {

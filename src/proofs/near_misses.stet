@@ -9,12 +9,6 @@ spec fn are_small(lots: [Lot], tariff: Tariff) -> Bool {
   every lot in lots { lot.count < tariff.code_minimum }
 }
 
-spec fn are_distinct(targets: [Lot]) -> Bool {
-  every a in targets {
-    every b in targets { a.code != b.code or a == b }
-  }
-}
-
 // The targets bring the lots to just the 3-digit minimum, and none of them leaves the region's
 // group.
 spec fn fills(targets: [Lot], small: [Lot], tariff: Tariff) -> Bool {
