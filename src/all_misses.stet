@@ -153,7 +153,6 @@ fn best_number(listed: [TopUp], take cost: RunningCost) -> Size {
 
     spec so_far = cost.lots
     for done, target in miss.targets {
-      invariant cost.tariff == tariff
       invariant cost.lots == so_far.map(lot => reaching(lot, miss.targets[..done]))
 
       cost.raise_to(target)

@@ -28,8 +28,7 @@ proof fn span_is_region(region: Int, lots: [Lot], start: Int, end: Int) {
 
   claim lots[start..end] == lots_in(region, lots)
 
-  prove lots == lots[..start] + lots[start..end] + lots[end..]
-
+  // The filter keeps all of the middle part, and nothing on either side of it.
   filter_none(lots[..start], lot => lot.code / 100 == region)
   filter_all(lots[start..end], lot => lot.code / 100 == region)
   filter_none(lots[end..], lot => lot.code / 100 == region)
@@ -41,10 +40,6 @@ proof fn region_after(region: Int, after: [Lot], before: [Lot], misses: [TopUp],
 
   spec own = misses_in(region, misses)
   claim due_in(region, after, tariff) == due_with(own, lots_in(region, before), tariff)
-
-  prove every i in 0..before.size {
-    if before[i].code / 100 == region { after[i] == taking(before[i], own) }
-  }
 
   same_in_region(region, after, before, lot => taking(lot, own))
 }
@@ -117,9 +112,7 @@ proof fn taken_alone(miss: TopUp, before: [Lot], tariff: Tariff) {
     == miss.saving.units
 
   after = top_up.topped_up(before, miss.targets)
-  prove has_taken(after, before, [miss])
   region_after(miss.region, after, before, [miss], tariff)
-  prove misses_in(miss.region, [miss]) == [miss]
   prove every other in 0..1000 {
     other == miss.region or due_in(other, after, tariff) == due_in(other, before, tariff)
   } by {
@@ -136,8 +129,6 @@ proof fn first_and_all(run: [TopUp], listed: [TopUp], lots: [Lot], tariff: Tarif
   claim due_with(run, lots, tariff) <= due_with(listed, lots, tariff)
 
   prove listed[..1] == [listed[0]] and listed[..listed.size] == listed
-  prove due_with(run, lots, tariff) <= due_with(listed[..1], lots, tariff)
-  prove due_with(run, lots, tariff) <= due_with(listed[..listed.size], lots, tariff)
 }
 
 proof fn first_is_best(miss: TopUp, misses: [TopUp]) {
@@ -180,9 +171,6 @@ pub proof fn best_runs_are_no_worse(
       }
     }
   } by {
-    region_after(miss.region, after, before, all.taken, tariff)
-    if has_taken(whole, before, misses) { region_after(miss.region, whole, before, misses, tariff) }
-
     first_and_all(
       misses_in(miss.region, all.taken),
       misses_in(miss.region, misses),
