@@ -1,0 +1,51 @@
+// Changing the example's settings in the rates dialog, through the real main.
+import server/scenarios { read_file }
+import ./ohio { example, open, with_example }
+import ./plan { Sheet }
+import ./sheet_file
+
+fn example_sheet() -> Sheet { sheet_file.decode(example) }
+
+// Types the keys all at once or one at a time, and passes `check` the sheet that's saved.
+fn after_typing(keys: [Str], total: Str, check: fn(Sheet)) {
+  are_typed_ahead = each(false, true)
+  with_example(() => {
+    window = open()
+    if are_typed_ahead {
+      window.press(keys.join(""))
+    } else {
+      for key in keys { window.press(key) }
+    }
+
+    expect window.shows("Total 3,786 {total}") and not window.shows("Esc closes")
+    check(sheet_file.decode(read_file("mailing.json") else panic("the sheet is gone")))
+  })
+}
+
+test "a new depth replaces the old one, and the fields on the way keep theirs" with scenarios {
+  var expected = example_sheet()
+  expected.sizes.tray_depth = 9
+  after_typing(["r", "\t\t\t\t\t", "9", "\r"], "21 $1,460.802", saved => expect saved == expected)
+}
+
+test "so does a minimum, whether it's typed or pasted" with scenarios {
+  entry = each("200", "\x1b[200~200\x1b[201~", "\x1b[200~20\x1b[201~0")
+  after_typing(["r", "\t", entry, "\r"], "13 $1,460.802", saved => {
+    expect saved.tariff.code_minimum == 200
+  })
+}
+
+test "so does a rate, in the field where the dialog opens" with scenarios {
+  after_typing(["r", "0", ".38", "\r"], "13 $1,480.210", saved => {
+    expect saved.tariff.code_rate == 0.38
+  })
+}
+
+test "after an editing key, it's the old value that's edited" with scenarios {
+  (key, minimum) = each(("\x7f", 155), ("\x1b[D", 1550), ("\x1b[F", 1505), ("\x05", 1505))
+  with_example(() => {
+    window = open()
+    window.press("r\t{key}5\r")
+    expect window.shows("5-digit {minimum.with_commas()} $0.372")
+  })
+}
