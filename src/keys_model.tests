@@ -3,6 +3,7 @@
 
 pub type Key =
   | char(Char)
+  | paste(Text)
   | enter
   | tab
   | escape
@@ -13,10 +14,12 @@ pub type Key =
   | left
   | right
   | end
+  | f5
 
 pub fn Key.sequence(self) -> Text {
   match self {
     :char(typed) => "{typed}"
+    :paste(text) => "\x1b[200~{text}\x1b[201~"
     :enter => "\r"
     :tab => "\t"
     :escape => "\x1b"
@@ -27,6 +30,7 @@ pub fn Key.sequence(self) -> Text {
     :right => "\x1b[C"
     :left => "\x1b[D"
     :end => "\x1b[F"
+    :f5 => "\x1b[15~"
   }
 }
 
@@ -79,7 +83,13 @@ pub const lists: Map<Text, List<(Int, Int)>> = Map.of_pairs([
 data Input { question: Question, text: Text = "", cursor: Int = 0 }
 
 // `code` is set if the dialog is for that code's count.
-data Dialog { inputs: List<Input>, focus: Int = 0, code: Int? = none }
+data Dialog {
+  inputs: List<Input>,
+  focus: Int = 0,
+  code: Int? = none,
+  // Nothing has been typed or edited since the focus came to this input.
+  has_just_arrived: Bool = true,
+}
 
 pub type Desk {
   pub readonly paper: Paper,
@@ -99,6 +109,12 @@ pub fn Desk.new(take paper: Paper) -> Desk { Desk { paper } }
 
 pub fn Desk.has_dialog(self) -> Bool { @dialog is not none or @is_asked_about_labels }
 
+// What's in each of the open dialog's inputs.
+pub fn Desk.input_texts(self) -> List<Text> {
+  dialog = @dialog else return []
+  dialog.inputs.map(input => input.text)
+}
+
 // `offered` is the pieces that the screen says this key would add, if it's + or *.
 pub fn Desk.press(edit self, key: Key, offered: Map<Int, Int>) {
   @has_just_confirmed_labels = @is_asked_about_labels and key is :char('y')
@@ -107,7 +123,9 @@ pub fn Desk.press(edit self, key: Key, offered: Map<Int, Int>) {
   } else if @preview.take() is some(list) {
     @preview = @press_in_preview(key, list)
   } else if @dialog.take() is some(open) {
+    focus = open.focus
     @dialog = @press_in_dialog(key, open)
+    if edit @dialog is some(next) and next.focus != focus { next.has_just_arrived = true }
   } else {
     @press_on_table(key, offered)
   }
@@ -174,7 +192,17 @@ fn Desk.press_in_dialog(edit self, key: Key, take dialog: Dialog) -> Dialog? {
     :enter => return @enter(dialog)
     :tab | :down => dialog.focus = (dialog.focus + 1) % size
     :up => dialog.focus = (dialog.focus + size - 1) % size
-    else => dialog.inputs[dialog.focus].press(key)
+    :f5 => {}
+    else => {
+      is_for_rates = dialog.inputs[0].question is :code_rate
+      edit input = dialog.inputs[dialog.focus]
+      if is_for_rates and dialog.has_just_arrived and key is :char(_) | :paste(_) {
+        input = filled(input.question, "")
+      }
+
+      input.press(key)
+      dialog.has_just_arrived = false
+    }
   }
 
   dialog
@@ -185,6 +213,7 @@ fn Input.press(edit self, key: Key) {
   back = max(@cursor - 1, 0)
   match key {
     :char(typed) => (@text, @cursor) = ("{before}{typed}{after}", @cursor + 1)
+    :paste(text) => (@text, @cursor) = ("{before}{text}{after}", @cursor + text.size)
     :backspace => (@text, @cursor) = ("{before[..back]}{after}", back)
     :clear => (@text, @cursor) = (after, 0)
     :left => @cursor = back

@@ -1,4 +1,5 @@
 // A Session runs the view with no terminal.
+import ./keys_model { Desk, Key, Paper }
 import ./model { sheet_of }
 import ./tariff { Tariff }
 
@@ -309,4 +310,56 @@ test "however much there is to say of a row, the row and the result stay in sigh
   var one_tray = app_with(List.filled_by(codes, at => (43200 + at, 1)))
   on_trays = type_into(edit one_tray, [right, right], rows)
   expect has_line(on_trays, "1 Mixed {codes}") and has_line(on_trays, "Tray 1 holds 43200: 1,")
+}
+
+const keys_in_dialog: List<Key> = [
+  :tab,
+  :up,
+  :down,
+  :enter,
+  :escape,
+  :char('1'),
+  :char('9'),
+  :char('.'),
+  :paste(".4"),
+  :backspace,
+  :clear,
+  :left,
+  :right,
+  :end,
+  :f5,
+]
+
+type DialogKey = Int where 0 <= it <= 14
+type DialogKeys = List<DialogKey> where it.size <= 40
+
+test "however the rates dialog is moved about in, each field holds what was meant" (
+  choices: DialogKeys,
+) {
+  var app = app_with([]), session = ui.Session.new((80, 24))
+  var desk = Desk.new(Paper {
+    settings: Map.of_pairs([
+      (:code_rate, 372),
+      (:code_minimum, 150),
+      (:region_rate, 407),
+      (:region_minimum, 150),
+      (:mixed_rate, 433),
+      (:tray_depth, 210_000),
+      (:piece_thickness, 2100),
+    ]),
+    counts: Map(),
+  })
+
+  for choice in choices {
+    opening: List<Key> = if desk.has_dialog() { [] } else { [:char('r')] }
+    for key in opening + [keys_in_dialog[choice]] {
+      desk.press(key, Map())
+      session.send_keys(key.sequence())
+      _ = session.render((edit provider) => with ui.View = edit provider {
+        show(edit app, "labels.txt")
+      })
+
+      expect (app.form?.texts.values() else []) == desk.input_texts()
+    }
+  }
 }
