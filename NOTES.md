@@ -32,6 +32,7 @@ None.
 - A group's last, part-filled tray keeps its discount.
 - A code that has its minimum always leaves its region, even where staying would cost less.
 - A narrower group's rate may equal a wider one's, but can't be above it. A piece can't be thicker than the tray is deep.
+- In the rates dialog, any move of the cursor to another field is an arrival: by a key, by a click, or by Enter going to a mistake. A mistake in the field that the cursor is already in isn't one, so typing goes on from what's there. A blank paste replaces nothing.
 - Adding a code that's already listed is refused. A code with no pieces stays listed, and is in no tray.
 - A near miss is any top-up that the search finds to lower the total, however many pieces it takes. Breaking even doesn't count.
 - A top-up adds only to codes that are on the sheet. To fill a region it starts with the smallest, and keeps each below the 5-digit minimum.

@@ -50,6 +50,8 @@ That's what they save together, which may differ from the sum of the rows. Two i
 | `u` | Undo |
 | `q` | Quit |
 
+In the rates dialog, the first thing that you type or paste on arriving at a field replaces its value. To change just part of the old value, first press an editing key, such as Backspace or Left.
+
 ## Importing a list
 
 Press `i`, and give the file's name, the heading of its postal code column, and the heading of its count column. Enter moves past a blank field. A blank code heading means ZIP, ZIP Code or Postal Code, and a blank count heading means one piece for each row. Headings match whatever their case and spaces. If the list is refused, the dialog says why, and Page Up and Page Down scroll a long reason.
@@ -142,7 +144,7 @@ The proofs stop at these figures. They don't cover turning them into text, which
 - The wording of the line for all the near misses, and that `*` takes those that it prices, on the same sheets. That `*` does nothing elsewhere has fixed examples, and it's among the generated keys below.
 - That no addition to one code beats the best near miss in its region, and that "breaks" is shown whenever it applies.
 - That a group's trays are all full but the last, and the order of the trays.
-- Reading what's typed, editing and undoing. Generated keys are typed into the whole program. After each, the saved file has to hold what a model of the keys says (src/keys_model.tests), and the screen's totals and table of codes have to match that file. A new sheet's first dialog has only fixed examples.
+- Reading what's typed, editing and undoing. Generated keys are typed into the whole program. After each, the saved file has to hold what a model of the keys says (src/keys_model.tests), and the screen's totals and table of codes have to match that file. In the rates dialog, each field is compared with that model after each generated key or paste. A new sheet's first dialog has only fixed examples.
 - Saving and loading, including disk faults, a kill, two clerks with one file, and a file that's removed, cut short or replaced while it's open.
 - That no file is written but the sheet, its spares and the labels. The limits in package.stet can't name the files beside a sheet, so the whole simulated disk is checked after each generated key, lists included.
 - Reading a list. Lists are generated from what each row means, and have to give those counts and those left-out lines. In lists with stray quotes anywhere, each line that has anything in it has to be the first, be counted by itself, or be named on the screen. Generated imports are among the keys above, and have to give the figures that their previews showed. The refusals, and the preview in 80 columns by 18 rows, have only fixed examples.

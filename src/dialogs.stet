@@ -1,8 +1,8 @@
 // The dialogs, and the line that reports what a key did.
 import extra/term_ui as ui
-import extra/tui { Style }
+import extra/tui { Event, Style }
 import ./app { App, Notice }
-import ./form { Field, Purpose }
+import ./form { Field, Form, Purpose }
 import ./words
 
 pub fn notice_line(notice: Notice) {
@@ -55,6 +55,7 @@ fn refusal(why: Str) {
 // Returns the field in which Enter was pressed.
 fn form_fields(edit app: App) -> Field? {
   edit typed = app.form else return none
+  if typed.purpose is :set_up { replace_on_arrival(edit typed) }
   var entered: Field? = none
   for field in typed.texts.keys() {
     ui.row(gap: 1, () => {
@@ -67,6 +68,31 @@ fn form_fields(edit app: App) -> Field? {
   }
 
   entered
+}
+
+// The first thing that's typed in a field replaces its value, unless an editing key comes before.
+fn replace_on_arrival(edit typed: Form) {
+  field = typed.texts.keys().first_where(each => ui.has_focus(each.name)) else return
+  if typed.being_edited != field { typed.being_edited = none }
+  ui.intercept_keys(event => {
+    if is_typing(event) and typed.being_edited is none { typed.texts[field] = "" }
+    if is_typing(event) or is_editing(event) { typed.being_edited = field }
+    false
+  })
+}
+
+fn is_typing(event: Event) -> Bool {
+  event is :key(:char(_), :plain) or (event is :paste(text) and not text.is_blank())
+}
+
+// These are the other keys that a `text_input` takes, apart from Enter.
+fn is_editing(event: Event) -> Bool {
+  match event {
+    :key(:left | :right | :home | :end | :backspace | :delete, _) => true
+    :key(:char(letter), :ctrl) => "abefhkuwy_".chars.has(letter)
+    :key(:char(letter), :alt) => "bdf".chars.has(letter)
+    else => false
+  }
 }
 
 pub fn confirm_labels(edit app: App, count: Int, file_name: Str) {

@@ -49,3 +49,26 @@ test "after an editing key, it's the old value that's edited" with scenarios {
     expect window.shows("5-digit {minimum.with_commas()} $0.372")
   })
 }
+
+test "a field is replaced again after a click on it, or a mistake that sends the cursor back"
+    with scenarios {
+  click_on_first = "\x1b[<0;40;8M\x1b[<0;40;8m"
+  way_back = each("\x1b[Z", "\r", click_on_first)
+  after_typing(["r", "0.5", "\t", way_back, "0.38", "\r"], "13 $1,480.210", saved => {
+    expect saved.tariff.code_rate == 0.38
+  })
+}
+
+test "an empty paste replaces nothing" with scenarios {
+  after_typing(["r", "\x1b[200~\x1b[201~", "\r"], "13 $1,460.802", saved => {
+    expect saved == example_sheet()
+  })
+}
+
+test "in the other dialogs, typing goes on from what's there" with scenarios {
+  with_example(() => {
+    window = open()
+    window.press("a432\t7\t99\r")
+    expect window.shows("Added 43299.")
+  })
+}

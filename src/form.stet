@@ -32,6 +32,8 @@ pub data Form {
   texts: Map<Field, Text>,
   // Why the list was refused. It outlasts a notice, so that a heading can be copied from it.
   refusal: Text = "",
+  // The setting that has been typed in or edited since the cursor came to it.
+  being_edited: Field? = none,
 }
 
 pub data Mistake { field: Field, message: Text }
