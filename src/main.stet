@@ -33,6 +33,10 @@ const time_to_stop = 5s
 // How often the files are checked while no key is pressed, and a failed save is tried again.
 const check_interval = 2s
 
+// Another run may stall while it's writing a file, so no write waits long for its turn.
+claim before io.update(_, _, wait, _) { wait <= 2s }
+claim before io.save_new(_, _, wait) { wait <= 2s }
+
 type State {
   app: App,
   file: SheetFile,

@@ -1,7 +1,9 @@
 // Another run stalls in the middle of writing a file.
+import sim
 import unix
-import server/scenarios { becomes_true, read_file, set_disk_fault, wait }
+import server/scenarios { becomes_true, read_file, set_disk_fault, wait, write_file }
 import ./ohio { Window, down, open, with_example }
+import ./sheet_file
 
 // Sets the thickness to 0.05, and stops the run before that's in its file.
 fn stall_in_save(window: Window) {
@@ -74,5 +76,77 @@ test "the sheet is saved after all if the stalled run is killed" with scenarios 
     theirs.process.signal(:kill)
     expect becomes_true(2500ms, () => not mine.shows("NOT SAVED:")) and open().shows("43004 70")
     expect read_file("mailing.json.unsaved") is none and mine.quit() == 0
+  })
+}
+
+// The screen shows this count for 43004, and so does the sheet's file or the spare that it names.
+fn has_kept(window: Window, count: Int) -> Bool {
+  text = window.text()
+  file = text.words().first_where(word => word.contains(".unsaved")) else "mailing.json"
+  window.shows("43004 {count}")
+    and sheet_file.decode(read_file(file) else panic("it's missing")).mailing.count_for(43004)
+      == count
+}
+
+// One edit may take about 2 s. The rest, over several of the timer's checks, take the usual time.
+fn work_and_quit(window: Window) {
+  window.press("70\r")
+  expect becomes_true(2s, () => has_kept(window, 70))
+  for count in 71..=74 {
+    wait(900ms)
+    window.press("{count}\r")
+    expect has_kept(window, count)
+  }
+
+  expect window.quit() is not none
+}
+
+type Job = save_sheet | start_spare | replace_spare | remove_spare | write_labels
+
+// Takes the run to just before the job, and returns the keys that start it.
+fn prepare(window: Window, job: Job) -> Text {
+  if job is :replace_spare | :remove_spare { window.edit_around_a_change() }
+  if job is :start_spare { write_file("mailing.json", ohio.changed_example()) }
+  window.press(if job is :write_labels { "l" } else { "5" })
+  if job is :remove_spare { scenarios.remove_file("mailing.json") }
+  if job is :write_labels { "y" } else { "\r" }
+}
+
+const most_operations = 60
+
+test "wherever another run stalls, I can work and quit, and my edits are kept" with scenarios {
+  (job, operation) = (each(Job.all), each(1..=most_operations))
+  with_example(() => {
+    theirs = open()
+    keys = prepare(theirs, job)
+    (_, stalled) = sim.pause_at_file_operation(
+      operation,
+      1m,
+      () => theirs.press(keys),
+      _ => {
+        mine = open()  // A run that was already open would be paused too.
+        if job is :start_spare | :replace_spare | :remove_spare { write_file("mailing.json", "") }
+        mine.press("ly")
+        work_and_quit(mine)
+      },
+    )
+
+    if operation == most_operations { expect stalled is none }  // So none was left out.
+  })
+}
+
+test "so I can if it has opened my spare, and stalls in saving that" with scenarios {
+  is_sheet_freed = each(false, true)
+  with_example(() => {
+    mine = open()
+    mine.press("63\r")
+    write_file("mailing.json", ohio.changed_example())
+    expect becomes_true(2100ms, () => mine.shows("kept in mailing.json.unsaved"))
+    theirs = open("mailing.json.unsaved")
+    stall_in_save(theirs)
+    if is_sheet_freed { scenarios.remove_file("mailing.json") }
+    work_and_quit(mine)
+    let_go_on(theirs)
+    expect open("mailing.json.unsaved").shows("thickness 0.05 in,")
   })
 }
