@@ -22,6 +22,7 @@ None.
 16. `*` only adds pieces, and only to codes that a listed near miss names. Rates, minimums and sizes stay as they are.
 17. One `u` after `*` gives back just the sheet that I had before it.
 18. In every region, `*` saves at least as much as its first near miss alone, and as all of them together.
+19. Another run can't freeze mine, or keep my edits out of a spare.
 
 ## Other rules
 - A postal code is any five digits. It isn't checked against the codes that exist.
@@ -53,6 +54,8 @@ None.
 - A sheet file that another program has changed is never saved over, and isn't loaded again. After such a change, even with no edits here, or after any failed save, the screen says NOT SAVED and the save is tried every 2 s. If it's still unsaved at the end, the sheet is printed, the message names any spare, and the program exits with 1.
 - A run that has made an edit keeps a spare while NOT SAVED shows, even if the edit was undone, or was saved before the file changed.
 - A run never replaces or removes a spare that it didn't write, or that has been changed since, even to the same bytes. It takes the first name that's free then.
+- Keys wait while a save is held up, for 2 s at most. After that, saves don't wait for their turn until one has had it.
+- A spare's name isn't free while another run is writing to it, even if it's this run's spare, so the next free one is taken at once. A spare that another run has been saving over for 2 s isn't removed.
 - The spare's size and time are checked at each key, and its contents at each edit, every 2 s and at the end. It's written again if it has gone. One that can't be written is tried at each edit and every 2 s, and isn't named meanwhile.
 - A change by another program can't be acted on until the next check. So a kill within 2 s of one, with no key between, can still lose the edits that it overwrote.
 - A path that's too long for its warning loses its start. The messages at the end give all of it.

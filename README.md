@@ -10,7 +10,7 @@ A code that has the 5-digit minimum gets trays of its own. The smaller codes tha
     cp examples/ohio.json mailing.json    # its rates are only an example
     out/main mailing.json
 
-Name a file that doesn't exist to start a new sheet. It asks for the rates, minimums, tray depth and thickness first. Each change is saved in the file as you make it, and the screen says NOT SAVED if that fails or another program changes the file.
+Name a file that doesn't exist to start a new sheet. It asks for the rates, minimums, tray depth and thickness first. Each change is saved in the file as you make it, and the screen says NOT SAVED if that fails or another program changes the file. A save that another run holds up for about 2 s has failed too, and you can go on working while that run stays stalled.
 
 While it says so, your edits are kept in a spare beside the sheet, which the warning names: mailing.json.unsaved, or the first of .unsaved-2, .unsaved-3 and so on that's free. Open it as you would any sheet. It's removed if the sheet's own file is saved later in the run. If it can't be written either, the warning says so.
 
@@ -94,7 +94,7 @@ To try it, start on a fresh copy of the example, as above. Press `i`, type `exam
 
 ## What's proved
 
-These hold for every sheet. They're about the figures that the screen and the labels are drawn from.
+These hold for every sheet. Most are about the figures that the screen and the labels are drawn from.
 
 **Trays and labels** (src/plan.stet)
 - Each code has exactly as many pieces in the trays as on the sheet.
@@ -134,7 +134,10 @@ These hold for every sheet. They're about the figures that the screen and the la
 - Opening the preview leaves the sheet alone. A choice gives the very sheet, trays and postage that were previewed for it, and is one step to undo. If adding would give a code too many, it changes nothing.
 - The code that opens a list can only read files.
 
-The proofs stop at these figures. They don't cover turning them into text, which key calls what, or the files. Nor do they rule out a panic.
+**Saving** (src/main.stet)
+- A save of the sheet or a spare never asks to wait more than 2 s for its turn. That the screen keeps up, and the wait to remove a spare, are only tested.
+
+The proofs stop there. They don't cover turning the figures into text, which key calls what, or what's in the files. Nor do they rule out a panic.
 
 ## What's only tested
 
@@ -146,6 +149,7 @@ The proofs stop at these figures. They don't cover turning them into text, which
 - That a group's trays are all full but the last, and the order of the trays.
 - Reading what's typed, editing and undoing. Generated keys are typed into the whole program. After each, the saved file has to hold what a model of the keys says (src/keys_model.tests), and the screen's totals and table of codes have to match that file. In the rates dialog, each field is compared with that model after each generated key or paste. A new sheet's first dialog has only fixed examples.
 - Saving and loading, including disk faults, a kill, two clerks with one file, and a file that's removed, cut short or replaced while it's open.
+- That another run can't freeze this one, or keep its edits out of a spare. A second run is stalled at each file operation of saving the sheet, of writing, replacing and removing a spare, and of writing the labels.
 - That no file is written but the sheet, its spares and the labels. The limits in package.stet can't name the files beside a sheet, so the whole simulated disk is checked after each generated key, lists included.
 - Reading a list. Lists are generated from what each row means, and have to give those counts and those left-out lines. In lists with stray quotes anywhere, each line that has anything in it has to be the first, be counted by itself, or be named on the screen. Generated imports are among the keys above, and have to give the figures that their previews showed. The refusals, and the preview in 80 columns by 18 rows, have only fixed examples.
 - Lists of a million addresses. A preview took under a second. A list is read whole, and one of 100 MB took 150 MB of memory.

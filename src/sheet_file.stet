@@ -51,7 +51,12 @@ pub fn decode(bytes: [u8]) -> Sheet {
 pub type SheetFile {
   // There's more than one after a failed save, which may still have reached the disk.
   own_digests: List<[u8; 32]>,
+  // Another run held up the last save. Waiting for it again would hold up every edit.
+  is_held_up: Bool = false,
 }
+
+// How long to wait for another run to finish with a file.
+pub const longest_wait = 2s
 
 // The sheet is none if there's no file yet.
 pub fn open(path: Path) -> (SheetFile, Sheet?) {
@@ -72,7 +77,9 @@ pub fn SheetFile.is_intact(self, path: Path) -> Bool {
 pub fn SheetFile.save(edit self, path: Path, sheet: Sheet) {
   bytes = encode(sheet).into_bytes()
   digest = sha256.sha256(bytes)
-  io.update(path, found => {
+  wait = if @is_held_up { 0s } else { longest_wait }
+  @is_held_up = false
+  io.update(path, wait: wait, found => {
     if found is some(there) and there != bytes and not @own_digests.has(sha256.sha256(there)) {
       fail Problem { message: "another program has changed the file" }
     }
@@ -80,6 +87,11 @@ pub fn SheetFile.save(edit self, path: Path, sheet: Sheet) {
     @own_digests.push_unique(digest)
     copy bytes
   }) catch io.Error(e) {
+    @is_held_up = e.reason is :busy
+    if @is_held_up {
+      fail Problem { message: "another run is holding up the save" }
+    }
+
     fail Problem { message: "{e.unquoted()}" }
   }
 

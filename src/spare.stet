@@ -2,6 +2,7 @@
 import file_changes { Snapshot }
 import io
 import sha256
+import tasks
 import ./plan { Sheet }
 import ./sheet_file
 
@@ -63,7 +64,8 @@ pub fn Spare.save(edit self, sheet_path: Path, sheet: Sheet) -> Text {
   spare_name(sheet_path, number)
 }
 
-// Returns false if another program got there first.
+// Returns false if another program got there first. If it's still writing, it may have stalled, and
+// another name will do as well, so this doesn't wait.
 fn Spare.write(
   edit self,
   sheet_path: Path,
@@ -74,12 +76,15 @@ fn Spare.write(
   path = spare_path(sheet_path, number)
   {
     if over is some(found) {
-      found.replace_if_unchanged(path, bytes)
+      io.update(path, wait: 0s, there => {
+        if there != found.bytes { fail io.error(path, :changed) }
+        copy bytes
+      })
     } else {
-      io.save_new(path, bytes)
+      io.save_new(path, bytes, wait: 0s)
     }
   } catch e {
-    if e.reason is :changed | :exists { return false }
+    if e.reason is :changed | :exists | :busy { return false }
 
     // It may still have reached the disk. Unless it's known as ours, each try would leave another.
     if file_changes.snapshot(path).bytes == bytes { @remember(path, number, bytes) }
@@ -97,7 +102,11 @@ fn Spare.remember(edit self, path: Path, number: Int, bytes: [u8]) {
 pub fn Spare.remove(edit self, sheet_path: Path) {
   // If the sheet's own name has been linked to the spare, that's the only copy.
   if @find(sheet_path) is some((number, found)) and not @is_at(sheet_path, sheet_path) {
-    found.remove_if_unchanged(spare_path(sheet_path, number))
+    path = spare_path(sheet_path, number)
+    tasks.limit_waits(sheet_file.longest_wait, () => found.remove_if_unchanged(path)) catch e {
+      // If another run is saving over it, it's left to that run.
+      if e.reason is not :busy { fail e }
+    }
   }
 
   @own = none

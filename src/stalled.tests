@@ -27,7 +27,7 @@ test "a save that another run holds up fails, and my edit goes to a spare" with 
     expect becomes_true(2s, () => mine.shows("NOT SAVED: another run is holding up the save"))
     expect mine.shows("kept in mailing.json.unsaved")
     mine.press(down)
-    expect mine.shows("+5 to 43016")
+    expect mine.shows("+112 to 43016")
     match ending {
       "q" => mine.process.type_text("q")
       "SIGTERM" => mine.process.signal(:term)
@@ -90,9 +90,9 @@ fn has_kept(window: Window, count: Int) -> Bool {
 
 // One edit may take about 2 s. The rest, over several of the timer's checks, take the usual time.
 fn work_and_quit(window: Window) {
-  window.press("70\r")
-  expect becomes_true(2s, () => has_kept(window, 70))
-  for count in 71..=74 {
+  window.press("80\r")
+  expect becomes_true(2s, () => has_kept(window, 80))
+  for count in 81..=84 {
     wait(900ms)
     window.press("{count}\r")
     expect has_kept(window, count)
@@ -124,6 +124,7 @@ test "wherever another run stalls, I can work and quit, and my edits are kept" w
       1m,
       () => theirs.press(keys),
       _ => {
+        if read_file("mailing.json") is none { write_file("mailing.json", ohio.example) }
         mine = open()  // A run that was already open would be paused too.
         if job is :start_spare | :replace_spare | :remove_spare { write_file("mailing.json", "") }
         mine.press("ly")
