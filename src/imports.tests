@@ -107,6 +107,28 @@ test "a stray quote in the headings gets the list refused, with their lines" wit
   })
 }
 
+test "a list whose lines end in CR alone is refused for that" with scenarios {
+  list = each("ZIP,Name\r44101,Al\r44102,Bo\r", "Name,ZIP\rAl,44101\rBo,44102\r")
+  with_example(() => {
+    write_file("list.csv", list)
+    window = open()
+    choose(window, "list.csv")
+    expect window.shows("lines end in CR alone.") and window.shows("Windows or Unix line ends.")
+    window.press(escape)
+    expect is_unchanged(window) and not window.shows("u undo")
+  })
+}
+
+test "a CR at the end of the first line, or in a later one, does no harm" with scenarios {
+  list = each("ZIP,Name\r\r\n44101,Al\r\r\n44102,Bo\r\r\n", "ZIP,Name\n44101,A\rl\n44102,Bo\n")
+  with_example(() => {
+    write_file("list.csv", list)
+    window = open()
+    choose(window, "list.csv")
+    expect window.shows("2 rows counted,") and window.shows("0 rows left out")
+  })
+}
+
 test "headings that take several lines are listed" with scenarios {
   with_example(() => {
     write_file("list.csv", "ZIP,\"Name\n44101,Al\n44102,Bo\"\n44104,Di\n")
