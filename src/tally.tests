@@ -168,3 +168,28 @@ test "every row with anything in it is counted once under its own code, or shown
   expect tally.left_out.map(row => row.lines.first) == lines_left_out
   expect tally.joined == joined and tally.heading_lines == Lines { first: 1, last: 1 }
 }
+
+test "a good list is counted whatever its line ends, or else is refused for just those" (
+  rows_of_list: List<(Quarter, Digit)>,
+  ending: Quarter,
+  is_code_first: Bool,
+  has_tabs: Bool,
+  ends_its_last_line: Bool,
+) {
+  line_end = ["\n", "\r\n", "\r\r\n", "\r"][ending]
+  separator = if has_tabs { "\t" } else { "," }
+  var list = concat([if is_code_first { "ZIP|Name" } else { "Name|ZIP" }]).replace("|", separator)
+  for (code, name) in rows_of_list + [(2, 0)] {
+    cells = [copy codes[code].zero_pad(5).bytes, names[name]]
+    list.extend(line_end)
+    list.append((if is_code_first { copy cells[..] } else { cells.reversed() }).join(separator))
+  }
+
+  if ends_its_last_line { list.extend(line_end) }
+  tally = Tally.of(list, "", "") catch e {
+    expect line_end == "\r" and e.message.contains("CR alone")
+    return
+  }
+
+  expect tally.rows_counted == rows_of_list.size + 1 and tally.left_out.is_empty()
+}
