@@ -1,7 +1,7 @@
 # Notes
 
 ## Open questions about the spec
-None.
+- Should a list be read if its only lone CR is inside a heading, as in `ZIP,"Full<CR>name"` with Unix line ends? Today it's refused for its line ends, like any list whose first line has a CR with text after it. Otherwise a list that mixes the two kinds could hide addresses in its headings.
 
 ## Rules that must always hold
 1. Every piece lands in exactly one tray.
@@ -62,7 +62,7 @@ None.
 - The sheet, a spare and the labels are each written under a temporary name beside their file, and then renamed to it.
 - A list's name is taken from the working folder, without any spaces around it. `~` isn't expanded.
 - A list is read once, for its preview. What happens to its file after that doesn't change the import.
-- Spaces before a field's opening quote don't matter. A quote later in a field is ordinary text, and a lone CR doesn't end a line.
+- Spaces before a field's opening quote don't matter. A quote later in a field is ordinary text, and so is a lone CR after the first line.
 - A field that has text after its closing quote is taken as it's written, so it's no code or count.
 - A row that takes several lines is never ignored. If its fields are all empty, as with two ditto marks that have nothing beside them, it's left out.
 - Headings that take several lines are listed after the left-out rows, and before the counted rows that do. They aren't in the number of such rows, which is shown only if there are any.

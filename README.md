@@ -73,6 +73,7 @@ This is examples/list.csv:
 - A ditto mark can look like such a quote, and the program doesn't guess. Two in one column join their lines, and any between, into one row, which is counted once at most. So the preview lists every row that takes several lines, and the headings if they do. Check those in the list.
 - A quote that's closed on a later line, with more text after it in its field, is taken for a stray one. Its row is left out, and if it's in the headings, the list is refused.
 - Windows line ends and a UTF-8 byte order mark are accepted. Other columns may hold any bytes. Spaces around a value don't matter.
+- Lines that end in CR alone, as on old Macs, aren't read. If the first line has a CR with more text after it, the list is refused, and has to be saved with Windows or Unix line ends.
 - A code is five digits, or a ZIP+4 with or without its hyphen. A count is written as you'd type one, such as 1051 or 1,051. The second needs quotes where commas separate the fields.
 - Rows with the same code add up, and a row with nothing in it is ignored. A row is left out if its code or count is bad, or if it has more or fewer fields than the headings.
 
@@ -151,7 +152,7 @@ The proofs stop there. They don't cover turning the figures into text, which key
 - Saving and loading, including disk faults, a kill, two clerks with one file, and a file that's removed, cut short or replaced while it's open.
 - That another run can't freeze this one, or keep its edits out of a spare. A second run is stalled at each file operation of saving the sheet, of writing, replacing and removing a spare, and of writing the labels.
 - That no file is written but the sheet, its spares and the labels. The limits in package.stet can't name the files beside a sheet, so the whole simulated disk is checked after each generated key, lists included.
-- Reading a list. Lists are generated from what each row means, and have to give those counts and those left-out lines. In lists with stray quotes anywhere, each line that has anything in it has to be the first, be counted by itself, or be named on the screen. Generated imports are among the keys above, and have to give the figures that their previews showed. The refusals, and the preview in 80 columns by 18 rows, have only fixed examples.
+- Reading a list. Lists are generated from what each row means, and have to give those counts and those left-out lines. In lists with stray quotes anywhere, each line that has anything in it has to be the first, be counted by itself, or be named on the screen. Generated imports are among the keys above, and have to give the figures that their previews showed. A good list has to be counted, or refused for just its line ends, whichever kind it has. The other refusals, and the preview in 80 columns by 18 rows, have only fixed examples.
 - Lists of a million addresses. A preview took under a second. A list is read whole, and one of 100 MB took 150 MB of memory.
 - The spare. After each generated key it has to hold what was typed, and other programs' files have to be untouched, while they take, free, change and remove spares, and whether the run ends by `q`, Ctrl-C, a hangup or a kill.
 - That OLD LABELS shows just when the labels file differs, after each generated key and after other programs' changes to it. The file is read again only if its size or times have changed, so a disk that keeps coarse times, as FAT does, can hide a change of the same size that's within 2 s of the one before.

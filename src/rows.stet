@@ -22,6 +22,9 @@ pub data Row {
 
 pub data UnclosedQuote { line: Int }
 
+// To a Reader, such a list is all one line.
+pub fn has_cr_line_ends(list: [u8]) -> Bool { list.cut('\n').0.trim_end().has('\r') }
+
 pub type Reader { rest: [u8], separator: u8, line: Int = 1 }
 
 pub fn Reader.new(list: [u8]) -> Reader {

@@ -106,6 +106,10 @@ fn Piles.add(edit self, row: Row, layout: Columns) {
 }
 
 fn sort_rows(list: [u8], code_heading: Str, count_heading: Str) -> Piles {
+  if rows.has_cr_line_ends(list) {
+    fail refusal("The list's lines end in CR alone.\nSave it with Windows or Unix line ends.")
+  }
+
   var reader = rows.Reader.new(list)
   headings = reader.next_row() else fail refusal("The file is empty.")
   if headings.may_be_several {

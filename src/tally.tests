@@ -94,6 +94,12 @@ test "so is one with a stray quote in its headings, even if that hides the code'
   expect refusal_of("\"Full\" name,ZIP\nAl,44101") is none
 }
 
+test "so is one whose first line has text after a CR, even if the rest could be read" {
+  expect refusal_of(each("ZIP,Name\r44101\n44102,Bo", "ZIP,Name\r44101,\"Al\r"))
+    == "The list's lines end in CR alone.\nSave it with Windows or Unix line ends."
+  expect refusal_of("ZIP,Name\r \n44101,Al") is none
+}
+
 // A list is generated from what each row means, so the right answer needs no reading.
 type Entry =
   | good(code: Quarter, ending: Quarter, count: Digit, name: Digit)
