@@ -112,27 +112,46 @@ fn prepare(window: Window, job: Job) -> Text {
   if job is :write_labels { "y" } else { "\r" }
 }
 
-const most_operations = 60
+const most_operations = 50
+
+test "no job has more file operations than are tried below" with scenarios {
+  job = each(Job.all)
+  with_example(() => {
+    window = open()
+    keys = prepare(window, job)
+    before = sim.file_operations()
+    window.press(keys)
+    expect 0 < sim.file_operations() - before <= most_operations
+  })
+}
+
+// The other run's pause ends when this returns, so it has to outlast my work.
+fn press_and_linger(window: Window, keys: Str) {
+  window.press(keys)
+  wait(20s)
+}
+
+fn work_beside(theirs: Window, job: Job) {
+  drawn = theirs.process.terminal_output()
+  if read_file("mailing.json") is none { write_file("mailing.json", ohio.example) }
+  mine = open()  // A run that was already open would be paused too.
+  if job is :start_spare | :replace_spare | :remove_spare { write_file("mailing.json", "") }
+  mine.press("ly")
+  work_and_quit(mine)
+  expect theirs.process.terminal_output() == drawn  // So it did stay stalled.
+}
 
 test "wherever another run stalls, I can work and quit, and my edits are kept" with scenarios {
   (job, operation) = (each(Job.all), each(1..=most_operations))
   with_example(() => {
     theirs = open()
     keys = prepare(theirs, job)
-    (_, stalled) = sim.pause_at_file_operation(
+    _ = sim.pause_at_file_operation(
       operation,
       1m,
-      () => theirs.press(keys),
-      _ => {
-        if read_file("mailing.json") is none { write_file("mailing.json", ohio.example) }
-        mine = open()  // A run that was already open would be paused too.
-        if job is :start_spare | :replace_spare | :remove_spare { write_file("mailing.json", "") }
-        mine.press("ly")
-        work_and_quit(mine)
-      },
+      () => press_and_linger(theirs, keys),
+      _ => work_beside(theirs, job),
     )
-
-    if operation == most_operations { expect stalled is none }  // So none was left out.
   })
 }
 
