@@ -45,7 +45,7 @@
 - `*` takes the list as it stood. A near miss that appears only afterward is listed, and not taken.
 - Each near miss is a true saving, but they needn't lead to a region's lowest postage.
 - The 5-digit trays come first, then the 3-digit ones, then the mixed. Within each, pieces go in order of code, and a code may run over into the next tray.
-- The labels file is written only when the clerk confirms, and doesn't follow later edits. It can't be the sheet's own file, this run's spare, or a list that this run has previewed and that hasn't changed since.
+- The labels file is written only when the clerk confirms, and doesn't follow later edits. It can't be the sheet's own file, this run's spare, or a list that this run has previewed and that hasn't changed since. Any other file that the clerk names and confirms is replaced.
 - The labels file is compared with the sheet at the start, at each edit and undo, after it's written, every 2 s and at the end, however the run ends. One that can't be read, or isn't an ordinary file, gives no warning.
 - A sheet with no trays, or a new one that has no rates yet, has no labels. Any labels file but an empty one is then old.
 - Undo reaches back to the start of the run.
@@ -59,7 +59,7 @@
 - The spare's size and time are checked at each key, and its contents at each edit, every 2 s and at the end. It's written again if it has gone. One that can't be written is tried at each edit and every 2 s, and isn't named meanwhile.
 - A change by another program can't be acted on until the next check. So a kill within 2 s of one, with no key between, can still lose the edits that it overwrote.
 - A path that's too long for its warning loses its start. The messages at the end give all of it.
-- The sheet, a spare and the labels are each written under a temporary name beside their file, and then renamed to it.
+- The sheet, a spare and the labels are each written under a temporary name beside their file, and then renamed to it. Stopping the program during a long write can leave that temporary file.
 - A list's name is taken from the working folder, without any spaces around it. `~` isn't expanded.
 - A list is read once, for its preview. What happens to its file after that doesn't change the import.
 - Spaces before a field's opening quote don't matter. A quote later in a field is ordinary text, and so is a lone CR after the first line.

@@ -136,7 +136,7 @@ These hold for every sheet. Most are about the figures that the screen and the l
 - The code that opens a list can only read files.
 
 **Saving** (src/main.stet)
-- A save of the sheet or a spare never asks to wait more than 2 s for its turn. That the screen keeps up, and the wait to remove a spare, are only tested.
+- The two calls that save the sheet and its spares, `io.update` and `io.save_new`, are never asked to wait more than 2 s for another run. That nothing else waits for long, such as removing a spare, and that the screen keeps up, are only tested.
 
 The proofs stop there. They don't cover turning the figures into text, which key calls what, or what's in the files. Nor do they rule out a panic.
 
