@@ -73,7 +73,7 @@ This is examples/list.csv:
 - A ditto mark can look like such a quote, and the program doesn't guess. Two in one column join their lines, and any between, into one row, which is counted once at most. So the preview lists every row that takes several lines, and the headings if they do. Check those in the list.
 - A quote that's closed on a later line, with more text after it in its field, is taken for a stray one. Its row is left out, and if it's in the headings, the list is refused.
 - Windows line ends and a UTF-8 byte order mark are accepted. Other columns may hold any bytes. Spaces around a value don't matter.
-- Lines that end in CR alone, as on old Macs, aren't read. If the first line has a CR with more text after it, the list is refused, and has to be saved with Windows or Unix line ends.
+- Lines that end in CR alone, as on old Macs, aren't read. If the first line has a CR with more text after it, even inside a heading, the list is refused, and has to be saved with Windows or Unix line ends.
 - A code is five digits, or a ZIP+4 with or without its hyphen. A count is written as you'd type one, such as 1051 or 1,051. The second needs quotes where commas separate the fields.
 - Rows with the same code add up, and a row with nothing in it is ignored. A row is left out if its code or count is bad, or if it has more or fewer fields than the headings.
 
