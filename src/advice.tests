@@ -1,7 +1,7 @@
-import ./model {
-  CloseCall, Sample, add_by_hand, additions_in, in_dollars, postage_by_hand, sheet_of, sort_by_hand,
-}
+import ./model { add_by_hand, in_dollars, postage_by_hand, sort_by_hand }
 import ./plan { Sheet }
+import ./samples { CloseCall, Sample, sheet_of }
+import ./screen_text { additions_in }
 
 // Returns the note and the explanation for the lowest code.
 fn told(counts: [(Int, Int)]) -> (Text, Text) {

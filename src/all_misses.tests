@@ -1,5 +1,6 @@
-import ./model { CloseCall, Sample, letters, mailing_of }
+import ./model
 import ./near_misses
+import ./samples { CloseCall, Sample, letters, mailing_of }
 
 // Returns the rows' savings, and then the counts, the extra pieces and the saving for those taken.
 fn priced(counts: [(Int, Int)], prices: Tariff = letters) -> (List<Text>, List<Int>, Int, Text) {

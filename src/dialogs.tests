@@ -1,10 +1,9 @@
 // Changing the example's settings in the rates dialog, through the real main.
 import server/scenarios { read_file }
-import ./ohio { example, open, with_example }
+import ./ohio { open, with_example }
 import ./plan { Sheet }
+import ./samples { example_sheet }
 import ./sheet_file
-
-fn example_sheet() -> Sheet { sheet_file.decode(example) }
 
 // Types the keys all at once or one at a time, and passes `check` the sheet that's saved.
 fn after_typing(keys: [Str], total: Str, check: fn(Sheet)) {

@@ -1,4 +1,5 @@
-import ./model { Sample, letters, mailing_of }
+import ./model
+import ./samples { Sample, letters, mailing_of }
 
 fn group_sizes(counts: [(Int, Int)]) -> List<(Destination, Int)> {
   groups(mailing_of(counts).lots, letters)

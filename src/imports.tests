@@ -1,7 +1,8 @@
 // Importing a customer's list into the example, through the real main.
 import server/scenarios { read_file, read_file_bytes, write_file }
+import ./ohio { Window, down, open, with_example }
+import ./samples { example }
 import ./sheet_file
-import ./ohio { Window, down, example, open, with_example }
 
 const addresses = """
   Address,City,ZIP

@@ -13,8 +13,10 @@ import ./app { App }
 import ./keys_model { Desk, Key, Paper, Question }
 import ./labels
 import ./main
-import ./model { Quarter, sheet_of, squeezed }
+import ./model
 import ./plan { Plan }
+import ./samples { Quarter, sheet_of }
+import ./screen_text { lines_of, spare_named_in, squeezed }
 import ./sheet_file
 import ./view
 
@@ -45,8 +47,6 @@ fn paper_in(text: Str) -> Paper {
 const columns = 120
 const rows = 44
 const summary_rows = 6
-
-fn lines_of(screen: Str) -> List<Text> { screen.lines().map(line => squeezed(line)) }
 
 fn reopened(saved: Str) -> List<Text> {
   var state = App.new(sheet_file.decode(saved)), session = ui.Session.new((columns, rows))
@@ -137,10 +137,6 @@ fn Run.has_old_labels(self) -> Bool {
 
 const labels_warning = "OLD LABELS: labels.txt doesn't match this sheet"
 
-fn spare_named_in(text: Str) -> Text? {
-  Text(try text.words().first_where(word => word.contains(".unsaved")))
-}
-
 fn Run.screen(edit self) -> Text {
   wait(200ms)  // A lone Esc counts only after a pause.
   output = @process.terminal_output()
@@ -177,14 +173,18 @@ fn Run.check(edit self) {
 // The pieces that the screen says + would add.
 fn offered_by_plus(screen: Str) -> Map<Int, Int> {
   explanation = squeezed(screen.split_text("─").last() else "")
-  if explanation.contains("Press + to add them.") { model.additions_in(explanation) } else { Map() }
+  if explanation.contains("Press + to add them.") {
+    screen_text.additions_in(explanation)
+  } else {
+    Map()
+  }
 }
 
 // The same for *. A row on the screen may be cut short, so the rows are worked out from the file.
 fn Run.offered_by_star(self, screen: Str) -> Map<Int, Int> {
   if not screen.contains("Press * to add them.") { return Map() }
   plan = @plan()
-  listed = plan.near_misses.map(miss => model.additions_in(advice.additions(plan, miss)))
+  listed = plan.near_misses.map(miss => screen_text.additions_in(advice.additions(plan, miss)))
   model.most_for_each_code(model.taken_by_hand(plan.sheet, listed))
 }
 
@@ -360,7 +360,7 @@ type Step =
   | add(Quarter, Quarter)
   | count(Quarter)
   | thickness(Quarter)
-  | setting(model.Digit, Quarter)
+  | setting(samples.Digit, Quarter)
   | import_list(list: Quarter, choice: Quarter)
   | top_up
   | take_all

@@ -1,5 +1,6 @@
-import ./model { Digit, Sample, group_name, in_dollars, in_inches, sheet_of }
+import ./model { group_name, in_dollars, in_inches }
 import ./plan { Sheet }
+import ./samples { Digit, Sample, sheet_of }
 import ./tariff
 import ./trays { Inches, Sizes }
 
@@ -28,7 +29,7 @@ test "a label has the tray's number, its group and what goes in it" {
 test "the largest figures fit in the box" {
   largest = sheet_of(List.filled_by(100_000, code => (code, 9_999_999)))
   prices = tariff.Tariff {
-    ..model.letters,
+    ..samples.letters,
     code_rate: 99.999,
     region_rate: 99.999,
     mixed_rate: 99.999,

@@ -1,7 +1,7 @@
 import system { FakeDisk, FakeStdin }
 import ./mailing { Lot }
-import ./model { Digit, Quarter, Sample, sheet_of }
 import ./plan { Sheet }
+import ./samples { Digit, Quarter, Sample, sheet_of }
 import ./tariff { Usd }
 import ./trays { Inches, Sizes }
 

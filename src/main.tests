@@ -2,7 +2,7 @@
 import sockets { FakeSignals }
 import system { FakeDisk, FakeEnv, FakeLog, FakeStdin, FakeStdout }
 import unix { FakeTerminal }
-import ./model { sheet_of }
+import ./samples { sheet_of }
 
 with Env = FakeEnv { vars: Map(), arguments: ["sheet.json"] },
   Fs, Disk, FileInfo, FileControl = FakeDisk.new(),

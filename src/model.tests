@@ -1,96 +1,8 @@
-// Sample data, and a slow model of the spec that calls none of the code that it checks.
-import ./mailing { Lot, Mailing }
+// A slow model of the spec, which calls none of the code that it checks.
+import ./mailing { Lot }
 import ./plan { Sheet }
 import ./tariff { Tariff, Usd }
-import ./trays { Inches, Sizes }
-
-pub const letters = Tariff {
-  code_rate: 0.372,
-  code_minimum: 150,
-  region_rate: 0.407,
-  region_minimum: 150,
-  mixed_rate: 0.433,
-}
-
-pub fn mailing_of(counts: [(Int, Int)]) -> Mailing {
-  var built = Mailing.new()
-  for (code, count) in counts { built.set(Lot { code, count }) }
-  built
-}
-
-// A tray holds 100 of these pieces.
-pub fn sheet_of(counts: [(Int, Int)]) -> Sheet {
-  Sheet {
-    tariff: letters,
-    sizes: Sizes { tray_depth: 21, piece_thickness: 0.21 },
-    mailing: mailing_of(counts),
-  }
-}
-
-pub type Digit = Int where 0 <= it <= 9
-pub type Quarter = Int where 0 <= it <= 3
-
-// A generated mailing and tariff. The numbers are small, so groups are often near their minimums.
-pub data Sample {
-  counts: List<(Quarter, Quarter, Digit)>,
-  minimums: (Digit, Digit),
-  rate_steps: (Digit, Digit, Digit),
-  sizes: (Digit, Quarter, Quarter),
-}
-
-pub fn Sample.mailing(self) -> Mailing {
-  // These are the first and last regions, and codes on both sides of a boundary.
-  regions = [0, 431, 432, 999]
-  endings = [0, 1, 50, 99]
-  mailing_of(
-    @counts.map(((region, ending, count)) => (regions[region] * 100 + endings[ending], Int(count)))
-  )
-}
-
-pub fn Sample.tariff(self) -> Tariff {
-  (lowest, to_region, to_mixed) = @rate_steps
-  Tariff {
-    code_rate: Usd.units(lowest),
-    code_minimum: @minimums.0 + 1,
-    region_rate: Usd.units(lowest + to_region),
-    region_minimum: @minimums.1 * 2 + 1,
-    mixed_rate: Usd.units(lowest + to_region + to_mixed),
-  }
-}
-
-// A tray holds 1 to 10 pieces, and may have a little room left over.
-pub fn Sample.sheet(self) -> Sheet {
-  (spare, thickness, slack) = @sizes
-  piece = [4, 125, 2500, 10_001][thickness]
-  sizes = Sizes {
-    tray_depth: Inches.units((spare + 1) * piece + slack),
-    piece_thickness: Inches.units(piece),
-  }
-
-  Sheet { tariff: @tariff(), sizes, mailing: @mailing() }
-}
-
-pub type FewCounts = List<Digit> where 1 <= it.size <= 5
-
-// One region, whose minimum is just under what it has, and none of whose codes has its own trays.
-// A code that leaves will often break it, which is rare in a Sample.
-pub data CloseCall { counts: FewCounts, surplus: Digit, rate_steps: (Digit, Digit, Digit) }
-
-pub fn CloseCall.sheet(self) -> Sheet {
-  (lowest, to_region, to_mixed) = @rate_steps
-  prices = Tariff {
-    code_rate: Usd.units(lowest + 1),
-    code_minimum: 10,
-    region_rate: Usd.units(lowest + to_region + 2),
-    region_minimum: max(@counts.sum(count => Int(count)) - @surplus, 1),
-    mixed_rate: Usd.units(lowest + to_region + to_mixed * 3 + 3),
-  }
-
-  Sheet {
-    ..sheet_of(List.filled_by(@counts.size, at => (43200 + at, Int(@counts[at])))),
-    tariff: prices,
-  }
-}
+import ./trays { Inches }
 
 // One piece of mail. `group` is the digits that its group shares, which is none for the mixed one.
 pub data Piece { code: Text, group: Text }
@@ -176,18 +88,7 @@ fn postage_with(sheet: Sheet, additions: [Map<Int, Int>]) -> Usd {
   postage_by_hand(add_by_hand(sheet.mailing.lots, most_for_each_code(additions)), sheet.tariff)
 }
 
-// Returns the pieces for each code that a text such as "+2 to 43215, +1 to 43221" says to add.
-pub fn additions_in(text: Str) -> Map<Int, Int> {
-  all_words = text.words().list()
-  var added = Map<Int, Int>()
-  for at, word in all_words {
-    count = word.strip_prefix("+")?.replace(",", "").to_int() else continue
-    code = all_words[at + 2].trim_suffix(",").to_int() else panic("a code follows")
-    added.get_or_insert(code, 0) += count
-  }
-
-  added
-}
+// How the model writes its figures and groups, to compare them with the program's text.
 
 pub fn in_dollars(amount: Usd) -> Text {
   "${(amount.units / 1000).with_commas()}.{(amount.units % 1000).zero_pad(3)}"
@@ -202,6 +103,3 @@ pub fn group_name(group: Str) -> Text {
     else => "Mixed"
   }
 }
-
-// Returns the words with one space between them.
-pub fn squeezed(text: Str) -> Text { text.words().list().join(" ") }

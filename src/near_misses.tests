@@ -1,10 +1,10 @@
-import ./model { Sample, letters, mailing_of }
+import ./model
+import ./samples { Sample, counts_in, letters, mailing_of }
 import ./tariff { Usd }
 
 // Returns each near miss's new counts, and its saving as text.
 fn found(counts: [(Int, Int)], prices: Tariff = letters) -> List<(List<(Int, Int)>, Text)> {
-  find(mailing_of(counts), prices)
-    .map(miss => (miss.targets.map(lot => (Int(lot.code), Int(lot.count))), miss.saving.text()))
+  find(mailing_of(counts), prices).map(miss => (counts_in(miss.targets), miss.saving.text()))
 }
 
 test "near misses are ranked by what they save" {

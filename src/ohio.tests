@@ -2,9 +2,8 @@
 import extra/tui
 import server/scenarios { HostProcess, becomes_true, start_command }
 import ./main
-import ./model { squeezed }
-
-pub const example: [u8] = embed "../examples/ohio.json"
+import ./samples { example }
+import ./screen_text { squeezed }
 
 pub const down = "\x1b[B"
 

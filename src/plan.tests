@@ -1,4 +1,5 @@
-import ./model { Digit, Sample, sheet_of }
+import ./model
+import ./samples { Digit, Sample, sheet_of }
 
 test "an empty sheet has no trays and costs nothing" {
   empty = Plan.of(sheet_of([]))

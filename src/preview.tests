@@ -1,5 +1,6 @@
-import ./model { Sample, sheet_of }
+import ./model
 import ./rows { Lines }
+import ./samples { Sample, sheet_of }
 
 fn preview_of(sheet: Sheet, list: Mailing) -> Preview {
   Preview.of(sheet, Tally {
@@ -17,13 +18,13 @@ fn sheet_after(preview: Preview, choice: Choice) -> Sheet? {
 
 test "adding lists the new codes, and replacing drops the old ones" {
   preview =
-    preview_of(sheet_of([(501, 0), (43215, 148)]), model.mailing_of([(2134, 0), (43215, 2)]))
+    preview_of(sheet_of([(501, 0), (43215, 148)]), samples.mailing_of([(2134, 0), (43215, 2)]))
   expect sheet_after(preview, :add) == sheet_of([(501, 0), (2134, 0), (43215, 150)])
   expect sheet_after(preview, :replace) == sheet_of([(2134, 0), (43215, 2)])
 }
 
 test "a code can be filled to its limit, and past that only replacing works" {
-  list = model.mailing_of([(43215, 9_999_000)])
+  list = samples.mailing_of([(43215, 9_999_000)])
   expect sheet_after(preview_of(sheet_of([(43215, 999)]), list), :add)
     == sheet_of([(43215, 9_999_999)])
   preview = preview_of(sheet_of([(43215, 1000)]), list)

@@ -1,5 +1,6 @@
 // What the preview says of each line of a list, wherever its quotes fall.
-import ./model { Quarter, sheet_of, squeezed }
+import ./samples { Quarter, sheet_of }
+import ./screen_text { lines_of }
 
 // What's in the column that isn't counted. A stray quote may open a field, close one, or do both.
 table Name | text: Str          | is_stray: Bool {
@@ -24,7 +25,7 @@ fn lines_on_screen(take tally: Tally) -> List<Text> {
   frame =
     session.render((edit provider) => with ui.View = edit provider { show(edit state, preview) })
 
-  frame.text().lines().map(line => squeezed(line))
+  lines_of(frame.text())
 }
 
 // Returns the first and last of the list's lines that a line of the screen names.

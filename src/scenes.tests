@@ -2,7 +2,7 @@
 import extra/tui
 import server/scenarios { HostProcess, becomes_true, read_file, set_disk_fault, start_command }
 import ./main
-import ./model { sheet_of }
+import ./samples { sheet_of }
 import ./sheet_file
 
 fn with_sheet(scene: fn()) {

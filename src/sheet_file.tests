@@ -1,10 +1,8 @@
 import sim
 import system { FakeDisk }
-import ./model { Quarter, Sample, sheet_of }
+import ./samples { Quarter, Sample, example, sheet_of }
 
 with Fs, Disk, FileInfo, FileControl = FakeDisk.new()
-
-const example: [u8] = embed "../examples/ohio.json"
 
 fn problem_with(text: Str) -> Text {
   _ = decode(text) catch e { return e.message }

@@ -1,7 +1,7 @@
 import file_details
 import sim
 import system { FakeDisk }
-import ./model { sheet_of }
+import ./samples { sheet_of }
 
 with Fs, Disk, FileInfo, FileControl = FakeDisk.new()
 

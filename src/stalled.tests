@@ -3,6 +3,8 @@ import sim
 import unix
 import server/scenarios { becomes_true, read_file, set_disk_fault, wait, write_file }
 import ./ohio { Window, down, open, with_example }
+import ./samples
+import ./screen_text { spare_named_in }
 import ./sheet_file
 
 // Sets the thickness to 0.05, and stops the run before that's in its file.
@@ -81,8 +83,7 @@ test "the sheet is saved after all if the stalled run is killed" with scenarios 
 
 // The screen shows this count for 43004, and so does the sheet's file or the spare that it names.
 fn has_kept(window: Window, count: Int) -> Bool {
-  text = window.text()
-  file = text.words().first_where(word => word.contains(".unsaved")) else "mailing.json"
+  file = spare_named_in(window.text()) else "mailing.json"
   window.shows("43004 {count}")
     and sheet_file.decode(read_file(file) else panic("it's missing")).mailing.count_for(43004)
       == count
@@ -133,7 +134,7 @@ fn press_and_linger(window: Window, keys: Str) {
 
 fn work_beside(theirs: Window, job: Job) {
   drawn = theirs.process.terminal_output()
-  if read_file("mailing.json") is none { write_file("mailing.json", ohio.example) }
+  if read_file("mailing.json") is none { write_file("mailing.json", samples.example) }
   mine = open()  // A run that was already open would be paused too.
   if job is :start_spare | :replace_spare | :remove_spare { write_file("mailing.json", "") }
   mine.press("ly")

@@ -1,9 +1,9 @@
 // Each table, as it's drawn, against the slow model.
-import ./model {
-  CloseCall, Sample, add_by_hand, additions_in, group_name, in_dollars, in_inches, rate_for,
-}
 import ./app { Tab }
+import ./model { add_by_hand, group_name, in_dollars, in_inches, rate_for }
 import ./plan { Sheet }
+import ./samples { CloseCall, Sample }
+import ./screen_text { additions_in, lines_of }
 import ./tariff { Usd }
 import ./view
 
@@ -15,7 +15,7 @@ fn press(edit state: App, keys: Str) -> List<Text> {
     view.show(edit state, "labels.txt")
   })
 
-  frame.text().lines().map(line => model.squeezed(line))
+  lines_of(frame.text())
 }
 
 fn lines_on(tab: Tab, sheet: Sheet) -> List<Text> {

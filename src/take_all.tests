@@ -1,10 +1,11 @@
 // Taking all of the near misses with *, through the real main.
 import server/scenarios { read_file, read_file_bytes, write_file }
-import ./ohio { Window, down, example, open, with_example }
-import ./plan { Plan, Sheet }
-import ./sheet_file
 import ./mailing
-import ./model
+import ./ohio { Window, down, open, with_example }
+import ./plan { Plan, Sheet }
+import ./samples { example, example_sheet }
+import ./samples
+import ./sheet_file
 
 const right = "\x1b[C"
 const end = "\x1b[F"
@@ -13,11 +14,9 @@ fn saved_in(path: Str) -> Sheet {
   sheet_file.decode(read_file(path) else panic("it's missing"))
 }
 
-fn example_sheet() -> Sheet { sheet_file.decode(example.utf8_lossy()) }
-
 // Opens the near misses of a sheet that has the example's rates, minimums and sizes.
 fn open_with(counts: [(Int, Int)]) -> Window {
-  sheet = Sheet { ..example_sheet(), mailing: model.mailing_of(counts) }
+  sheet = Sheet { ..example_sheet(), mailing: samples.mailing_of(counts) }
   write_file("mailing.json", sheet_file.encode(sheet))
   window = open()
   window.press(right)

@@ -1,8 +1,6 @@
-import ./model { Digit, Quarter }
+import ./samples { Digit, Quarter, counts_in }
 
-fn counts(tally: Tally) -> List<(Int, Int)> {
-  tally.mailing.lots.map(lot => (Int(lot.code), Int(lot.count)))
-}
+fn counts(tally: Tally) -> List<(Int, Int)> { counts_in(tally.mailing.lots) }
 
 fn reasons(tally: Tally) -> List<Text> { tally.left_out.map(row => row.text()) }
 

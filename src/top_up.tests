@@ -1,4 +1,5 @@
-import ./model { Digit, Sample, letters, mailing_of }
+import ./model
+import ./samples { Digit, Sample, letters, mailing_of }
 
 const up_to_150 = [Lot { code: 43215, count: 150 }]
 

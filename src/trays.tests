@@ -1,11 +1,8 @@
-import ./model { Digit, Piece, Sample, letters, mailing_of }
+import ./model { Piece }
+import ./samples { Digit, Sample, counts_in, letters, mailing_of }
 
 fn each_tray(batches: [Batch]) -> List<Tray> {
   batches.flat_map(batch => List.filled(batch.copies, batch.tray))
-}
-
-fn contents(tray: Tray) -> List<(Int, Int)> {
-  tray.lots.map(lot => (Int(lot.code), Int(lot.count)))
 }
 
 test "a piece that would stick out doesn't go in" {
@@ -18,7 +15,7 @@ test "a piece that would stick out doesn't go in" {
 test "trays are filled in order, narrowest groups first" {
   lots = mailing_of([(43004, 7), (43201, 80), (43202, 0), (43203, 90), (43215, 310)]).lots
   trays = each_tray(pack(lots, letters, Sizes { tray_depth: 10, piece_thickness: 0.1 }))
-  expect trays.map(tray => (tray.destination, contents(tray))) == [
+  expect trays.map(tray => (tray.destination, counts_in(tray.lots))) == [
     (:code(43215), [(43215, 100)]),
     (:code(43215), [(43215, 100)]),
     (:code(43215), [(43215, 100)]),

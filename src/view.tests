@@ -1,6 +1,7 @@
 // A Session runs the view with no terminal.
 import ./keys_model { Desk, Key, Paper }
-import ./model { sheet_of }
+import ./samples { counts_in, sheet_of }
+import ./screen_text { has_line }
 import ./tariff { Tariff }
 
 const up = "\x1b[A"
@@ -26,14 +27,7 @@ fn app_with(counts: [(Int, Int)]) -> App { App.new(sheet_of(counts)) }
 
 fn sheet(app: App) -> plan.Sheet { app.plan?.sheet else panic("it has no sheet") }
 
-fn counts(app: App) -> List<(Int, Int)> {
-  sheet(app).mailing.lots.map(lot => (Int(lot.code), Int(lot.count)))
-}
-
-// Returns true if a line of the screen starts with these words, however they're spaced.
-fn has_line(screen: Str, words: Str) -> Bool {
-  screen.lines().any(line => "{line.words().list().join(" ")} ".starts_with("{words} "))
-}
+fn counts(app: App) -> List<(Int, Int)> { counts_in(sheet(app).mailing.lots) }
 
 test "codes are added one after another, and listed in order" {
   var app = app_with([])
@@ -163,7 +157,7 @@ test "if the near misses save nothing together, the line and * have just the fir
   )
   var app = App.new(plan.Sheet {
     ..sheet_of([(43201, count), (43202, count), (43203, rest)]),
-    tariff: Tariff { ..model.letters, mixed_rate },
+    tariff: Tariff { ..samples.letters, mixed_rate },
   })
 
   expect has_line(type_into(edit app, [right]), "{line} Press * to add them.")
@@ -237,7 +231,7 @@ table Keys | text: Str {
 test "after any keys, on any screen, undoing gets back to the start" (
   steps: List<Keys>,
   columns: u8,
-  rows: model.Digit,
+  rows: samples.Digit,
 ) {
   start = sheet_of([(43215, 140), (43220, 60), (43221, 60), (44101, 149)])
   var app = App.new(start), session = ui.Session.new((Int(columns), rows * 4))
@@ -271,14 +265,14 @@ fn app_with_long_near_miss(codes: Int) -> App {
   base = sheet_of(List.filled_by(codes, at => (43200 + at, 138)) + [(43299, 5)])
   App.new(plan.Sheet {
     ..base,
-    tariff: Tariff { ..model.letters, region_minimum: codes * 138 - 10 },
+    tariff: Tariff { ..samples.letters, region_minimum: codes * 138 - 10 },
   })
 }
 
 test "a near miss with many codes still shows what its region loses, and the new total" {
   codes = each(24, 99)
   var app = app_with_long_near_miss(codes)
-  screen = model.squeezed(type_into(edit app, [each("", right)]))
+  screen = screen_text.squeezed(type_into(edit app, [each("", right)]))
   expect screen.contains("+12 to 43223")
   expect screen.contains("drop 5 pieces from 432xx to mixed. The whole mailing would cost")
   expect screen.contains("would form {codes} groups")
@@ -303,7 +297,7 @@ test "however much there is to say of a row, the row and the result stay in sigh
   expect on_near_misses.lines().any(line => line.trim().starts_with("$") and line.contains("+12"))
   expect on_near_misses.contains("Press * to add them.")
   for screen in [on_codes, on_near_misses] {
-    expect model.squeezed(screen).contains("less. Press + to add them.")
+    expect screen_text.squeezed(screen).contains("less. Press + to add them.")
       and screen.contains("q quit")
   }
 
