@@ -1,5 +1,6 @@
 // Changing the example's settings in the rates dialog, through the real main.
 import server/scenarios { read_file }
+import /test/keyboard { backspace, click, ctrl_e, end, left, paste, shift_tab }
 import ./ohio { open, with_example }
 import ./plan { Sheet }
 import ./samples { example_sheet }
@@ -28,7 +29,7 @@ test "a new depth replaces the old one, and the fields on the way keep theirs" w
 }
 
 test "so does a minimum, whether it's typed or pasted" with scenarios {
-  entry = each("200", "\x1b[200~200\x1b[201~", "\x1b[200~20\x1b[201~0")
+  entry = each(Text("200"), paste("200"), paste("20") + "0")
   after_typing(["r", "\t", entry, "\r"], "13 $1,460.802", saved => {
     expect saved.tariff.code_minimum == 200
   })
@@ -41,7 +42,7 @@ test "so does a rate, in the field where the dialog opens" with scenarios {
 }
 
 test "after an editing key, it's the old value that's edited" with scenarios {
-  (key, minimum) = each(("\x7f", 155), ("\x1b[D", 1550), ("\x1b[F", 1505), ("\x05", 1505))
+  (key, minimum) = each((backspace, 155), (left, 1550), (end, 1505), (ctrl_e, 1505))
   with_example(() => {
     window = open()
     window.press("r\t{key}5\r")
@@ -51,15 +52,15 @@ test "after an editing key, it's the old value that's edited" with scenarios {
 
 test "a field is replaced again after a click on it, or a mistake that sends the cursor back"
     with scenarios {
-  click_on_first = "\x1b[<0;40;8M\x1b[<0;40;8m"
-  way_back = each("\x1b[Z", "\r", click_on_first)
+  click_on_first = click(column: 40, row: 8)
+  way_back = each(shift_tab, "\r", click_on_first)
   after_typing(["r", "0.5", "\t", way_back, "0.38", "\r"], "13 $1,480.210", saved => {
     expect saved.tariff.code_rate == 0.38
   })
 }
 
 test "an empty paste replaces nothing" with scenarios {
-  after_typing(["r", "\x1b[200~\x1b[201~", "\r"], "13 $1,460.802", saved => {
+  after_typing(["r", paste(""), "\r"], "13 $1,460.802", saved => {
     expect saved == example_sheet()
   })
 }

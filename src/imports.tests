@@ -1,6 +1,7 @@
 // Importing a customer's list into the example, through the real main.
 import server/scenarios { read_file, read_file_bytes, write_file }
-import ./ohio { Window, down, open, with_example }
+import /test/keyboard { down, escape, home, page_down, right }
+import ./ohio { Window, open, with_example }
 import ./samples { example }
 import ./sheet_file
 
@@ -16,8 +17,6 @@ const addresses = """
   3 Mill Rd,Marietta,45750
 
   """
-
-const escape = "\x1b"
 
 fn choose(window: Window, name: Str, code_heading: Str = "", count_heading: Str = "") {
   window.press("i{name}\r{code_heading}\r{count_heading}\r")
@@ -53,7 +52,7 @@ test "i works from any table, and for a list in any folder" with scenarios {
   with_example(() => {
     write_file(name, addresses)
     window = open()
-    window.press("\x1b[C".repeat(tab))
+    window.press(right.repeat(tab))
     choose(window, " {name} ")
     expect window.shows("4 rows counted,")
   })
@@ -248,11 +247,11 @@ test "in 18 rows with the warnings, the figures stay in sight as each left-out r
       expect text.contains("escape cancel NOT SAVED:")
       for part in text.split_text("Line ") { seen.add(part.cut(':').0) }
       if seen.has("501") { break }
-      window.press("\x1b[6~")
+      window.press(page_down)
     }
 
     expect every line in 2..=501 { seen.has("{line}") }
-    window.press("\x1b[H{down}")
+    window.press("{home}{down}")
     expect window.shows("Line 3:") and not window.shows("Line 2:") and has_three_warnings(window)
     scenarios.remove_file("list.csv")
     window.press("a")
@@ -292,7 +291,7 @@ test "so does the dialog, and a long list of headings can be read to its end" wi
     window = open_with_three_warnings()
     choose(window, "list.csv")
     expect window.shows(`headings are "Column 1",`) and not window.text().contains(`90".`)
-    window.press("\x1b[6~".repeat(5))
+    window.press(page_down.repeat(5))
     expect window.shows(`90".`) and window.shows("File list.csv") and window.shows("Esc closes")
     expect has_three_warnings(window)
   })
@@ -303,7 +302,7 @@ test "a new refusal is shown from its start, however far the last was scrolled" 
     write_file("list.csv", List.filled_by(90, at => "Column {at + 1}").join(","))
     window = open()
     choose(window, "list.csv")
-    window.press("\x1b[6~".repeat(5))
+    window.press(page_down.repeat(5))
     window.press("Column 91\r\r")
     expect window.shows(`No column is headed "Column 91".`)
   })

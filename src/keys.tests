@@ -5,11 +5,12 @@
 // The screen has to say OLD LABELS just when the labels file isn't the one for that sheet. No other
 // file may be written, anywhere on the disk.
 import json { Json }
-import extra/term_ui as ui
 import extra/tui
 import server/scenarios { HostProcess, read_file, start_command, wait }
+import /test/keyboard { ctrl_c }
 import ./advice
 import ./app { App }
+import ./headless { lines_drawn }
 import ./keys_model { Desk, Key, Paper, Question }
 import ./labels
 import ./main
@@ -18,7 +19,6 @@ import ./plan { Plan }
 import ./samples { Quarter, sheet_of }
 import ./screen_text { lines_of, spare_named_in, squeezed }
 import ./sheet_file
-import ./view
 
 // The file's format, stated again so that a change to it is noticed.
 type Number = Decimal(4)
@@ -49,12 +49,7 @@ const rows = 44
 const summary_rows = 6
 
 fn reopened(saved: Str) -> List<Text> {
-  var state = App.new(sheet_file.decode(saved)), session = ui.Session.new((columns, rows))
-  frame = session.render((edit provider) => with ui.View = edit provider {
-    view.show(edit state, "labels.txt")
-  })
-
-  lines_of(frame.text())
+  lines_drawn(App.new(sheet_file.decode(saved)), columns, rows)
 }
 
 fn code_rows(lines: [Text]) -> List<Text> {
@@ -284,7 +279,7 @@ type Ending = quit | interrupt | hangup | kill
 fn Run.end(edit self, ending: Ending) {
   match ending {
     :quit => return @quit()
-    :interrupt => @process.type_text("\x03")
+    :interrupt => @process.type_text(ctrl_c)
     :hangup => @process.signal(:hup)
     :kill => {
       wait(2s)  // It can't act on a change until it has looked.

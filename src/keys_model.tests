@@ -1,5 +1,6 @@
 // A model of what each key does to the sheet, written from README.md and NOTES.md. It calls none of
 // the code that reads or applies what's typed.
+import /test/keyboard
 
 pub type Key =
   | char(Char)
@@ -19,18 +20,18 @@ pub type Key =
 pub fn Key.sequence(self) -> Text {
   match self {
     :char(typed) => "{typed}"
-    :paste(text) => "\x1b[200~{text}\x1b[201~"
+    :paste(text) => keyboard.paste(text)
     :enter => "\r"
     :tab => "\t"
-    :escape => "\x1b"
-    :backspace => "\x7f"
-    :clear => "\x15"
-    :up => "\x1b[A"
-    :down => "\x1b[B"
-    :right => "\x1b[C"
-    :left => "\x1b[D"
-    :end => "\x1b[F"
-    :f5 => "\x1b[15~"
+    :escape => keyboard.escape
+    :backspace => keyboard.backspace
+    :clear => keyboard.clear_field
+    :up => keyboard.up
+    :down => keyboard.down
+    :right => keyboard.right
+    :left => keyboard.left
+    :end => keyboard.end
+    :f5 => keyboard.f5
   }
 }
 

@@ -2,6 +2,7 @@
 import sockets { FakeSignals }
 import system { FakeDisk, FakeEnv, FakeLog, FakeStdin, FakeStdout }
 import unix { FakeTerminal }
+import /test/keyboard { ctrl_c, escape, setup_keys }
 import ./samples { sheet_of }
 
 with Env = FakeEnv { vars: Map(), arguments: ["sheet.json"] },
@@ -11,8 +12,6 @@ with Env = FakeEnv { vars: Map(), arguments: ["sheet.json"] },
   Stdin = FakeStdin { input: [], stays_open: true },
   Stdout, Console = FakeStdout.new(),
   Terminal = FakeTerminal.new()
-
-const setup_keys = ".372\r150\r.407\r150\r.433\r21\r.21\r"
 
 fn start_with(counts: [(Int, Int)]) {
   Fs.files["sheet.json"] = sheet_file.encode(sheet_of(counts)).into_bytes()
@@ -31,7 +30,7 @@ test "q quits, and the terminal is put back" {
 
 test "Ctrl-C isn't a success" {
   run_as_written()
-  Stdin.after(1s, "\x03")
+  Stdin.after(1s, ctrl_c)
   expect main() == 130
 }
 
@@ -50,7 +49,7 @@ test "it says so if there's no terminal" {
 test "a sheet is saved, and carries on in the next run" {
   run_as_written()
   Stdin.after(1s, "{setup_keys}a43215\r148\r")
-  Stdin.after(2s, "\x03")
+  Stdin.after(2s, ctrl_c)
   expect main() == 130 and is_saved([(43215, 148)])
   Stdin.after(1s, "+q")
   expect main() == 0 and is_saved([(43215, 150)])
@@ -66,7 +65,7 @@ test "an undo is saved too" {
 
 test "leaving the first dialog makes no file" {
   run_as_written()
-  Stdin.after(1s, "\x1b")
+  Stdin.after(1s, escape)
   expect main() == 0 and not Fs.files.has("sheet.json")
 }
 

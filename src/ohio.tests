@@ -1,11 +1,10 @@
 // Helpers that run the real main on a simulated machine, with the example as mailing.json.
 import extra/tui
 import server/scenarios { HostProcess, becomes_true, start_command }
+import /test/keyboard { down }
 import ./main
 import ./samples { example }
 import ./screen_text { squeezed }
-
-pub const down = "\x1b[B"
 
 pub fn with_example(scene: fn()) {
   scenarios.run(main.main, autostart: false, files: [("mailing.json", example)], scene)

@@ -1,6 +1,7 @@
 // When the screen warns that the labels file doesn't match the sheet.
 import server/scenarios { becomes_true, read_file, remove_file }
-import ./ohio { Window, down, open, with_example }
+import /test/keyboard { clear_field, down, end, escape, setup_keys }
+import ./ohio { Window, open, with_example }
 
 const warning = "OLD LABELS: labels.txt doesn't match this sheet"
 
@@ -48,9 +49,9 @@ test "old labels are reported at the end, and on the next run's first screen" wi
 test "an edit gets the warning only if it changes a label" with scenarios {
   with_example(() => {
     window = open_and_write_labels()
-    window.press("a45999\r0\r\x1b")
+    window.press("a45999\r0\r{escape}")
     expect window.shows("45999 0") and not warns(window)
-    window.press("r\t\t\t\t\x150.434\r")
+    window.press("r\t\t\t\t{clear_field}0.434\r")
     expect window.shows("Total 3,786 13 $1,460.987") and warns(window)
   })
 }
@@ -71,7 +72,7 @@ test "labels are old for a sheet with no trays, or with no rates yet" with scena
     expect open_and_write_labels().quit() == 0
     window = open("new.json")
     expect window.shows("5-digit rate") and warns(window)
-    window.press(".372\r150\r.407\r150\r.433\r21\r.21\r")
+    window.press(setup_keys)
     expect window.shows("Trays (0)") and warns(window)
   })
 }
@@ -106,7 +107,7 @@ test "warnings that come with no key pressed don't push the selected row out of 
     with scenarios {
   with_example(() => {
     window = open(rows: each(18, 19, 20, 24))
-    window.press("70\r\x1b[F")
+    window.press("70\r{end}")
     scenarios.write_file("labels.txt", "last week's")
     scenarios.write_file("mailing.json", ohio.changed_example())
     expect becomes_true(2100ms, () => warns(window) and window.shows("mailing.json.unsaved"))

@@ -1,6 +1,6 @@
 // What the preview says of each line of a list, wherever its quotes fall.
+import ./headless { lines_drawn }
 import ./samples { Quarter, sheet_of }
-import ./screen_text { lines_of }
 
 // What's in the column that isn't counted. A stray quote may open a field, close one, or do both.
 table Name | text: Str          | is_stray: Bool {
@@ -21,11 +21,8 @@ type ListLines = List<ListLine> where it.size <= 12
 
 fn lines_on_screen(take tally: Tally) -> List<Text> {
   preview = Preview.of(sheet_of([]), tally)
-  var state = App.new(sheet_of([])), session = ui.Session.new((100, 40))
-  frame =
-    session.render((edit provider) => with ui.View = edit provider { show(edit state, preview) })
-
-  lines_of(frame.text())
+  state = App { ..App.new(sheet_of([])), list: :previewing(Frozen.of(preview)) }
+  lines_drawn(state, columns: 100, rows: 40)
 }
 
 // Returns the first and last of the list's lines that a line of the screen names.

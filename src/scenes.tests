@@ -1,6 +1,7 @@
 // These tests run the real main on a simulated machine, under its limits.
 import extra/tui
 import server/scenarios { HostProcess, becomes_true, read_file, set_disk_fault, start_command }
+import /test/keyboard { ctrl_c }
 import ./main
 import ./samples { sheet_of }
 import ./sheet_file
@@ -88,7 +89,7 @@ test "the clerk is told if the sheet's file is replaced after the last edit" wit
 }
 
 test "a sheet whose file has gone is saved again, however the run ends" with scenarios {
-  ending = each("q", "\x03", "a hangup")
+  ending = each("q", ctrl_c, "a hangup")
   with_sheet(() => {
     process = open_sheet()
     process.type_text("777\r")

@@ -2,7 +2,8 @@
 import sim
 import unix
 import server/scenarios { becomes_true, read_file, set_disk_fault, wait, write_file }
-import ./ohio { Window, down, open, with_example }
+import /test/keyboard { down }
+import ./ohio { Window, open, with_example }
 import ./samples
 import ./screen_text { spare_named_in }
 import ./sheet_file

@@ -1,21 +1,17 @@
 // Each table, as it's drawn, against the slow model.
+import /test/keyboard { down }
 import ./app { Tab }
+import ./headless { Screen }
 import ./model { add_by_hand, group_name, in_dollars, in_inches, rate_for }
 import ./plan { Sheet }
 import ./samples { CloseCall, Sample }
 import ./screen_text { additions_in, lines_of }
 import ./tariff { Usd }
-import ./view
 
 // Returns the lines on a screen that has room for all of any sample's rows.
 fn press(edit state: App, keys: Str) -> List<Text> {
-  var session = ui.Session.new((200, 160))
-  session.send_keys(keys)
-  frame = session.render((edit provider) => with ui.View = edit provider {
-    view.show(edit state, "labels.txt")
-  })
-
-  lines_of(frame.text())
+  var screen = Screen.new(columns: 200, rows: 160)
+  lines_of(screen.press(edit state, keys))
 }
 
 fn lines_on(tab: Tab, sheet: Sheet) -> List<Text> {
@@ -83,8 +79,6 @@ test "the totals at the top are those of the trays packed by hand" (sample: Samp
   total = model.postage_by_hand(sheet.mailing.lots, prices)
   expect lines.has("Total {packed.sum(tray => Int(tray.size))} {packed.size} {in_dollars(total)}")
 }
-
-const down = "\x1b[B"
 
 fn near_miss_rows(sheet: Sheet) -> List<Text> {
   rows_under("Saving Add To form", lines_on(:near_misses, sheet))

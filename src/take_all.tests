@@ -1,14 +1,12 @@
 // Taking all of the near misses with *, through the real main.
 import server/scenarios { read_file, read_file_bytes, write_file }
+import /test/keyboard { end, escape, right }
 import ./mailing
-import ./ohio { Window, down, open, with_example }
+import ./ohio { Window, open, with_example }
 import ./plan { Plan, Sheet }
 import ./samples { example, example_sheet }
 import ./samples
 import ./sheet_file
-
-const right = "\x1b[C"
-const end = "\x1b[F"
 
 fn saved_in(path: Str) -> Sheet {
   sheet_file.decode(read_file(path) else panic("it's missing"))
@@ -82,7 +80,7 @@ test "* does nothing on the other tables or in a preview, and is only text in a 
     window = open()
     window.press("{keys}*")
     expect window.shows(shown)
-    window.press("\x1b")
+    window.press(escape)
     expect window.shows("Total 3,786 13 $1,460.802") and read_file_bytes("mailing.json") == example
   })
 }

@@ -1,26 +1,16 @@
-// A Session runs the view with no terminal.
+// What each key does to the sheet and the screen, with no terminal and no files.
+import /test/keyboard { clear_field, down, end, escape, left, right, setup_keys, up }
+import ./headless { Screen }
 import ./keys_model { Desk, Key, Paper }
 import ./samples { counts_in, sheet_of }
 import ./screen_text { has_line }
 import ./tariff { Tariff }
 
-const up = "\x1b[A"
-const down = "\x1b[B"
-const right = "\x1b[C"
-const clear_field = "\x15"
-const escape = "\x1b"
-
 // Types each group of keys in turn, and returns the text on the screen.
 fn type_into(edit app: App, groups: [Str], rows: Size = 24) -> Text {
-  var session = ui.Session.new((80, rows)), screen = ""
-  for keys in groups {
-    session.send_keys(keys)
-    screen = session
-      .render((edit provider) => with ui.View = edit provider { show(edit app, "labels.txt") })
-      .text()
-  }
-
-  screen
+  var screen = Screen.new(rows: rows), text = ""
+  for keys in groups { text = screen.press(edit app, keys) }
+  text
 }
 
 fn app_with(counts: [(Int, Int)]) -> App { App.new(sheet_of(counts)) }
@@ -67,7 +57,7 @@ test "a new sheet starts by asking for the rates" {
   expect type_into(edit app, [".372\r150\r.407\r150\r.433\r21\r"]).contains("Rates, minimums")
   expect app.plan is none
   app = App.new(none)
-  _ = type_into(edit app, [".372\r150\r.407\r150\r.433\r21\r.21\r"])
+  _ = type_into(edit app, [setup_keys])
   expect sheet(app) == sheet_of([]) and app.form is none
 }
 
@@ -205,8 +195,8 @@ test "labels are written only after y" {
 
 // Whole edits as well as single keys, since random letters seldom get through a dialog.
 table Keys | text: Str {
-  add_near | "a43216\r149\r\x1b"
-  add_far  | "a99999\r9999999\r\x1b"
+  add_near | "a43216\r149\r{escape}"
+  add_far  | "a99999\r9999999\r{escape}"
   open_add | "a"
   count    | "75\r"
   zero     | "0\r"
@@ -220,12 +210,12 @@ table Keys | text: Str {
   labels   | "l"
   enter    | "\r"
   tab      | "\t"
-  escape   | "\x1b"
-  up       | "\x1b[A"
-  down     | "\x1b[B"
-  right    | "\x1b[C"
-  left     | "\x1b[D"
-  end      | "\x1b[F"
+  escape   | escape
+  up       | up
+  down     | down
+  right    | right
+  left     | left
+  end      | end
 }
 
 test "after any keys, on any screen, undoing gets back to the start" (
@@ -234,14 +224,8 @@ test "after any keys, on any screen, undoing gets back to the start" (
   rows: samples.Digit,
 ) {
   start = sheet_of([(43215, 140), (43220, 60), (43221, 60), (44101, 149)])
-  var app = App.new(start), session = ui.Session.new((Int(columns), rows * 4))
-  for step in steps.first_items(40) {
-    session.send_keys(step.text)
-    _ = session.render((edit provider) => with ui.View = edit provider {
-      show(edit app, "labels.txt")
-    })
-  }
-
+  var app = App.new(start), screen = Screen.new(columns, rows * 4)
+  for step in steps.first_items(40) { _ = screen.press(edit app, step.text) }
   while not app.earlier.is_empty() { app.undo() }
   expect sheet(app) == start
 }
@@ -330,7 +314,7 @@ type DialogKeys = List<DialogKey> where it.size <= 40
 test "however the rates dialog is moved about in, each field holds what was meant" (
   choices: DialogKeys,
 ) {
-  var app = app_with([]), session = ui.Session.new((80, 24))
+  var app = app_with([]), screen = Screen.new()
   var desk = Desk.new(Paper {
     settings: Map.of_pairs([
       (:code_rate, 372),
@@ -348,11 +332,7 @@ test "however the rates dialog is moved about in, each field holds what was mean
     opening: List<Key> = if desk.has_dialog() { [] } else { [:char('r')] }
     for key in opening + [keys_in_dialog[choice]] {
       desk.press(key, Map())
-      session.send_keys(key.sequence())
-      _ = session.render((edit provider) => with ui.View = edit provider {
-        show(edit app, "labels.txt")
-      })
-
+      _ = screen.press(edit app, key.sequence())
       expect (app.form?.texts.values() else []) == desk.input_texts()
     }
   }

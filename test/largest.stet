@@ -1,6 +1,7 @@
 // Runs the built program on sheets that list every postal code there is.
 import io
 import ./clerk
+import ./keyboard { end, right }
 
 const codes = 100_000
 const letter_rates = `"code_rate": 0.372, "region_rate": 0.407, "mixed_rate": 0.433`
@@ -48,8 +49,8 @@ fn every_code_is_a_near_miss() {
 fn every_near_miss_is_taken_at_once() {
   write_sheet(149, (150, 150), letter_rates, "0.04")
   var user = clerk.start("Near misses (100,000)")
-  user.press("\x1b[C", "All 100,000: +100,000 saves $484,300.000.")
-  user.press("\x1b[F", "+1 to 99999 would form")
+  user.press(right, "All 100,000: +100,000 saves $484,300.000.")
+  user.press(end, "+1 to 99999 would form")
   user.press("*", "Added 100,000 pieces, and saved $484,300.000.")
   for figure in ["15,000,000", "Trays (100,000)", "$5,580,000.000"] { user.press("", figure) }
   user.press("u", "Near misses (100,000)")
@@ -62,14 +63,14 @@ fn every_code_breaks_its_region() {
   write_sheet(98, (100, 9800), letter_rates, "0.04")
   var user = clerk.start("Near misses (1,000)")
   user.press("+", "Added 200 pieces")
-  user.press("\x1b[C*", "Added 199,800 pieces")
+  user.press("{right}*", "Added 199,800 pieces")
   user.quit()
 }
 
 fn every_figure_is_at_its_limit() {
   write_sheet(9_999_999, (150, 150), highest_rates, "21")
   var user = clerk.start("$99,998,990,000,100.000")
-  user.press("\x1b[C\x1b[C\x1b[F", "Tray 999,999,900,000 holds 99999: 1")
+  user.press("{right}{right}{end}", "Tray 999,999,900,000 holds 99999: 1")
   user.quit()
 }
 
@@ -80,7 +81,7 @@ fn every_code_has_labels_and_the_sheet_is_unsaved() {
   var user = clerk.start("OLD LABELS")
   user.press("ly", "Wrote 200,000 labels")
   user.wait_until_gone("OLD LABELS")
-  user.press("\x1b[F601\r", "OLD LABELS")
+  user.press("{end}601\r", "OLD LABELS")
   io.save("sheet.json", "")
   user.press("u", "kept in sheet.json.unsaved")
   user.wait_until_gone("OLD LABELS")

@@ -2,6 +2,7 @@
 import file_details
 import io
 import ./clerk
+import ./keyboard { escape }
 
 const example: [u8] = embed "../examples/ohio.json"
 
@@ -28,7 +29,7 @@ fn pipe_is_named_as_a_list() {
   file_details.make_pipe("list.csv", 0o600)
   var user = clerk.start("43004")
   user.press("ilist.csv\r\r\r", "Can't read the list")
-  user.press("\x1b", "")
+  user.press(escape, "")
   user.wait_until_gone("Import a list")
   user.quit()
   if io.read("sheet.json") != example { panic("the sheet has changed") }

@@ -1,10 +1,11 @@
 // A clerk's whole job, on the built program: rates, counts, a top-up, and labels in a second run.
 import io
 import ./clerk
+import ./keyboard { setup_keys }
 
 fn main() {
   var first = clerk.start("5-digit rate")
-  first.press(".372\r150\r.407\r150\r.433\r21\r.21\r", "Press a to add")
+  first.press(setup_keys, "Press a to add")
   first.press("a43215\r148\r", "Added 43215")
   first.press("\x1b", "d del")
   first.press("+", "saved $8.284")
