@@ -1,10 +1,10 @@
 // Changing the example's settings in the rates dialog, through the real main.
-import server/scenarios { read_file }
+import server/scenarios
 import /test/keyboard { backspace, click, ctrl_e, end, left, paste, shift_tab }
+import ./machine { sheet_saved_in }
 import ./ohio { open, with_example }
 import ./plan { Sheet }
 import ./samples { example_sheet }
-import ./sheet_file
 
 // Types the keys all at once or one at a time, and passes `check` the sheet that's saved.
 fn after_typing(keys: [Str], total: Str, check: fn(Sheet)) {
@@ -18,7 +18,7 @@ fn after_typing(keys: [Str], total: Str, check: fn(Sheet)) {
     }
 
     expect window.shows("Total 3,786 {total}") and not window.shows("Esc closes")
-    check(sheet_file.decode(read_file("mailing.json") else panic("the sheet is gone")))
+    check(sheet_saved_in("mailing.json"))
   })
 }
 

@@ -1,9 +1,11 @@
 // Importing a customer's list into the example, through the real main.
 import server/scenarios { read_file, read_file_bytes, write_file }
 import /test/keyboard { down, escape, home, page_down, right }
-import ./ohio { Window, open, with_example }
+import ./machine { Window }
+import ./ohio {
+  has_three_warnings, is_unchanged, open, open_with_three_warnings, saved_counts, with_example,
+}
 import ./samples { example }
-import ./sheet_file
 
 const addresses = """
   Address,City,ZIP
@@ -20,10 +22,6 @@ const addresses = """
 
 fn choose(window: Window, name: Str, code_heading: Str = "", count_heading: Str = "") {
   window.press("i{name}\r{code_heading}\r{count_heading}\r")
-}
-
-fn is_unchanged(window: Window) -> Bool {
-  window.shows("Total 3,786 13 $1,460.802") and read_file_bytes("mailing.json") == example
 }
 
 test "the preview has the list's figures and each row that's left out, and Esc cancels"
@@ -151,11 +149,6 @@ test "two ditto marks are counted as one row, and the preview says so" with scen
   })
 }
 
-fn saved_counts() -> List<(Int, Int)> {
-  sheet = sheet_file.decode(read_file("mailing.json") else panic("the sheet is gone"))
-  sheet.mailing.lots.map(lot => (Int(lot.code), Int(lot.count)))
-}
-
 test "adding is saved, makes the labels old, and is undone by one u" with scenarios {
   with_example(() => {
     write_file("list.csv", addresses)
@@ -220,24 +213,11 @@ test "an import that changes no count is still what u undoes" with scenarios {
   })
 }
 
-fn open_with_three_warnings() -> Window {
-  window = open(rows: 18)
-  window.press("ly70\r")
-  write_file("mailing.json", ohio.changed_example())
-  window.press(down)
-  expect has_three_warnings(window)
-  window
-}
-
-fn has_three_warnings(window: Window) -> Bool {
-  ["NOT SAVED:", "kept in mailing.json.unsaved", "OLD LABELS:"].all(words => window.shows(words))
-}
-
 test "in 18 rows with the warnings, the figures stay in sight as each left-out row scrolls by"
     with scenarios {
   with_example(() => {
     write_file("list.csv", "ZIP\n{"none\n".repeat(500)}43004\n")
-    window = open_with_three_warnings()
+    window = open_with_three_warnings(down)
     expect window.shows("r rates i import l labels u undo q quit")
     choose(window, "list.csv")
     var seen = Set<Text>()
@@ -265,7 +245,7 @@ test "so do both numbers of rows, as those that take several lines scroll by too
   rows = "a,none\n\"b\nc\",43004\n".repeat(20)
   with_example(() => {
     write_file("list.csv", "\"Full\nname\",ZIP\n{rows}")
-    window = open_with_three_warnings()
+    window = open_with_three_warnings(down)
     choose(window, "list.csv")
     var seen = ""
     for _ in 0..41 {
@@ -288,7 +268,7 @@ test "so do both numbers of rows, as those that take several lines scroll by too
 test "so does the dialog, and a long list of headings can be read to its end" with scenarios {
   with_example(() => {
     write_file("list.csv", List.filled_by(90, at => "Column {at + 1}").join(","))
-    window = open_with_three_warnings()
+    window = open_with_three_warnings(down)
     choose(window, "list.csv")
     expect window.shows(`headings are "Column 1",`) and not window.text().contains(`90".`)
     window.press(page_down.repeat(5))

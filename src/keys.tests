@@ -5,15 +5,14 @@
 // The screen has to say OLD LABELS just when the labels file isn't the one for that sheet. No other
 // file may be written, anywhere on the disk.
 import json { Json }
-import extra/tui
-import server/scenarios { HostProcess, read_file, start_command, wait }
+import server/scenarios { read_file, wait }
 import /test/keyboard { ctrl_c }
 import ./advice
 import ./app { App }
 import ./headless { lines_drawn }
 import ./keys_model { Desk, Key, Paper, Question }
 import ./labels
-import ./main
+import ./machine { Window }
 import ./model
 import ./plan { Plan }
 import ./samples { Quarter, sheet_of }
@@ -63,9 +62,7 @@ fn code_rows(lines: [Text]) -> List<Text> {
 }
 
 type Run {
-  process: HostProcess,
-  pane: tui.Pane,
-  bytes_seen: Int = 0,
+  window: Window,
   desk: Desk,
   // What another program has left in the file.
   foreign_text: Text? = none,
@@ -132,16 +129,10 @@ fn Run.has_old_labels(self) -> Bool {
 
 const labels_warning = "OLD LABELS: labels.txt doesn't match this sheet"
 
-fn Run.screen(edit self) -> Text {
-  wait(200ms)  // A lone Esc counts only after a pause.
-  output = @process.terminal_output()
-  _ = @pane.push(output.bytes[@bytes_seen..])
-  @bytes_seen = output.size
-  @pane.frame(0).text()
-}
-
 fn Run.check(edit self) {
-  screen = @screen()
+  wait(machine.time_to_answer)
+  @window.catch_up()
+  screen = @window.screen()
   @check_files()
   expect screen.contains("NOT SAVED") == (@foreign_text is not none)
   expect spare_named_in(screen) == @spare
@@ -184,12 +175,12 @@ fn Run.offered_by_star(self, screen: Str) -> Map<Int, Int> {
 }
 
 fn Run.press(edit self, key: Key) {
-  screen = @pane.frame(0).text()
+  screen = @window.screen()
   offered = if key is :char('*') { @offered_by_star(screen) } else { offered_by_plus(screen) }
 
   (before, was_previewing) = (lines_of(screen), @desk.preview is not none)
   @desk.press(key, offered)
-  @process.type_text(key.sequence())
+  @window.process.type_text(key.sequence())
   if @desk.has_just_confirmed_labels {
     plan = @plan()
     @labels_text = labels_for(plan)
@@ -204,7 +195,7 @@ fn Run.press(edit self, key: Key) {
       else => "As it is "
     }
 
-    expect figures(before, title) == figures(lines_of(@pane.frame(0).text()), "Total ")
+    expect figures(before, title) == figures(lines_of(@window.screen()), "Total ")
   }
 }
 
@@ -279,40 +270,39 @@ type Ending = quit | interrupt | hangup | kill
 fn Run.end(edit self, ending: Ending) {
   match ending {
     :quit => return @quit()
-    :interrupt => @process.type_text(ctrl_c)
-    :hangup => @process.signal(:hup)
+    :interrupt => @window.process.type_text(ctrl_c)
+    :hangup => @window.process.signal(:hup)
     :kill => {
       wait(2s)  // It can't act on a change until it has looked.
       @check()
-      @process.signal(:kill)
+      @window.process.signal(:kill)
     }
   }
 
-  expect @process.wait_for_exit(1s) is not none
+  expect @window.process.wait_for_exit(1s) is not none
   @check_files()
 }
 
 // A sheet that isn't in its file has to be printed too.
 fn Run.quit(edit self) {
-  @process.type_text("q")
-  exit_code = @process.wait_for_exit(1s)
+  exit_code = @window.quit()
   @check_files()
   reminder = if @has_old_labels() { "{labels_warning}\n" } else { "" }
   if @foreign_text is not none {
-    printed = @process.terminal_output()[@bytes_seen..]
+    printed = @window.new_output()
     from = printed.find('{') else panic("the sheet wasn't printed")
     to = printed.find_last('}') else panic("the sheet was cut short")
     expect exit_code == 1 and paper_in(printed[from..=to]) == @desk.paper
-    expect spare_named_in(@process.stderr()) == @spare
-    expect @process.stderr().contains(labels_warning) == (reminder != "")
+    expect spare_named_in(@window.process.stderr()) == @spare
+    expect @window.process.stderr().contains(labels_warning) == (reminder != "")
   } else {
-    expect exit_code == 0 and @process.stderr() == reminder
+    expect exit_code == 0 and @window.process.stderr() == reminder
   }
 }
 
 fn with_run(scene: fn(edit Run)) {
   text = sheet_file.encode(sheet_of([(43215, 148), (43220, 75), (43221, 74), (44101, 149)]))
-  scenarios.run(main.main, autostart: false, files: [("sheet.json", text.bytes)], () => {
+  machine.with_file("sheet.json", text, () => {
     for name in ["sheet.json.bak", "jobs/sheet.json", "/tmp/labels.txt"] {
       scenarios.write_file(name, "someone else's")
     }
@@ -323,11 +313,8 @@ fn with_run(scene: fn(edit Run)) {
     }
 
     at_start = other_files()
-    process = start_command("sheet.json", has_terminal: true)
-    process.resize(columns, rows)
     var run = Run {
-      process,
-      pane: tui.Pane.new(columns, rows, 0),
+      window: Window.open("sheet.json", columns, rows),
       desk: Desk.new(paper_in(text)),
       sheet_text: text,
       other_files: at_start,
@@ -579,7 +566,7 @@ test "so there is after each kind of change to the labels, and an edit that's un
 test "so there is after writing 100,000 labels, which takes longer than other keys" with scenarios {
   with_run((edit run) => {
     for key in typing("9999999\rly") { run.press(key) }
-    expect run.screen().contains("Wrote 100,003 labels")
+    expect run.window.screen().contains("Wrote 100,003 labels")
     run.quit()
   })
 }
@@ -599,11 +586,11 @@ test "NOT SAVED is in sight in a window of any size, whatever else is open" (
   with_run((edit run) => {
     if has_old_labels { run.take_turn(:meddle(:add_a_line)) }
     run.meddle(:replace)
-    run.process.resize(width, height)
-    run.pane = tui.Pane.new(width, height, 0)
+    run.window.resize(width, height)
     for key in [Key.end] + steps.flat_map(step => step.keys()) {
-      run.process.type_text(key.sequence())
-      expect run.screen().contains("NOT SAVED") and read_file("sheet.json") == run.foreign_text
+      run.window.press(key.sequence())
+      expect run.window.screen().contains("NOT SAVED")
+        and read_file("sheet.json") == run.foreign_text
     }
   })
 }

@@ -1,7 +1,8 @@
 // When the screen warns that the labels file doesn't match the sheet.
 import server/scenarios { becomes_true, read_file, remove_file }
 import /test/keyboard { clear_field, down, end, escape, setup_keys }
-import ./ohio { Window, open, with_example }
+import ./machine { Window }
+import ./ohio { edit_around_a_change, open, with_example }
 
 const warning = "OLD LABELS: labels.txt doesn't match this sheet"
 
@@ -59,7 +60,7 @@ test "an edit gets the warning only if it changes a label" with scenarios {
 test "in 18 rows, both warnings are in sight with the selected row and its saving" with scenarios {
   with_example(() => {
     window = open_and_write_labels(rows: 18)
-    window.edit_around_a_change()
+    edit_around_a_change(window)
     window.press(down.repeat(7))
     expect window.shows("NOT SAVED:") and window.shows("mailing.json.unsaved") and warns(window)
     expect window.shows("43604 148") and window.shows("saves $3.864")

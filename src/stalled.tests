@@ -3,10 +3,10 @@ import sim
 import unix
 import server/scenarios { becomes_true, read_file, set_disk_fault, wait, write_file }
 import /test/keyboard { down }
-import ./ohio { Window, open, with_example }
+import ./machine { Window, sheet_saved_in }
+import ./ohio { edit_around_a_change, open, with_example }
 import ./samples
 import ./screen_text { spare_named_in }
-import ./sheet_file
 
 // Sets the thickness to 0.05, and stops the run before that's in its file.
 fn stall_in_save(window: Window) {
@@ -85,9 +85,7 @@ test "the sheet is saved after all if the stalled run is killed" with scenarios 
 // The screen shows this count for 43004, and so does the sheet's file or the spare that it names.
 fn has_kept(window: Window, count: Int) -> Bool {
   file = spare_named_in(window.text()) else "mailing.json"
-  window.shows("43004 {count}")
-    and sheet_file.decode(read_file(file) else panic("it's missing")).mailing.count_for(43004)
-      == count
+  window.shows("43004 {count}") and sheet_saved_in(file).mailing.count_for(43004) == count
 }
 
 // One edit may take about 2 s. The rest, over several of the timer's checks, take the usual time.
@@ -107,7 +105,7 @@ type Job = save_sheet | start_spare | replace_spare | remove_spare | write_label
 
 // Takes the run to just before the job, and returns the keys that start it.
 fn prepare(window: Window, job: Job) -> Text {
-  if job is :replace_spare | :remove_spare { window.edit_around_a_change() }
+  if job is :replace_spare | :remove_spare { edit_around_a_change(window) }
   if job is :start_spare { write_file("mailing.json", ohio.changed_example()) }
   window.press(if job is :write_labels { "l" } else { "5" })
   if job is :remove_spare { scenarios.remove_file("mailing.json") }

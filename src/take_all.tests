@@ -1,16 +1,13 @@
 // Taking all of the near misses with *, through the real main.
-import server/scenarios { read_file, read_file_bytes, write_file }
+import server/scenarios { write_file }
 import /test/keyboard { end, escape, right }
+import ./machine { Window, sheet_saved_in }
 import ./mailing
-import ./ohio { Window, open, with_example }
+import ./ohio { is_unchanged, open, open_with_three_warnings, saved_counts, with_example }
 import ./plan { Plan, Sheet }
-import ./samples { example, example_sheet }
+import ./samples { example_sheet }
 import ./samples
 import ./sheet_file
-
-fn saved_in(path: Str) -> Sheet {
-  sheet_file.decode(read_file(path) else panic("it's missing"))
-}
 
 // Opens the near misses of a sheet that has the example's rates, minimums and sizes.
 fn open_with(counts: [(Int, Int)]) -> Window {
@@ -43,12 +40,12 @@ test "* takes the example's four near misses, as one edit that's saved" with sce
     expect window.shows("which is $1.735 less.") and window.shows(line)
     window.press("*")
     expect window.shows("Added 26 pieces, and saved $13.616.")
-    expect window.shows("Total 3,812 16 $1,447.186") and saved_in("mailing.json") == expected
+    expect window.shows("Total 3,812 16 $1,447.186") and sheet_saved_in("mailing.json") == expected
     expect window.shows("Near misses (0)") and not window.shows("All")
     window.press("*")
-    expect not window.shows("Added") and saved_in("mailing.json") == expected
+    expect not window.shows("Added") and sheet_saved_in("mailing.json") == expected
     window.press("u")
-    expect saved_in("mailing.json") == example_sheet() and window.shows(line)
+    expect sheet_saved_in("mailing.json") == example_sheet() and window.shows(line)
   })
 }
 
@@ -81,7 +78,7 @@ test "* does nothing on the other tables or in a preview, and is only text in a 
     window.press("{keys}*")
     expect window.shows(shown)
     window.press(escape)
-    expect window.shows("Total 3,786 13 $1,460.802") and read_file_bytes("mailing.json") == example
+    expect is_unchanged(window)
   })
 }
 
@@ -96,18 +93,14 @@ test "two near misses in one region are taken together" with scenarios {
   })
 }
 
-fn saved_counts() -> List<Int> {
-  saved_in("mailing.json").mailing.lots.map(lot => Int(lot.count))
-}
-
 test "* doesn't buy pieces that would raise the postage" with scenarios {
   with_example(() => {
     window = open_with([(43201, 140), (43202, 5)])
     expect window.shows("1 of 2: +10 saves $4.820. Press * to add them.")
     window.press("*")
-    expect window.shows("Total 155 2 $57.965") and saved_counts() == [150, 5]
+    expect window.shows("Total 155 2 $57.965") and saved_counts() == [(43201, 150), (43202, 5)]
     window.press("u")
-    expect window.shows("$62.785") and saved_counts() == [140, 5]
+    expect window.shows("$62.785") and saved_counts() == [(43201, 140), (43202, 5)]
   })
 }
 
@@ -116,7 +109,7 @@ test "of two that would cost more together, * takes the first" with scenarios {
     window = open_with([(43201, 138), (43202, 138), (43203, 100)])
     expect window.shows("1 of 2: +12 saves $0.366.")
     window.press("*")
-    expect window.shows("$152.666") and saved_counts() == [150, 138, 100]
+    expect window.shows("$152.666") and saved_counts() == [(43201, 150), (43202, 138), (43203, 100)]
   })
 }
 
@@ -125,7 +118,8 @@ test "* chooses in each region by itself" with scenarios {
     window = open_with([(43201, 138), (43202, 138), (43203, 130), (44101, 140)])
     expect window.shows("2 of 3: +22 saves $5.186.")
     window.press("*")
-    expect window.shows("Total 568 3 $220.676") and saved_counts() == [150, 138, 130, 150]
+    expect window.shows("Total 568 3 $220.676")
+      and saved_counts() == [(43201, 150), (43202, 138), (43203, 130), (44101, 150)]
   })
 }
 
@@ -150,22 +144,12 @@ test "a single near miss has the line too, and the labels are old until * is und
   })
 }
 
-// Opens the last near miss in 18 rows, of which the warnings take three.
-fn open_with_warnings(arguments: Str = "mailing.json") -> Window {
-  window = open(arguments, rows: 18)
-  window.press("ly70\r")
-  write_file("mailing.json", ohio.changed_example())
-  window.press("{right}{end}")
-  expect window.shows("NOT SAVED:")
-    and window.shows("mailing.json.unsaved")
-    and window.shows("OLD LABELS:")
-  window
-}
+const to_last_near_miss = right + end
 
 test "in 18 rows, the line is in sight with the warnings and the row, and * goes to the spare"
     with scenarios {
   with_example(() => {
-    window = open_with_warnings()
+    window = open_with_three_warnings(to_last_near_miss)
     expect window.shows("$3.864 +2 to 43604 5-digit 43604")
       and window.shows("All 3: +21 saves $11.881.")
     expect window.shows("which is $3.864 less. Press + to add them.")
@@ -178,7 +162,7 @@ test "in 18 rows, the line is in sight with the warnings and the row, and * goes
 test "so it is when a notice takes several lines" with scenarios {
   path = "{"a".repeat(70)}.txt"
   with_example(() => {
-    window = open_with_warnings("mailing.json --labels {path}")
+    window = open_with_three_warnings(to_last_near_miss, "mailing.json --labels {path}")
     scenarios.set_disk_fault(:full)
     window.press("ly")
     expect window.shows("Can't write the labels:") and window.shows("OLD LABELS:")

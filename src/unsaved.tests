@@ -1,6 +1,6 @@
 // What becomes of a sheet that can't be saved.
 import server/scenarios { becomes_true, read_file, remove_file, write_file }
-import ./ohio { changed_example, open, with_example }
+import ./ohio { changed_example, edit_around_a_change, open, with_example }
 import ./samples
 
 // The file opens as a sheet, with both edits and without the other program's.
@@ -12,7 +12,7 @@ fn has_my_edits(path: Str) -> Bool {
 test "closing the window leaves my work in the spare" with scenarios {
   with_example(() => {
     window = open()
-    window.edit_around_a_change()
+    edit_around_a_change(window)
     expect window.shows("NOT SAVED:")
     window.process.signal(:hup)
     expect window.process.wait_for_exit(1s) is not none
@@ -25,7 +25,7 @@ test "a spare that was there is left alone, and mine outlasts a kill" with scena
   with_example(() => {
     write_file("mailing.json.unsaved", "yesterday's")
     window = open()
-    window.edit_around_a_change()
+    edit_around_a_change(window)
     expect window.shows("NOT SAVED:") and window.shows("mailing.json.unsaved-2")
     window.process.signal(:kill)
     expect read_file("mailing.json.unsaved") == "yesterday's"
@@ -36,7 +36,7 @@ test "a spare that was there is left alone, and mine outlasts a kill" with scena
 test "the spare goes once the sheet's own file is saved" with scenarios {
   with_example(() => {
     window = open()
-    window.edit_around_a_change()
+    edit_around_a_change(window)
     expect window.shows("mailing.json.unsaved")
     remove_file("mailing.json")
     expect becomes_true(2100ms, () => not window.shows("NOT SAVED:"))
@@ -60,7 +60,7 @@ test "a spare is beside the sheet, and its name is in sight, however long the pa
   with_example(() => {
     write_file(path, samples.example)
     window = open(path)
-    window.edit_around_a_change(path)
+    edit_around_a_change(window, path)
     expect window.text().ends_with("{path.last_bytes(40)}.unsaved")
     expect window.quit() == 1 and window.process.stderr().contains("kept in {path}.unsaved\n")
     expect has_my_edits("{path}.unsaved")
@@ -70,7 +70,7 @@ test "a spare is beside the sheet, and its name is in sight, however long the pa
 test "a spare that can't be written isn't named, and is tried again" with scenarios {
   with_example(() => {
     window = open()
-    window.edit_around_a_change()
+    edit_around_a_change(window)
     scenarios.set_disk_fault(each(:full, :error))
     window.press("41\r")
     expect window.shows("NOT SAVED:") and window.shows("A spare can't be written either:")
@@ -98,7 +98,7 @@ test "clerks who make the same edit at once have a spare each" with scenarios {
 test "the labels never replace the spare" with scenarios {
   with_example(() => {
     window = open("mailing.json --labels ./mailing.json.unsaved")
-    window.edit_around_a_change()
+    edit_around_a_change(window)
     window.press("ly")
     expect window.shows("that file is the sheet's spare.") and has_my_edits("mailing.json.unsaved")
   })
