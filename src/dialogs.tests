@@ -1,6 +1,8 @@
-// Changing the example's settings in the rates dialog, through the real main.
+// Changing the example in the dialogs, through the real main.
 import server/scenarios
-import /test/keyboard { backspace, click, ctrl_e, end, left, paste, shift_tab }
+import /test/keyboard {
+  alt_b, backspace, click, ctrl_a, ctrl_e, end, escape, left, paste, shift_tab,
+}
 import ./machine { sheet_saved_in }
 import ./ohio { open, with_example }
 import ./plan { Sheet }
@@ -70,5 +72,53 @@ test "in the other dialogs, typing goes on from what's there" with scenarios {
     window = open()
     window.press("a432\t7\t99\r")
     expect window.shows("Added 43299.")
+  })
+}
+
+test "Ctrl-A and Alt-B are editing keys, so what's typed next goes before the old value"
+    with scenarios {
+  with_example(() => {
+    window = open()
+    window.press("r\t{ctrl_a}1\r")
+    expect window.shows("5-digit 1,150") and window.shows("Total 3,786 11 $1,500.772")
+    window.press("ur\t{alt_b}2\r")
+    expect window.shows("5-digit 2,150") and window.shows("Total 3,786 11 $1,545.712")
+  })
+}
+
+test "a count, rates or a thickness that's entered unchanged isn't a step to undo" with scenarios {
+  with_example(() => {
+    window = open()
+    window.press("70\r")
+    expect window.shows("Total 3,794 14 $1,460.288") and window.shows("u undo")
+    for keys in ["70\r", "r\r", "t0.04\r", "u"] { window.press(keys) }
+    expect window.shows("Total 3,786 13 $1,460.802") and not window.shows("u undo")
+  })
+}
+
+test "after a mistake in a rate, typing goes on from what's there, and the message goes"
+    with scenarios {
+  with_example(() => {
+    window = open()
+    window.press("r$\r")
+    expect window.dialog_text()
+      .contains("5-digit rate: type dollars under 100, to 3 places at most.")
+    window.press(".38")
+    expect window.shows("5-digit rate $.38") and not window.shows("type dollars")
+    window.press("\r")
+    expect window.shows("Total 3,786 13 $1,480.210")
+  })
+}
+
+test "a new code's count can be finished after it's refused, and the message goes" with scenarios {
+  message = "Pieces: type a whole number from 0 to 9,999,999."
+  with_example(() => {
+    window = open()
+    window.press("a45999\r1,5\r")
+    expect window.shows(message)
+    window.press("00")
+    expect not window.shows(message)
+    for key in ["\r", escape] { window.press(key) }
+    expect window.shows("Total 5,286 16 $2,018.802")
   })
 }

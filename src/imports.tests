@@ -106,7 +106,11 @@ test "a stray quote in the headings gets the list refused, with their lines" wit
 }
 
 test "a list whose lines end in CR alone is refused for that" with scenarios {
-  list = each("ZIP,Name\r44101,Al\r44102,Bo\r", "Name,ZIP\rAl,44101\rBo,44102\r")
+  list = each(
+    "ZIP,Name\r44101,Al\r44102,Bo\r",
+    "Name,ZIP\rAl,44101\rBo,44102\r",
+    "ZIP,\"Full\rname\"\n44101,Al\n",
+  )
   with_example(() => {
     write_file("list.csv", list)
     window = open()
@@ -134,6 +138,36 @@ test "headings that take several lines are listed" with scenarios {
     choose(window, "list.csv")
     expect window.shows("1 row counted,") and window.shows("0 rows left out")
     expect window.shows("Lines 1 to 3 were read as the headings")
+  })
+}
+
+test "the left-out rows are listed first, then the headings, and then the joined rows"
+    with scenarios {
+  list = """
+    "Full
+    name",ZIP
+    "Al
+    Lee",44101
+    "Bo
+    Li",4410
+    Cy,44102
+
+    """
+  listed = [
+    `Lines 5 to 6: the code isn't five digits or a ZIP+4: "4410"`,
+    "Lines 1 to 2 were read as the headings",
+    "Lines 3 to 4 were counted as one row",
+  ]
+  with_example(() => {
+    write_file("list.csv", list)
+    window = open()
+    choose(window, "list.csv")
+    expect window.shows("2 rows counted,")
+      and window.shows("1 row left out 1 row takes several lines")
+    expect window.shows(listed.join(" "))
+    window.press("a")
+    expect window.shows("Total 3,788 13 $1,461.616")
+    expect window.shows("Imported 2 pieces, and left out 1 row.")
   })
 }
 

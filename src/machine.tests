@@ -52,6 +52,11 @@ pub fn Window.screen(self) -> Text {
 // The words on the screen, with one space between them.
 pub fn Window.text(self) -> Text { squeezed(@screen()) }
 
+// The words between a dialog's side borders, for a message that takes more than one of its lines.
+pub fn Window.dialog_text(self) -> Text {
+  squeezed(@screen().lines().filter_map(line => line.split_text("│").get(1)).join(" "))
+}
+
 // The last word has to be whole, so "Line 2" doesn't match "Line 20".
 pub fn Window.shows(self, words: Str) -> Bool { "{@text()} ".contains("{words} ") }
 

@@ -3,6 +3,7 @@ import server/scenarios { becomes_true, read_file, remove_file }
 import /test/keyboard { clear_field, down, end, escape, setup_keys }
 import ./machine { Window }
 import ./ohio { edit_around_a_change, open, with_example }
+import ./screen_text { lines_of }
 
 const warning = "OLD LABELS: labels.txt doesn't match this sheet"
 
@@ -113,5 +114,19 @@ test "warnings that come with no key pressed don't push the selected row out of 
     scenarios.write_file("mailing.json", ohio.changed_example())
     expect becomes_true(2100ms, () => warns(window) and window.shows("mailing.json.unsaved"))
     expect window.shows("45701 9 Mixed")
+  })
+}
+
+test "in three rows or fewer, NOT SAVED comes first, then the spare, then OLD LABELS"
+    with scenarios {
+  rows = each(1..=3)
+  starts = ["NOT SAVED:", "Your work is kept in mailing.json.unsaved", warning]
+  with_example(() => {
+    var window = ohio.open_with_three_warnings(down)
+    window.resize(80, rows)
+    scenarios.wait(machine.time_to_answer)
+    lines = lines_of(window.screen())
+    expect lines.size == rows and lines[rows - 1].ends_with("…") == (rows < 3)
+    for at, line in lines { expect line.starts_with(starts[at]) }
   })
 }

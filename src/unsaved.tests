@@ -55,6 +55,17 @@ test "a run with no edit makes no spare" with scenarios {
   })
 }
 
+test "a run whose only edit was undone still makes a spare" with scenarios {
+  with_example(() => {
+    window = open()
+    window.press("70\ru")
+    write_file("mailing.json", changed_example())
+    expect becomes_true(2100ms, () => window.shows("NOT SAVED:"))
+    expect window.shows("mailing.json.unsaved") and window.quit() == 1
+    expect open("mailing.json.unsaved").shows("Total 3,786 13 $1,460.802")
+  })
+}
+
 test "a spare is beside the sheet, and its name is in sight, however long the path" with scenarios {
   path = "{each("jobs", "/tmp/jobs", "long-name".repeat(9))}/mailing.json"
   with_example(() => {

@@ -12,6 +12,8 @@ pub const escape = "\x1b"
 pub const backspace = "\x7f"
 pub const shift_tab = "\x1b[Z"
 pub const f5 = "\x1b[15~"
+pub const alt_b = "\x1bb"
+pub const ctrl_a = "\x01"
 pub const ctrl_c = "\x03"
 pub const ctrl_e = "\x05"
 
