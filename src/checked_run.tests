@@ -195,6 +195,10 @@ pub fn Run.press(edit self, key: Key) {
   }
 }
 
+pub fn Run.press_each(edit self, keys: [Key]) {
+  for key in keys { @press(key) }
+}
+
 // The pieces, trays and postage on the line that has this title.
 fn figures(lines: [Text], title: Str) -> Text {
   line = lines.first_where(line => line.starts_with(title)) else panic("there's no such line")

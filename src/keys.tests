@@ -2,17 +2,21 @@
 // key, as checked_run.tests describes, so these tests have few expects of their own.
 import server/scenarios { read_file, wait }
 import ./checked_run { Ending, Run, with_run }
-import ./key_steps { Step, typing }
-import ./keys_model { Key, Paper }
+import ./key_steps {
+  Step, add_code, change_setting, import_list, set_count, set_thickness, star_on_near_misses,
+  typing,
+}
+import ./keys_model { Key, Paper, huge_list, small_list }
 import ./other_programs {
   LabelsMeddling, SheetMeddling, SpareMeddling, meddle_with_labels, meddle_with_sheet,
   meddle_with_spares,
 }
 
 // Runs a whole session, and passes `at_end` what's on the sheet after the last key.
-fn play(steps: [Step], at_end: fn(Paper)) {
+fn play(edits: [List<Key>], at_end: fn(Paper)) {
   with_run((edit run) => {
-    for key in steps.flat_map(step => step.keys()) + [:escape] { run.press(key) }
+    for keys in edits { run.press_each(keys) }
+    run.press(:escape)
     run.quit()
     at_end(run.desk.paper)
   })
@@ -22,31 +26,29 @@ type Steps = List<Step> where it.size <= 24
 
 test "after each key, the saved file holds what was typed, and the screen shows it" (steps: Steps)
     with scenarios {
-  play(steps, _ => {})
+  play(steps.map(step => step.keys()), _ => {})
 }
 
-test "so it does through one of each edit, and a refusal of each" with scenarios {
-  accepted: List<Step> = [
-    :top_up,
-    :add(1, 0),
-    :next_row,
-    :count(2),
-    :thickness(2),
-    :setting(0, 0),
-    :setting(3, 1),
-    :next_row,
-    :key(1),
-    :key(1),
-    :undo,
+test "one of each edit is saved and shown, and a refusal of each changes nothing" with scenarios {
+  accepted: List<List<Key>> = [
+    typing("+"),
+    add_code("00501", "149"),
+    [:down],
+    set_count("9999999"),
+    set_thickness("0.5"),
+    change_setting(tabs: 0, value: ".4"),  // the 5-digit rate
+    change_setting(tabs: 3, value: "80"),  // the 3-digit minimum
+    [:down],
+    typing("ddu"),
   ]
-  refused: List<Step> = [
-    :add(1, 1),
-    :add(3, 0),
-    :count(3),
-    :close,
-    :thickness(3),
-    :close,
-    :setting(0, 1),
+  refused: List<List<Key>> = [
+    add_code("00501", "0"),
+    add_code("4321", "149"),
+    set_count("10000000"),
+    [:escape],
+    set_thickness("21.0001"),
+    [:escape],
+    change_setting(tabs: 0, value: "80"),
   ]
   play(accepted + refused, paper => {
     expect paper.counts == Map.of_pairs([(501, 149), (43215, 9_999_999), (43221, 75), (44101, 149)])
@@ -54,31 +56,30 @@ test "so it does through one of each edit, and a refusal of each" with scenarios
   })
 }
 
-test "so it does through each kind of import, and no list is changed" with scenarios {
-  steps: List<Step> = [
-    :import_list(1, 0),
-    :import_list(2, 0),
-    :close,
-    :undo,
-    :import_list(2, 0),
-    :import_list(3, 0),
-    :close,
-    :import_list(0, 2),
-    :import_list(0, 0),
+test "each kind of import is saved and shown, and no list is changed" with scenarios {
+  edits: List<List<Key>> = [
+    import_list(small_list, count_heading: "n", then: "a"),
+    import_list(huge_list, count_heading: "n", then: "a"),  // 43215 would have too many.
+    [:escape],
+    typing("u"),
+    import_list(huge_list, count_heading: "n", then: "a"),
+    import_list(small_list, count_heading: "7", then: "a"),  // There's no such heading.
+    [:escape],
+    import_list(small_list, count_heading: "", then: "ar"),  // Only replacing works.
+    import_list(small_list, count_heading: "", then: "a"),
   ]
-  play(steps, paper => expect paper.counts == Map.of_pairs([(501, 2), (43215, 4), (44102, 2)]))
+  play(edits, paper => expect paper.counts == Map.of_pairs([(501, 2), (43215, 4), (44102, 2)]))
 }
 
-test "so it does through *, an undo, and * again after an edit" with scenarios {
-  play([:take_all, :undo, :add(1, 0), :take_all], paper => {
+test "*, an undo, and * again after an edit are each saved and shown" with scenarios {
+  play([star_on_near_misses, typing("u"), add_code("00501", "149"), star_on_near_misses], paper => {
     expect paper.counts
       == Map.of_pairs([(501, 150), (43215, 150), (43220, 75), (43221, 75), (44101, 150)])
   })
 }
 
 test "Left stops at the first tab, and + in a dialog is only text" with scenarios {
-  (left, enter) = (Step.key(17), Step.key(21))
-  play([left, :add(0, 1), enter, :top_up, :count(0)], paper => {
+  play([[:left], add_code("43216", "0"), [:enter], typing("+149\r")], paper => {
     expect paper.counts
       == Map.of_pairs([(43215, 148), (43216, 0), (43220, 75), (43221, 74), (44101, 149)])
   })
@@ -93,7 +94,7 @@ test "whatever other programs do to the file, the sheet is in it or the clerk is
   with_run((edit run) => {
     for (before, step) in turns {
       if before is some(meddling) { meddle_with_sheet(edit run, meddling) }
-      for key in step.keys() { run.press(key) }
+      run.press_each(step.keys())
     }
 
     run.press(:escape)
@@ -114,7 +115,7 @@ test "however a run ends, its edits are in the file or the spare, and no one els
     for (to_sheet, to_spares, step) in turns {
       if to_spares is some(meddling) { meddle_with_spares(edit run, meddling) }
       if to_sheet is some(meddling) { meddle_with_sheet(edit run, meddling) }
-      for key in step.keys() { run.press(key) }
+      run.press_each(step.keys())
     }
 
     run.press(:escape)
@@ -144,8 +145,8 @@ fn take_turn(edit run: Run, turn: LabelsTurn) {
   // Millions of pieces would make too many labels to hold in a test.
   if turn is :write | :meddle(:bring_up_to_date) and run.plan().tray_count() > 1000 { return }
   match turn {
-    :write => for key in [Key.escape] + typing("ly") { run.press(key) }
-    :edit_sheet(step) => for key in step.keys() { run.press(key) }
+    :write => run.press_each([Key.escape] + typing("ly"))
+    :edit_sheet(step) => run.press_each(step.keys())
     :meddle(meddling) => meddle_with_labels(edit run, meddling)
     :replace_sheet => meddle_with_sheet(edit run, :replace)
   }
@@ -187,7 +188,7 @@ test "so there is after each kind of change to the labels, and an edit that's un
 
 test "so there is after writing 100,000 labels, which takes longer than other keys" with scenarios {
   with_run((edit run) => {
-    for key in typing("9999999\rly") { run.press(key) }
+    run.press_each(typing("9999999\rly"))
     expect run.window.screen().contains("Wrote 100,003 labels")
     run.quit()
   })

@@ -75,10 +75,14 @@ pub fn Question.written(self, value: Int) -> Text {
 
 pub data Paper { settings: Map<Question, Int>, counts: Map<Int, Int> }
 
+// The lists' file names are short because each key of one is checked.
+pub const small_list = "x"
+pub const huge_list = "z"
+
 // The code and count in each good row of the lists on the disk, whose headings are ZIP and N.
 pub const lists: Map<Text, List<(Int, Int)>> = Map.of_pairs([
-  ("x", [(43215, 1), (501, 0), (43215, 1), (44102, 149)]),
-  ("z", [(43215, 9_999_851)]),
+  (small_list, [(43215, 1), (501, 0), (43215, 1), (44102, 149)]),
+  (huge_list, [(43215, 9_999_851)]),
 ])
 
 data Input { question: Question, text: Text = "", cursor: Int = 0 }
