@@ -41,7 +41,7 @@ test "a false saving is flagged, with the pieces that would pay for it" {
     )
 }
 
-test "other codes get no note" {
+test "a code that has its own trays, or is far from a saving, gets no note" {
   expect told([(43215, 150)]).0 == ""
   (note, explanation) = told([(43215, 20)])
   expect note == "" and explanation.ends_with("$47.140 more.")

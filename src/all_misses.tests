@@ -31,7 +31,7 @@ test "what a region loses only when both codes leave comes off the saving" {
     == (["4.436", "4.029"], [150, 150, 100], 5, "5.865")
 }
 
-test "the second is left if that loss is more than it saves" {
+test "a second near miss is left if its region would lose more than it saves" {
   expect priced([(43201, 138), (43202, 138), (43203, 100)])
     == (["0.366", "0.366"], [150, 138, 100], 12, "0.366")
 }
@@ -57,7 +57,7 @@ fn additions(misses: [TopUp], before: Mailing) -> List<Map<Int, Int>> {
   misses.map(miss => Map.of(miss.additions(before), lot => (Int(lot.code), Int(lot.count))))
 }
 
-test "the figures are those of adding the pieces and sorting by hand" (
+test "the figures for * are those of adding the pieces and sorting by hand" (
   sample: Sample,
   close: CloseCall,
 ) {
@@ -75,7 +75,7 @@ test "the figures are those of adding the pieces and sorting by hand" (
   }
 }
 
-test "in each region it saves as much as the first near miss alone, and as all of them" (
+test "in each region * saves as much as the first near miss alone, and as all of them" (
   sample: Sample,
   close: CloseCall,
 ) {

@@ -22,7 +22,7 @@ test "a heading that matches no column is refused, with the file's headings" {
     == (:count_heading, "No column is headed \"Qty\".\n{shown}")
 }
 
-test "so is one that matches more than one" {
+test "a heading that matches more than one column is refused" {
   expect refusal(["ZIP", "Postal Code"], "", "") is some((:code_heading, message))
     and message.starts_with("More than one column")
     and message.ends_with(`"ZIP", "Postal Code".`)

@@ -30,14 +30,14 @@ test "a new depth replaces the old one, and the fields on the way keep theirs" w
   after_typing(["r", "\t\t\t\t\t", "9", "\r"], "21 $1,460.802", saved => expect saved == expected)
 }
 
-test "so does a minimum, whether it's typed or pasted" with scenarios {
+test "a new minimum replaces the old one, whether it's typed or pasted" with scenarios {
   entry = each(Text("200"), paste("200"), paste("20") + "0")
   after_typing(["r", "\t", entry, "\r"], "13 $1,460.802", saved => {
     expect saved.tariff.code_minimum == 200
   })
 }
 
-test "so does a rate, in the field where the dialog opens" with scenarios {
+test "a new rate replaces the old one, in the field where the dialog opens" with scenarios {
   after_typing(["r", "0", ".38", "\r"], "13 $1,480.210", saved => {
     expect saved.tariff.code_rate == 0.38
   })

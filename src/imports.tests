@@ -275,7 +275,8 @@ test "in 18 rows with the warnings, the figures stay in sight as each left-out r
   })
 }
 
-test "so do both numbers of rows, as those that take several lines scroll by too" with scenarios {
+test "in 18 rows with the warnings, both numbers of rows stay in sight as joined rows scroll by"
+    with scenarios {
   rows = "a,none\n\"b\nc\",43004\n".repeat(20)
   with_example(() => {
     write_file("list.csv", "\"Full\nname\",ZIP\n{rows}")
@@ -299,7 +300,8 @@ test "so do both numbers of rows, as those that take several lines scroll by too
   })
 }
 
-test "so does the dialog, and a long list of headings can be read to its end" with scenarios {
+test "in 18 rows with the warnings, the dialog fits, and a long list of headings can be read"
+    with scenarios {
   with_example(() => {
     write_file("list.csv", List.filled_by(90, at => "Column {at + 1}").join(","))
     window = open_with_three_warnings(down)

@@ -124,7 +124,7 @@ test "however a run ends, its edits are in the file or the spare, and no one els
   })
 }
 
-test "so they are if the file is replaced after the last edit, whatever befalls the spare"
+test "if the file is replaced after the last edit, the edits are kept whatever befalls the spare"
     with scenarios {
   (meddling, ending) = (each(SpareMeddling.all), each(Ending.all))
   with_run((edit run) => {
@@ -172,7 +172,7 @@ test "whatever is done to the sheet or the labels, there's a warning just when t
   })
 }
 
-test "so there is after each kind of change to the labels, and an edit that's undone"
+test "OLD LABELS is right after each kind of change to the labels, and an edit that's undone"
     with scenarios {
   turns: List<LabelsTurn> = [
     :write,
@@ -186,7 +186,8 @@ test "so there is after each kind of change to the labels, and an edit that's un
   })
 }
 
-test "so there is after writing 100,000 labels, which takes longer than other keys" with scenarios {
+test "there's no OLD LABELS after writing 100,000 labels, which takes longer than other keys"
+    with scenarios {
   with_run((edit run) => {
     run.press_each(typing("9999999\rly"))
     expect run.window.screen().contains("Wrote 100,003 labels")

@@ -50,7 +50,10 @@ fn Step.applied_to(self, take sheet: Sheet) -> Sheet {
   sheet
 }
 
-test "what's remembered never changes the answer" (sample: Sample, steps: Steps) {
+test "what's remembered of the labels file never changes whether it's found to be old" (
+  sample: Sample,
+  steps: Steps,
+) {
   run_as_written()
   var file = LabelsFile.new(), sheets: List<Sheet> = [sample.sheet()], revision = 0
   var bytes = List<u8>()

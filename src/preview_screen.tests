@@ -70,7 +70,7 @@ test "each line with anything in it is the first, is counted by itself, or is na
   }
 }
 
-test "so is each of two lines that hold only a ditto mark" {
+test "two lines that hold only a ditto mark are both named" {
   gap = each("", "\n")
   shown = lines_on_screen(Tally.of("ZIP\n43215\n\"\n{gap}\"\n43220\n", "", ""))
   expect shown.filter_map(line => range_named(line)) == [(3, 4 + gap.size)]

@@ -45,7 +45,7 @@ test "a save that another run holds up fails, and my edit goes to a spare" with 
   })
 }
 
-test "so it does if I'm stopped while it's held up" with scenarios {
+test "my edit goes to a spare if I'm stopped while its save is held up" with scenarios {
   signal = each(unix.SignalKind.term, unix.SignalKind.hup)
   with_example(() => {
     (mine, theirs) = (open(), open())
@@ -114,7 +114,7 @@ fn prepare(window: Window, job: Job) -> Text {
 
 const most_operations = 50
 
-test "no job has more file operations than are tried below" with scenarios {
+test "no job has more file operations than a run is stalled at" with scenarios {
   job = each(Job.all)
   with_example(() => {
     window = open()
@@ -155,7 +155,7 @@ test "wherever another run stalls, I can work and quit, and my edits are kept" w
   })
 }
 
-test "so I can if it has opened my spare, and stalls in saving that" with scenarios {
+test "I can work and quit while another run stalls in saving over my spare" with scenarios {
   is_sheet_freed = each(false, true)
   with_example(() => {
     mine = open()

@@ -49,7 +49,7 @@ test "* takes the example's four near misses, as one edit that's saved" with sce
   })
 }
 
-test "the line follows +, and each of + and * is a step to undo" with scenarios {
+test "the line for * follows +, and each of + and * is a step to undo" with scenarios {
   with_example(() => {
     window = open()
     window.press("{right}+")
@@ -132,7 +132,7 @@ test "* looks past a second near miss that loses, to a third that gains" with sc
   })
 }
 
-test "a single near miss has the line too, and the labels are old until * is undone"
+test "a single near miss has a line for *, and the labels are old until * is undone"
     with scenarios {
   with_example(() => {
     window = open_with([(43201, 140)])
@@ -146,7 +146,7 @@ test "a single near miss has the line too, and the labels are old until * is und
 
 const to_last_near_miss = right + end
 
-test "in 18 rows, the line is in sight with the warnings and the row, and * goes to the spare"
+test "in 18 rows, the line for * is in sight with the warnings and the row, and * goes to the spare"
     with scenarios {
   with_example(() => {
     window = open_with_three_warnings(to_last_near_miss)
@@ -159,7 +159,8 @@ test "in 18 rows, the line is in sight with the warnings and the row, and * goes
   })
 }
 
-test "so it is when a notice takes several lines" with scenarios {
+test "in 18 rows, the line for * and the row stay in sight when a notice takes several lines"
+    with scenarios {
   path = "{"a".repeat(70)}.txt"
   with_example(() => {
     window = open_with_three_warnings(to_last_near_miss, "mailing.json --labels {path}")

@@ -79,20 +79,20 @@ test "a list with no pieces is refused" {
     == "The list has no pieces, with 2 rows left out.\nLine 2: it has 2 fields, for 1 heading"
 }
 
-test "so is one with too many for a code, or with a quote that's never closed" {
+test "a list with too many for a code, or with a quote that's never closed, is refused" {
   expect refusal_of("ZIP,Qty\n00501,9999000\n00501,999", "Qty") is none
   expect refusal_of("ZIP,Qty\n00501,9999000\n00501,1000", "Qty")
     == "The list has more than 9,999,999 pieces for 00501."
   expect refusal_of("ZIP\n43215\n\"43220\n43201") == "The quote on line 3 is never closed."
 }
 
-test "so is one with a stray quote in its headings, even if that hides the code's" {
+test "a list with a stray quote in its headings is refused, even if that hides the code's" {
   expect refusal_of("\"Name,ZIP\nAl,44101\n\"Bob\" Lee,44102\nDi,44104")
     == "A stray quote in lines 1 to 3 may have run rows into the headings."
   expect refusal_of("\"Full\" name,ZIP\nAl,44101") is none
 }
 
-test "so is one whose first line has text after a CR, even if the rest could be read" {
+test "a list whose first line has text after a CR is refused, even if the rest could be read" {
   expect refusal_of(each("ZIP,Name\r44101\n44102,Bo", "ZIP,Name\r44101,\"Al\r"))
     == "The list's lines end in CR alone.\nSave it with Windows or Unix line ends."
   expect refusal_of("ZIP,Name\r \n44101,Al") is none

@@ -11,7 +11,7 @@ test "the extra pieces' own postage comes off the saving" {
     == Effect { new_groups: [:code(43215)], stranded_pieces: 0, keeps_region: false }
 }
 
-test "so does the discount that the wider group loses" {
+test "the discount that the wider group loses comes off the saving" {
   // By itself, 43215 would go from $56.980 to $55.800. But its neighbors would pay $3.120 more.
   counts = mailing_of([(43215, 140), (43220, 60), (43221, 60)])
   priced = price(counts, letters, 432, up_to_150)
