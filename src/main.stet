@@ -12,11 +12,11 @@ import ./labels
 import ./labels_file { LabelsFile }
 import ./list_file
 import ./plan { Plan }
-import ./sheet_file { SheetFile }
-import ./spare { Spare }
+import ./saving { Fallback, Saver }
+import ./sheet_file
 import ./tally { Tally }
 import ./view
-import ./warnings { Fallback, Warning }
+import ./warnings { Warning }
 import ./words
 
 // Groups a bulk mailing into trays, and shows where a few more pieces would lower the postage.
@@ -30,71 +30,25 @@ Options is cli.Cli { sheet as "SHEET", labels as "--labels FILE" }
 // How long the program has to finish after a signal such as SIGTERM.
 const time_to_stop = 5s
 
-// How often the files are checked while no key is pressed, and a failed save is tried again.
-const check_interval = 2s
-
 // Another run may stall while it's writing a file, so no write waits long for its turn.
 claim before io.update(_, _, wait, _) { wait <= 2s }
 claim before io.save_new(_, _, wait) { wait <= 2s }
 
 type State {
   app: App,
-  file: SheetFile,
-  // The last revision that there was an attempt to save, and why that failed, if it did.
-  attempted_revision: Int = 0,
-  save_problem: Text? = none,
-  spare: Spare = Spare.new(),
-  fallback: Fallback = :not_needed,
+  saver: Saver,
   labels_file: LabelsFile = LabelsFile.new(),
   // The lists that have been previewed, which the labels mustn't replace.
   lists: List<io.Stat> = [],
 }
 
-// Afterward the file holds the sheet, or `save_problem` says why it doesn't and `fallback` says
-// where the edits are.
-fn State.ensure_saved(edit self, path: Path) {
-  current = @app.plan else return
-  is_edited = @has_new_edits()
-  if is_edited or @save_problem is not none or not @file.is_intact(path) {
-    @attempted_revision = @app.revision
-    @save_problem = none
-    @file.save(path, current.sheet) catch problem { @save_problem = problem.message }
-  }
-
-  if @save_problem is none {
-    @fallback = :not_needed
-    @spare.remove(path) catch _ {}  // It's tried again at the next check.
-  } else if @app.revision > 0
-      and (is_edited or @fallback is not :kept(_) or not @spare.is_intact(path)) {
-    @fallback = Fallback.kept(@spare.save(path, current.sheet)) catch e { :failed(e.reason) }
-  }
-}
-
-fn State.has_new_edits(self) -> Bool { @attempted_revision != @app.revision }
-
-// The clerk can go on working after a save fails. The warning stays until one succeeds.
-fn autosave(edit state: State, path: Path) {
-  // Any key may come after another program has changed the file or the spare. A save that has
-  // failed waits for the timer, since trying one is too slow to do on every key.
-  ui.intercept_keys(_ => {
-    if state.save_problem is none
-        or (state.fallback is :kept(_) and not state.spare.looks_intact(path)) {
-      state.ensure_saved(path)
-    }
-
-    false
-  })
-
-  if ui.every("check", check_interval) or state.has_new_edits() { state.ensure_saved(path) }
-}
-
-fn State.write_labels(self, plan: Plan, sheet_path: Path, labels_path: Path) -> Notice {
+fn State.write_labels(self, plan: Plan, labels_path: Path) -> Notice {
   {
-    if io.is_same_file(labels_path, sheet_path) {
+    if io.is_same_file(labels_path, @saver.path) {
       return :problem("The labels weren't written, since that file is the sheet.")
     }
 
-    if @spare.is_at(labels_path, sheet_path) {
+    if @saver.is_spare_at(labels_path) {
       return :problem("The labels weren't written, since that file is the sheet's spare.")
     }
 
@@ -110,12 +64,10 @@ fn State.write_labels(self, plan: Plan, sheet_path: Path, labels_path: Path) -> 
   :done("Wrote {words.counted(plan.tray_count(), "label")} to {labels_path.display()}.")
 }
 
-fn State.make_labels(edit self, sheet_path: Path, labels_path: Path) {
+fn State.make_labels(edit self, labels_path: Path) {
   // Two names can be told to be one file only if that file exists.
-  @ensure_saved(sheet_path)
-  if @app.plan is some(current) {
-    @app.notice = @write_labels(current, sheet_path, labels_path)
-  }
+  @saver.check(@app)
+  if @app.plan is some(current) { @app.notice = @write_labels(current, labels_path) }
 
   @compare_labels(labels_path)
   @app.labels = :idle
@@ -126,7 +78,7 @@ fn State.compare_labels(edit self, labels_path: Path) {
 }
 
 fn watch_labels(edit state: State, labels_path: Path) {
-  if ui.every("labels", check_interval) or state.labels_file.revision != state.app.revision {
+  if ui.every("labels", saving.check_interval) or state.labels_file.revision != state.app.revision {
     state.compare_labels(labels_path)
   }
 }
@@ -146,20 +98,18 @@ fn State.read_list(edit self) {
 
 // The most urgent comes first.
 fn State.warnings(self, labels_name: Str) -> List<Warning> {
-  var shown = List<Warning>()
-  if @save_problem is some(problem) { shown.push(warnings.not_saved(problem)) }
-  if @fallback.warning() is some(warning) { shown.push(warning) }
+  var shown = warnings.about_saving(@saver.status)
   if @labels_file.is_old { shown.push(warnings.old_labels(labels_name)) }
   shown
 }
 
 // Takes over the terminal, runs the view until it ends, and then puts the terminal back.
-fn run_on_screen(edit state: State, path: Path, labels_path: Path) -> ui.Ending {
+fn run_on_screen(edit state: State, labels_path: Path) -> ui.Ending {
   (ending, received) = terminal.full_screen(time_to_stop, screen => with ScreenIo = screen.io() {
     ui.run(edit state, (edit draft, edit provider) => with ui.View = edit provider {
       view.show(edit draft.app, labels_path.display())
-      autosave(edit draft, path)
-      if draft.app.labels is :confirmed { draft.make_labels(path, labels_path) }
+      draft.saver.watch(draft.app)
+      if draft.app.labels is :confirmed { draft.make_labels(labels_path) }
       if draft.app.list is :named { draft.read_list() }
       watch_labels(edit draft, labels_path)
       warnings.show(draft.warnings(labels_path.display()))
@@ -173,24 +123,23 @@ fn run_on_screen(edit state: State, path: Path, labels_path: Path) -> ui.Ending 
 
 fn log_warning(warning: Warning) { Log.line(system.unquoted_line(warning.text())) }
 
-fn State.hand_back(self, problem: Str) {
+fn State.hand_back(self, problem: Str, fallback: Fallback) {
   if @app.plan is some(unsaved) { Console.print(sheet_file.encode(unsaved.sheet).trim_end()) }
   Log.line(
     "traysheet: can't save the sheet, so it's printed above: {system.unquoted_line(problem)}"
   )
-  if @fallback.warning() is some(warning) { log_warning(warning) }
+  if warnings.about_spare(fallback) is some(warning) { log_warning(warning) }
 }
 
 fn main() -> u8 {
   options = cli.read<Options>("traysheet") catch e { return cli.report(e) }
-  path = options.sheet.path()
   labels_path: Path = options.labels?.path() else "labels.txt"
-  (file, saved) = sheet_file.open(path) catch problem {
+  (saver, saved) = saving.open(options.sheet.path()) catch problem {
     return io.report(1, "traysheet: can't read the sheet: {system.unquoted_line(problem.message)}")
   }
 
-  var state = State { app: App.new(saved), file }
-  exit_code: u8 = match run_on_screen(edit state, path, labels_path) {
+  var state = State { app: App.new(saved), saver }
+  exit_code: u8 = match run_on_screen(edit state, labels_path) {
     :quit => 0
     :interrupted => 130  // as a shell reports Ctrl-C
   } catch e {
@@ -198,9 +147,9 @@ fn main() -> u8 {
   }
 
   // However it ended, the clerk's work is either saved or handed back.
-  state.ensure_saved(path)
-  if state.save_problem is some(problem) { state.hand_back(problem) }
+  state.saver.check(state.app)
+  if state.saver.status is :unsaved(problem, fallback) { state.hand_back(problem, fallback) }
   state.compare_labels(labels_path)
   if state.labels_file.is_old { log_warning(warnings.old_labels(labels_path.display())) }
-  if state.save_problem is none { exit_code } else { 1 }
+  if state.saver.status is :saved { exit_code } else { 1 }
 }

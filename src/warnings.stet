@@ -1,22 +1,24 @@
 // The warnings about files, which stay at the bottom of the screen for as long as they apply.
-import system { FsError }
 import unicode
 import extra/term_ui as ui
 import extra/tui { Style }
+import ./saving { Fallback, Status }
 
 // One line. The path is kept apart, so that it can be shortened to fit.
 pub type Warning { before: Text, path: Text = "", after: Text = "" }
 
 pub fn Warning.text(self) -> Text { "{@before}{@path}{@after}" }
 
-pub fn not_saved(problem: Str) -> Warning { Warning { before: "NOT SAVED: {problem}" } }
+// The most urgent comes first.
+pub fn about_saving(status: Status) -> List<Warning> {
+  :unsaved(problem, fallback) = status else return []
+  not_saved = Warning { before: "NOT SAVED: {problem}" }
+  if about_spare(fallback) is some(second) { [not_saved, second] } else { [not_saved] }
+}
 
-// Where the edits are while the sheet's own file lacks them.
-pub type Fallback = not_needed | kept(spare_name: Text) | failed(FsError)
-
-pub fn Fallback.warning(self) -> Warning? {
-  match self {
-    :not_needed => none
+pub fn about_spare(fallback: Fallback) -> Warning? {
+  match fallback {
+    :no_edits => none
     :kept(name) => Warning { before: "Your work is kept in ", path: name }
     :failed(reason) => Warning { before: "A spare can't be written either: {reason}" }
   }
