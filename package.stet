@@ -5,7 +5,7 @@ limits src/main.stet
   // It writes only SHEET, its spares and the labels file. But a limit can't name the files beside
   // SHEET, and `.` would deny a spare to any sheet outside the working folder.
   may edit anything
-  only src/main, src/sheet_file, src/spare, test/ may use files except files.read
-  only src/main, src/sheet_file, src/spare, src/labels_file, src/list_file, test/ may use files.read
+  only src/sheet_file, src/spare, src/labeling, test/ may use files except files.read
+  only src/sheet_file, src/spare, src/labeling, src/labels_file, src/list_file, test/ may use files.read
   // The clerk can name a list anywhere, and it's only read.
   only src/list_file may use system.any_path

@@ -15,10 +15,10 @@ pub type Notice = nothing | done(Text) | problem(Text)
 
 pub type Tab = codes | near_misses | trays
 
-// Main writes the labels once the clerk has confirmed.
+// labeling.stet writes the labels once the clerk has confirmed.
 pub type LabelRequest = idle | asking | confirmed
 
-// Main reads the list once the clerk has named it.
+// importing.stet reads the list once the clerk has named it.
 pub type ListRequest = idle | named | previewing(Frozen<Preview>)
 
 pub data App {

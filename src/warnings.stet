@@ -2,6 +2,7 @@
 import unicode
 import extra/term_ui as ui
 import extra/tui { Style }
+import ./labeling { Labeler }
 import ./saving { Fallback, Status }
 
 // One line. The path is kept apart, so that it can be shortened to fit.
@@ -10,10 +11,15 @@ pub type Warning { before: Text, path: Text = "", after: Text = "" }
 pub fn Warning.text(self) -> Text { "{@before}{@path}{@after}" }
 
 // The most urgent comes first.
-pub fn about_saving(status: Status) -> List<Warning> {
-  :unsaved(problem, fallback) = status else return []
-  not_saved = Warning { before: "NOT SAVED: {problem}" }
-  if about_spare(fallback) is some(second) { [not_saved, second] } else { [not_saved] }
+pub fn current(status: Status, labeler: Labeler) -> List<Warning> {
+  var warnings = List<Warning>()
+  if status is :unsaved(problem, fallback) {
+    warnings.push(Warning { before: "NOT SAVED: {problem}" })
+    if about_spare(fallback) is some(warning) { warnings.push(warning) }
+  }
+
+  if about_labels(labeler) is some(warning) { warnings.push(warning) }
+  warnings
 }
 
 pub fn about_spare(fallback: Fallback) -> Warning? {
@@ -24,8 +30,9 @@ pub fn about_spare(fallback: Fallback) -> Warning? {
   }
 }
 
-pub fn old_labels(name: Str) -> Warning {
-  Warning { before: "OLD LABELS: ", path: name, after: " doesn't match this sheet" }
+pub fn about_labels(labeler: Labeler) -> Warning? {
+  if not labeler.has_old_labels() { return none }
+  Warning { before: "OLD LABELS: ", path: labeler.file_name(), after: " doesn't match this sheet" }
 }
 
 // In a narrower window, a warning just ends in an ellipsis.
