@@ -73,20 +73,20 @@ pub fn Advice.note(self, lot: Lot) -> Text {
   }
 }
 
-// It's in two parts, since the list of additions can be too long to show.
-pub data Explanation { additions: Text = "", result: Text }
+// What's said of a table's selected row. Its list of codes is apart, since that may be cut short.
+pub data Explanation { list: Text = "", result: Text = "" }
 
-pub fn Explanation.text(self) -> Text { "{@additions} {@result}".trim_start() }
+pub fn Explanation.text(self) -> Text { "{@list} {@result}".trim() }
 
 pub fn Advice.explanation(self, plan: Plan) -> Explanation {
   match self {
     :has_own_trays => Explanation { result: "This code has trays of its own, at the lowest rate." }
     :near_miss(miss) => Explanation {
-      additions: additions(plan, miss),
+      list: additions(plan, miss),
       result: "{explain(plan, miss)} Press + to add them.",
     }
     :false_saving(priced) | :no_saving(priced) => Explanation {
-      additions: additions(plan, priced),
+      list: additions(plan, priced),
       result: explain(plan, priced),
     }
   }

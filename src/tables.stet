@@ -9,6 +9,7 @@ import ./labels
 import ./mailing { Lot }
 import ./plan { Plan }
 import ./top_up { TopUp }
+import ./under_table
 import ./words
 
 const code_columns = [
@@ -34,6 +35,13 @@ const tray_columns = [
   ui.TableColumn { title: "Codes" },
 ]
 
+const no_codes = Explanation { result: "Press a to add the first postal code." }
+const no_trays = Explanation { result: "There are no pieces to put in trays." }
+
+const no_near_misses = Explanation {
+  result: "No group is close enough to a minimum for extra pieces to pay.",
+}
+
 pub fn codes(edit app: App, plan: Plan, height: Size) {
   lots = plan.sheet.mailing.lots
   app.selected_code = ui.table_list(
@@ -45,12 +53,13 @@ pub fn codes(edit app: App, plan: Plan, height: Size) {
   )
 
   selected = lots.get(app.selected_code)
-  if selected is some(lot) {
-    explain(advice.for_code(plan, lot).explanation(plan), height)
+  explanation = if selected is some(lot) {
+    advice.for_code(plan, lot).explanation(plan)
   } else {
-    detail("Press a to add the first postal code.", height)
+    no_codes
   }
 
+  under_table.show(explanation, height)
   if ui.is_pressed(:char('a'), help: "add") { app.form = form.for_new_code() }
   lot = selected else return
   if ui.is_pressed(:enter, help: "count") { app.form = form.for_count(lot, "") }
@@ -102,23 +111,11 @@ pub fn near_misses(edit app: App, plan: Plan, height: Size) {
     },
   )
 
-  miss = misses.get(app.selected_miss)
-    else return detail("No group is close enough to a minimum for extra pieces to pay.", height)
-  ui.label(advice.for_all_misses(plan), style: Style { color: :green })
-  explain_near_miss(Advice.near_miss(miss).explanation(plan), max(height - 1, 0))
+  miss = misses.get(app.selected_miss) else return under_table.show(no_near_misses, height)
+  explanation = Advice.near_miss(miss).explanation(plan)
+  under_table.show(explanation, height, star_line: advice.for_all_misses(plan))
   offer_top_up(edit app, miss)
   if ui.is_pressed(:char('*')) { app.take_all_misses() }
-}
-
-// It leaves the table its titles and a row. That row lists the additions too, so a long list of
-// them is the first thing to go.
-fn explain_near_miss(explanation: Explanation, height: Size) {
-  room = max(height - 2, 0)
-  ui.column(height: :at_most(room), () => if room <= 3 and explanation.text().size > short_detail {
-    detail(explanation.result, height)
-  } else {
-    explain(explanation, height)
-  })
 }
 
 // The explanation mentions this key, since the line of help has no room for it.
@@ -135,15 +132,10 @@ pub fn trays(edit app: App, plan: Plan, height: Size) {
     app.selected_tray,
     (row, column) => tray_cell(plan, row + 1, column),
   )
-  if count == 0 {
-    return detail("There are no pieces to put in trays.", height)
-  }
-
+  if count == 0 { return under_table.show(no_trays, height) }
   number = app.selected_tray + 1
-  long_detail(
-    "Tray {number.with_commas()} holds {labels.contents(plan.tray(number)).join(", ")}",
-    height,
-  )
+  list = "Tray {number.with_commas()} holds {labels.contents(plan.tray(number)).join(", ")}"
+  under_table.show(Explanation { list }, height)
 }
 
 fn tray_cell(plan: Plan, number: Int, column: Size) {
@@ -161,37 +153,4 @@ fn code_range(lots: [Lot]) -> Text {
   first = lots[0].code.zero_pad(5)
   if lots.size == 1 { return first }
   "{lots.size.with_commas()} from {first} to {lots[lots.size - 1].code.zero_pad(5)}"
-}
-
-// It's left out unless there's also room for the table's titles, a row and four lines of text.
-fn separator(height: Size) {
-  if height >= 7 { ui.separator() }
-}
-
-const short_detail = 200
-
-// Says more about the selected row. Most texts get the same height, so that the table doesn't jump.
-fn detail(text: Str, height: Size) {
-  separator(height)
-  ui.column(height: :fixed(3), () => ui.text(text))
-}
-
-// The separator, and the table's titles with three rows.
-const lines_for_table = 5
-
-fn long_detail(text: Str, height: Size) {
-  if text.size <= short_detail { return detail(text, height) }
-  separator(height)
-  ui.column(height: :at_most((height - lines_for_table).clamp(3, 8)), () => ui.text(text))
-}
-
-// If there isn't room for it all, it's the list of additions that's cut short, and not the result.
-fn explain(explanation: Explanation, height: Size) {
-  whole = explanation.text()
-  if whole.size <= short_detail { return detail(whole, height) }
-  separator(height)
-  lines_for_result = 2
-  room = (height - lines_for_table - lines_for_result).clamp(1, 6)
-  ui.column(height: :at_most(room), () => ui.text(explanation.additions))
-  ui.text(explanation.result)
 }
