@@ -116,7 +116,7 @@ These hold for every sheet. Most are about the figures that the screen and the l
 - A row says "breaks" only if bringing its code up to the 5-digit minimum would cost the rest of its region their discount, and the total wouldn't fall.
 - The groups that "would form" are just those that are short now and wouldn't be. The pieces that "drop" are just those that would go from a discount to mixed. A region is "kept" just when it has its minimum before and after, and wouldn't without the pieces that are added to it.
 
-**Taking them together** (src/all_misses.stet, src/plan.stet, src/app.stet)
+**Taking them together** (src/chosen_misses.stet, src/plan.stet, src/app.stet)
 - In each region, those that are chosen are the first few as listed. No other number of them, from the first on, would save more, and no smaller number as much. Other choices, such as the first and the third, aren't tried.
 - So each region saves at least as much as by any one of its near misses alone, and as by all of them together. The whole mailing saves at least as much as any one row says.
 - The pieces and the saving on the line are exactly what comes of bringing each code to the highest count that a chosen near miss asks of it, and regrouping the whole mailing.

@@ -113,11 +113,11 @@ fn outcome(plan: Plan, priced: TopUp) -> Text {
 }
 
 // The line for the near misses that * takes.
-pub fn for_all_misses(plan: Plan) -> Text {
-  all = plan.all_misses
-  (taken, listed) = (all.taken.size.with_commas(), plan.near_misses.size.with_commas())
+pub fn for_chosen_misses(plan: Plan) -> Text {
+  chosen = plan.chosen_misses
+  (taken, listed) = (chosen.taken.size.with_commas(), plan.near_misses.size.with_commas())
   which = if taken == listed { "All {listed}" } else { "{taken} of {listed}" }
-  "{which}: +{all.extra_pieces.with_commas()} saves {words.dollars(all.saving)}. Press * to add them."
+  "{which}: +{chosen.extra_pieces.with_commas()} saves {words.dollars(chosen.saving)}. Press * to add them."
 }
 
 pub fn additions(plan: Plan, priced: TopUp) -> Text {

@@ -1,6 +1,6 @@
 // The state of the interface, and what the clerk can do to it. This module knows nothing about the
 // screen or about files.
-import ./all_misses { has_taken }
+import ./chosen_misses { has_taken }
 import ./form { Field, Form, Mistake }
 import ./mailing { Lot, Mailing, has_added }
 import ./plan { Plan, Sheet }
@@ -162,16 +162,16 @@ pub fn App.add_pieces(edit self, miss: TopUp) {
   @notice = added_and_saved(miss.extra_pieces, miss.saving)
 }
 
-pub fn App.take_all_misses(edit self) {
+pub fn App.take_chosen_misses(edit self) {
   // If any near miss is listed, it takes those that were chosen, for just the pieces and the saving
   // that were shown, as one step to undo.
   claim if old @plan is some(before) and before.near_misses.size > 0 {
     @plan is some(after)
-      and has_taken(after.sheet.mailing.lots, before.sheet.mailing.lots, before.all_misses.taken)
+      and has_taken(after.sheet.mailing.lots, before.sheet.mailing.lots, before.chosen_misses.taken)
       and after.sheet.mailing.lots.sum(lot => lot.count)
           - before.sheet.mailing.lots.sum(lot => lot.count)
-        == before.all_misses.extra_pieces
-      and before.postage.units - after.postage.units == before.all_misses.saving.units
+        == before.chosen_misses.extra_pieces
+      and before.postage.units - after.postage.units == before.chosen_misses.saving.units
       and @revision > old @revision
       and @earlier == old @earlier + [Frozen.of(before.sheet)]
   } else {
@@ -189,10 +189,10 @@ pub fn App.take_all_misses(edit self) {
   }
 
   current = copy @plan else return
-  all = current.all_misses
+  chosen = current.chosen_misses
   if current.near_misses.is_empty() { return }
-  @change(sheet => sheet.mailing = all.after)
-  @notice = added_and_saved(all.extra_pieces, all.saving)
+  @change(sheet => sheet.mailing = chosen.after)
+  @notice = added_and_saved(chosen.extra_pieces, chosen.saving)
 }
 
 spec fn only_adds_to_named(after: [Lot], before: [Lot], misses: [TopUp]) -> Bool {

@@ -1,5 +1,5 @@
 // A sheet, with everything that's worked out from it. The screen and the labels read only this.
-import ./all_misses { AllMisses }
+import ./chosen_misses { ChosenMisses }
 import ./grouping { Destination }
 import ./mailing { Code, Lot, Mailing, are_above }
 import ./near_misses
@@ -15,7 +15,7 @@ pub type Plan {
   pub readonly sheet: Sheet,
   pub readonly postage: Usd,
   pub readonly near_misses: List<TopUp>,
-  pub readonly all_misses: AllMisses,
+  pub readonly chosen_misses: ChosenMisses,
   batches: List<Batch>,
   // The number of each batch's last tray.
   last_numbers: List<Int>,
@@ -45,17 +45,19 @@ pub type Plan {
   }
 
   // So is the figure for those that are taken together.
-  claim all_misses.has_taken(@all_misses.after.lots, @sheet.mailing.lots, @all_misses.taken)
-  claim all_misses.is_exact(@all_misses, @sheet.mailing.lots, @sheet.tariff)
+  claim chosen_misses.has_taken(
+    @chosen_misses.after.lots, @sheet.mailing.lots, @chosen_misses.taken,
+  )
+  claim chosen_misses.is_exact(@chosen_misses, @sheet.mailing.lots, @sheet.tariff)
 
   // They're the first few in each region that save most, so no pieces are bought that raise the
   // postage.
-  claim all_misses.are_best_runs(
-    @all_misses.taken, @near_misses, @sheet.mailing.lots, @sheet.tariff,
+  claim chosen_misses.are_best_runs(
+    @chosen_misses.taken, @near_misses, @sheet.mailing.lots, @sheet.tariff,
   )
-  claim every miss in @near_misses { @all_misses.saving >= miss.saving }
-  claim all_misses.is_no_worse(
-    @all_misses.after.lots, @sheet.mailing.lots, @near_misses, @sheet.tariff,
+  claim every miss in @near_misses { @chosen_misses.saving >= miss.saving }
+  claim chosen_misses.is_no_worse(
+    @chosen_misses.after.lots, @sheet.mailing.lots, @near_misses, @sheet.tariff,
   )
 
   // No region that could save goes without a near miss, and nor does a code that could by itself.
@@ -80,15 +82,15 @@ pub fn Plan.of(take sheet: Sheet) -> Plan {
 
   batches = trays.pack(sheet.mailing.lots, sheet.tariff, sheet.sizes)
   misses = near_misses.find(sheet.mailing, sheet.tariff)
-  together = AllMisses.of(misses, sheet.mailing, sheet.tariff)
-  proof all_misses.best_runs_are_no_worse(together, sheet.mailing.lots, misses, sheet.tariff)
+  chosen = ChosenMisses.of(misses, sheet.mailing, sheet.tariff)
+  proof chosen_misses.best_runs_are_no_worse(chosen, sheet.mailing.lots, misses, sheet.tariff)
   Plan {
     postage: grouping.postage(sheet.mailing.lots, sheet.tariff),
     leftovers: grouping.leftovers(sheet.mailing.lots, sheet.tariff),
     last_numbers: last_numbers(batches),
     best_miss: first_for_each_code(misses),
     subtotals: Level.all.map(level => add_up(batches, sheet.tariff, level)),
-    all_misses: together,
+    chosen_misses: chosen,
     near_misses: misses,
     batches,
     sheet,

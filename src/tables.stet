@@ -113,9 +113,9 @@ pub fn near_misses(edit app: App, plan: Plan, height: Size) {
 
   miss = misses.get(app.selected_miss) else return under_table.show(no_near_misses, height)
   explanation = Advice.near_miss(miss).explanation(plan)
-  under_table.show(explanation, height, star_line: advice.for_all_misses(plan))
+  under_table.show(explanation, height, star_line: advice.for_chosen_misses(plan))
   offer_top_up(edit app, miss)
-  if ui.is_pressed(:char('*')) { app.take_all_misses() }
+  if ui.is_pressed(:char('*')) { app.take_chosen_misses() }
 }
 
 // The explanation mentions this key, since the line of help has no room for it.

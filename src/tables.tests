@@ -119,7 +119,7 @@ test "each listed near miss saves what it says, the largest first, and + takes i
   }
 }
 
-test "the line for all the near misses has what * adds and saves, and one u takes that back" (
+test "the line for * has what it adds and saves, and one u takes that back" (
   sample: Sample,
   close: CloseCall,
 ) {

@@ -125,7 +125,7 @@ test "the near misses are listed best first, and + adds the selected one's piece
   expect counts(app) == [(43215, 150), (44101, 150)]
 }
 
-test "the line for all the near misses has what they save together, and * saves just that" {
+test "the line for * has what its near misses save together, and * saves just that" {
   var app = app_with([(43201, 148), (43202, 147), (43203, 100), (43204, 45)])
   screen = type_into(edit app, [right])
   expect has_line(screen, "$4.436 +2 to 43201") and has_line(screen, "$4.029 +3 to 43202")
@@ -204,7 +204,7 @@ table Keys | text: Str {
   thickest | "t21\r"
   rates    | "r"
   top_up   | "+"
-  take_all | "*"
+  star     | "*"
   delete   | "d"
   undo     | "u"
   labels   | "l"

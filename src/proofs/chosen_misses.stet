@@ -1,5 +1,5 @@
 // Why the best run of each region's near misses is no worse than one of them, or all.
-part of all_misses
+part of chosen_misses
 
 spec fn has_reached(after: Lot, before: Lot, targets: [Lot]) -> Bool {
   after.code == before.code
@@ -140,28 +140,33 @@ proof fn first_is_best(miss: TopUp, misses: [TopUp]) {
 }
 
 pub proof fn best_runs_are_no_worse(
-  all: AllMisses,
+  chosen: ChosenMisses,
   before: [Lot],
   misses: [TopUp],
   tariff: Tariff,
 ) {
   require near_misses.are_ranked(misses)
   require every miss in misses { miss.saving > 0 and top_up.is_exact(miss, before, tariff) }
-  require are_best_runs(all.taken, misses, before, tariff)
-  require has_taken(all.after.lots, before, all.taken), is_exact(all, before, tariff)
+  require are_best_runs(chosen.taken, misses, before, tariff)
+  require has_taken(chosen.after.lots, before, chosen.taken), is_exact(chosen, before, tariff)
 
-  claim is_no_worse(all.after.lots, before, misses, tariff)
-  claim every miss in misses { all.saving >= miss.saving }
+  claim is_no_worse(chosen.after.lots, before, misses, tariff)
+  claim every miss in misses { chosen.saving >= miss.saving }
 
-  after = all.after.lots
+  after = chosen.after.lots
   prove every miss in misses {
     due_in(miss.region, before, tariff) - due_in(miss.region, after, tariff) >= miss.saving.units
   } by {
     listed = misses_in(miss.region, misses)
     first_is_best(miss, misses)
     taken_alone(listed[0], before, tariff)
-    region_after(miss.region, after, before, all.taken, tariff)
-    first_and_all(misses_in(miss.region, all.taken), listed, lots_in(miss.region, before), tariff)
+    region_after(miss.region, after, before, chosen.taken, tariff)
+    first_and_all(
+      misses_in(miss.region, chosen.taken),
+      listed,
+      lots_in(miss.region, before),
+      tariff,
+    )
   }
 
   prove every miss in misses {
@@ -172,7 +177,7 @@ pub proof fn best_runs_are_no_worse(
     }
   } by {
     first_and_all(
-      misses_in(miss.region, all.taken),
+      misses_in(miss.region, chosen.taken),
       misses_in(miss.region, misses),
       lots_in(miss.region, before),
       tariff,
@@ -187,7 +192,7 @@ pub proof fn best_runs_are_no_worse(
     }
   }
 
-  prove every miss in misses { all.saving >= miss.saving } by {
+  prove every miss in misses { chosen.saving >= miss.saving } by {
     regions_add_up(miss.region, after, before, tariff, 1000)
   }
 }

@@ -6,12 +6,12 @@ import ./samples { CloseCall, Sample, letters, mailing_of }
 fn priced(counts: [(Int, Int)], prices: Tariff = letters) -> (List<Text>, List<Int>, Int, Text) {
   before = mailing_of(counts)
   misses = near_misses.find(before, prices)
-  all = AllMisses.of(misses, before, prices)
+  chosen = ChosenMisses.of(misses, before, prices)
   (
     misses.map(miss => miss.saving.text()),
-    all.after.lots.map(lot => Int(lot.count)),
-    all.extra_pieces,
-    all.saving.text(),
+    chosen.after.lots.map(lot => Int(lot.count)),
+    chosen.extra_pieces,
+    chosen.saving.text(),
   )
 }
 
@@ -67,10 +67,10 @@ test "the figures for * are those of adding the pieces and sorting by hand" (
     taken = model.taken_by_hand(sheet, additions(misses, before))
     added = model.most_for_each_code(taken)
     after = model.add_by_hand(before.lots, added)
-    all = AllMisses.of(misses, before, prices)
-    expect all.taken.size == taken.size
-    expect all.after.lots == after and all.extra_pieces == added.values().sum()
-    expect all.saving
+    chosen = ChosenMisses.of(misses, before, prices)
+    expect chosen.taken.size == taken.size
+    expect chosen.after.lots == after and chosen.extra_pieces == added.values().sum()
+    expect chosen.saving
       == model.postage_by_hand(before.lots, prices) - model.postage_by_hand(after, prices)
   }
 }
@@ -82,7 +82,7 @@ test "in each region * saves as much as the first near miss alone, and as all of
   for sheet in [sample.sheet(), close.sheet()] {
     (before, prices) = (sheet.mailing, sheet.tariff)
     misses = near_misses.find(before, prices)
-    after = AllMisses.of(misses, before, prices).after
+    after = ChosenMisses.of(misses, before, prices).after
     for region, listed in misses.group_by(miss => miss.region) {
       lots = before.lots.filter(lot => lot.code / 100 == region)
       cost = model.postage_by_hand(after.lots.filter(lot => lot.code / 100 == region), prices)

@@ -10,10 +10,10 @@ import ./running_cost { RunningCost }
 import ./tariff { Tariff, Usd }
 import ./top_up { TopUp }
 
-part proofs/all_misses
+part proofs/chosen_misses
 
-// `after` is the counts once those in `taken` are.
-pub data AllMisses { taken: List<TopUp>, after: Mailing, extra_pieces: Int, saving: Usd }
+// The near misses that * takes, and the counts and figures that come of taking them together.
+pub data ChosenMisses { taken: List<TopUp>, after: Mailing, extra_pieces: Int, saving: Usd }
 
 // Every code has reached each count that a near miss asks of it, and has gone no further.
 pub spec fn has_taken(after: [Lot], before: [Lot], misses: [TopUp]) -> Bool {
@@ -30,9 +30,10 @@ spec fn is_taken(after: Lot, before: Lot, misses: [TopUp]) -> Bool {
 }
 
 // The figures are what comes of changing the counts and regrouping the whole mailing.
-pub spec fn is_exact(all: AllMisses, before: [Lot], tariff: Tariff) -> Bool {
-  all.saving.units == postage_due(before, tariff) - postage_due(all.after.lots, tariff)
-    and all.extra_pieces == all.after.lots.sum(lot => lot.count) - before.sum(lot => lot.count)
+pub spec fn is_exact(chosen: ChosenMisses, before: [Lot], tariff: Tariff) -> Bool {
+  chosen.saving.units == postage_due(before, tariff) - postage_due(chosen.after.lots, tariff)
+    and chosen.extra_pieces
+      == chosen.after.lots.sum(lot => lot.count) - before.sum(lot => lot.count)
 }
 
 spec fn lots_in(region: Int, lots: [Lot]) -> [Lot] { lots.filter(lot => lot.code / 100 == region) }
@@ -83,7 +84,7 @@ pub spec fn is_no_worse(after: [Lot], before: [Lot], misses: [TopUp], tariff: Ta
   }
 }
 
-pub fn AllMisses.of(misses: [TopUp], before: Mailing, tariff: Tariff) -> AllMisses {
+pub fn ChosenMisses.of(misses: [TopUp], before: Mailing, tariff: Tariff) -> ChosenMisses {
   claim are_best_runs(result.taken, misses, before.lots, tariff)
   claim has_taken(result.after.lots, before.lots, result.taken)
   claim is_exact(result, before.lots, tariff)
@@ -91,7 +92,7 @@ pub fn AllMisses.of(misses: [TopUp], before: Mailing, tariff: Tariff) -> AllMiss
   taken = worth_taking(misses, before, tariff)
   var after = copy before
   after.raise_each(highest_targets(taken))
-  AllMisses {
+  ChosenMisses {
     extra_pieces: after.pieces() - before.pieces(),
     saving: grouping.postage(before.lots, tariff) - grouping.postage(after.lots, tariff),
     taken,
