@@ -83,16 +83,17 @@ pub fn Advice.explanation(self, plan: Plan) -> Explanation {
     :has_own_trays => Explanation { result: "This code has trays of its own, at the lowest rate." }
     :near_miss(miss) => Explanation {
       list: additions(plan, miss),
-      result: "{explain(plan, miss)} Press + to add them.",
+      result: "{consequences(plan, miss)} Press + to add them.",
     }
     :false_saving(priced) | :no_saving(priced) => Explanation {
       list: additions(plan, priced),
-      result: explain(plan, priced),
+      result: consequences(plan, priced),
     }
   }
 }
 
-fn explain(plan: Plan, priced: TopUp) -> Text {
+// Finishes the sentence that the list of additions begins, and gives the new total.
+fn consequences(plan: Plan, priced: TopUp) -> Text {
   effect = priced.effect(plan.sheet.mailing, plan.sheet.tariff)
   region = Destination.region(priced.region)
   side_effect = if effect.stranded_pieces > 0 {

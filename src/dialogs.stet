@@ -24,11 +24,7 @@ pub fn show_form(edit app: App, purpose: Purpose) {
 
   ui.dialog(title, title, width: :fixed(if purpose is :choose_list { 76 } else { 60 }), () => {
     entered = form_fields(edit app)
-    if app.form?.refusal is some(why) and why != "" {
-      refusal(why)
-    } else {
-      notice_line(app.notice)
-    }
+    if app.form?.refusal is some(why) { refusal(why) } else { notice_line(app.notice) }
 
     escape_action = if app.plan is none { "quits" } else { "closes" }
     ui.label("Enter accepts, Tab moves, Esc {escape_action}", style: ui.theme().muted)
@@ -89,8 +85,12 @@ fn is_typing(event: Event) -> Bool {
 fn is_editing(event: Event) -> Bool {
   match event {
     :key(:left | :right | :home | :end | :backspace | :delete, _) => true
-    :key(:char(letter), :ctrl) => "abefhkuwy_".chars.has(letter)
-    :key(:char(letter), :alt) => "bdf".chars.has(letter)
+    :key(:char('a' | 'e'), :ctrl) => true         // to the start, to the end
+    :key(:char('b' | 'f'), :ctrl | :alt) => true  // back, forward: a character, or with Alt a word
+    :key(:char('h' | 'w'), :ctrl) => true         // delete the character before, the word before
+    :key(:char('d'), :alt) => true                // delete the word after
+    :key(:char('u' | 'k'), :ctrl) => true         // delete to the start, to the end
+    :key(:char('y' | '_'), :ctrl) => true         // put back what was deleted, undo
     else => false
   }
 }

@@ -3,7 +3,7 @@ import ./mailing { Code, Count, Lot }
 import ./plan { Sheet }
 import ./tariff { Tariff }
 import ./trays { Length, Sizes }
-import ./typed
+import ./numbers
 
 const a_count = "a whole number from 0 to 9,999,999"
 const a_minimum = "a whole number from 1 to 9,999,999"
@@ -31,7 +31,7 @@ pub data Form {
   purpose: Purpose,
   texts: Map<Field, Text>,
   // Why the list was refused. It outlasts a notice, so that a heading can be copied from it.
-  refusal: Text = "",
+  refusal: Text? = none,
   // The setting that has been typed in or edited since the cursor came to it.
   being_edited: Field? = none,
 }
@@ -94,18 +94,18 @@ fn Form.read<T: Owned>(self, field: Field, parse: fn(Str) -> T?) -> T {
   parse(@text(field)) else fail Mistake { field, message: "{field.title}: type {field.expected}." }
 }
 
-pub fn Form.code(self) -> Code { @read(:code, text => typed.code(text)) }
+pub fn Form.code(self) -> Code { @read(:code, text => numbers.code(text)) }
 
-pub fn Form.count(self) -> Count { @read(:count, text => typed.count(text)) }
+pub fn Form.count(self) -> Count { @read(:count, text => numbers.count(text)) }
 
 pub fn Form.list_name(self) -> Text {
   @read(:list_name, text => if text.is_blank() { none } else { Text(text.trim()) })
 }
 
-pub fn Form.tray_depth(self) -> Length { @read(:tray_depth, text => typed.length(text)) }
+pub fn Form.tray_depth(self) -> Length { @read(:tray_depth, text => numbers.length(text)) }
 
 pub fn Form.sizes(self, tray_depth: Length) -> Sizes {
-  piece_thickness = @read(:piece_thickness, text => typed.length(text))
+  piece_thickness = @read(:piece_thickness, text => numbers.length(text))
   if piece_thickness > tray_depth {
     fail Mistake {
       field: :piece_thickness,
@@ -117,11 +117,11 @@ pub fn Form.sizes(self, tray_depth: Length) -> Sizes {
 }
 
 pub fn Form.tariff(self) -> Tariff {
-  code_rate = @read(:code_rate, text => typed.rate(text))
-  code_minimum = @read(:code_minimum, text => typed.minimum(text))
-  region_rate = @read(:region_rate, text => typed.rate(text))
-  region_minimum = @read(:region_minimum, text => typed.minimum(text))
-  mixed_rate = @read(:mixed_rate, text => typed.rate(text))
+  code_rate = @read(:code_rate, text => numbers.rate(text))
+  code_minimum = @read(:code_minimum, text => numbers.minimum(text))
+  region_rate = @read(:region_rate, text => numbers.rate(text))
+  region_minimum = @read(:region_minimum, text => numbers.minimum(text))
+  mixed_rate = @read(:mixed_rate, text => numbers.rate(text))
   if code_rate > region_rate {
     fail Mistake { field: :code_rate, message: "The 5-digit rate can't be above the 3-digit rate." }
   }

@@ -8,10 +8,10 @@ import ./tally { Tally }
 // Shows the preview of the list that the clerk has named, and returns the Stat of its file. If the
 // list is refused, it goes back to the field that's at fault, and returns none.
 pub fn preview_list(edit app: App) -> io.Stat? {
-  answers = copy app.form else panic("the dialog is open until its list is read")
+  typed = copy app.form else panic("the dialog is open until its list is read")
   {
-    (list, stat) = list_file.read(answers.list_name())
-    app.show_preview(Tally.of(list, answers.text(:code_heading), answers.text(:count_heading)))
+    (list, stat) = list_file.read(typed.list_name())
+    app.show_preview(Tally.of(list, typed.text(:code_heading), typed.text(:count_heading)))
     stat
   } catch mistake {
     app.refuse_list(mistake.message)

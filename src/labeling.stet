@@ -5,7 +5,7 @@ import ./app { App, Notice }
 import ./labels
 import ./labels_file { LabelsFile }
 import ./plan { Plan }
-import ./saving { Saver }
+import ./autosave { Saver }
 import ./words
 
 pub type Labeler {
@@ -25,7 +25,7 @@ pub fn Labeler.protect_list(edit self, list: io.Stat) { @lists.push_unique(list)
 
 // Runs as part of the view, and checks at the start, after an edit and on a timer.
 pub fn Labeler.watch(edit self, app: App) {
-  if ui.every("labels", saving.check_interval) or @file.revision != app.revision { @check(app) }
+  if ui.every("labels", autosave.check_interval) or @file.revision != app.revision { @check(app) }
 }
 
 // Brings `has_old_labels` up to date.

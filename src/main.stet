@@ -10,7 +10,7 @@ import extra/term_ui as ui
 import ./app { App }
 import ./importing
 import ./labeling { Labeler }
-import ./saving { Fallback, Saver }
+import ./autosave { Fallback, Saver }
 import ./sheet_file
 import ./view
 import ./warnings { Warning }
@@ -77,7 +77,7 @@ fn log_warning(warning: Warning) { Log.line(system.unquoted_line(warning.text())
 fn main() -> u8 {
   options = cli.read<Options>("traysheet") catch e { return cli.report(e) }
   labels_path: Path = options.labels?.path() else "labels.txt"
-  (saver, saved) = saving.open(options.sheet.path()) catch problem {
+  (saver, saved) = autosave.open(options.sheet.path()) catch problem {
     return io.report(1, "traysheet: can't read the sheet: {system.unquoted_line(problem.message)}")
   }
 

@@ -17,7 +17,7 @@ pub data Row {
   fields: List<Text> = [],
   // A quote was closed on a later line and in the middle of a field, so it may have been a stray
   // one that has swallowed the rows in between.
-  may_be_several: Bool = false,
+  has_stray_quote: Bool = false,
 }
 
 pub data UnclosedQuote { line: Int }
@@ -63,7 +63,7 @@ fn Reader.read_field(edit self, edit row: Row) {
     row.fields.push(quoted[1..quoted_size - 1].trim().utf8_lossy().replace(`""`, `"`))
   } else {
     row.fields.push(start[..quoted_size + plain_size].trim().utf8_lossy())
-    if line_breaks > 0 { row.may_be_several = true }
+    if line_breaks > 0 { row.has_stray_quote = true }
   }
 
   @rest = after[plain_size..]

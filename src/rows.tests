@@ -38,8 +38,8 @@ test "a field with text after its closing quote is taken as it's written" {
 
 test "rows that a stray quote may have run together are marked" {
   [joined, next] = rows_in("\"Elm,44101\nMain,44102\n\"Oak\",44103\nHigh,44104") else panic("two")
-  expect joined.may_be_several and (joined.lines.first, joined.lines.last) == (1, 3)
-  expect not next.may_be_several and next.lines.first == 4
+  expect joined.has_stray_quote and (joined.lines.first, joined.lines.last) == (1, 3)
+  expect not next.has_stray_quote and next.lines.first == 4
 }
 
 test "a quote that's never closed is reported with its own line" {
@@ -72,7 +72,7 @@ test "what the csv library writes is read back" (
   found = rows_in(writer.take_text())
   expect found.size == written.size
   for at, (left, right) in written {
-    expect found[at].fields == [left.trim(), right.trim()] and not found[at].may_be_several
+    expect found[at].fields == [left.trim(), right.trim()] and not found[at].has_stray_quote
     expect found[at].lines.last - found[at].lines.first == (left + right).count("\n")
   }
 }

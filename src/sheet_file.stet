@@ -7,10 +7,10 @@ import ./mailing { Count, Lot, Mailing }
 import ./plan { Sheet }
 import ./tariff { Tariff }
 import ./trays { Sizes }
-import ./typed
+import ./numbers
 
 // A code is saved as text, to keep its leading zeros.
-type CodeText = Text where typed.code(it) is not none, "must be five digits"
+type CodeText = Text where numbers.code(it) is not none, "must be five digits"
 
 data SavedLot { code: CodeText, pieces: Count }
 data SavedSheet { tariff: Tariff, sizes: Sizes, counts: List<SavedLot> }
@@ -28,7 +28,7 @@ pub fn encode(sheet: Sheet) -> Text {
 pub fn decode(bytes: [u8]) -> Sheet {
   saved = json.decode_saved<SavedSheet>(bytes) catch e { fail Problem { message: "{e}" } }
   lots = saved.counts.map(lot => Lot {
-    code: typed.code(lot.code) else panic("its type checks it"),
+    code: numbers.code(lot.code) else panic("its type checks it"),
     count: lot.pieces,
   })
 

@@ -4,7 +4,7 @@ import ./columns { Columns }
 import ./form { Mistake }
 import ./mailing { Code, Count, Lot, Mailing, is_total_of, max_count }
 import ./rows { Lines, Row }
-import ./typed
+import ./numbers
 import ./words
 
 pub data Tally {
@@ -46,7 +46,7 @@ fn code_in(text: Str) -> Code? {
   rest = text[code.size..]
   plus_four = rest.trim_prefix("-")
   is_plus_four = plus_four.size == 4 and plus_four.bytes.all(digit => digit.is_digit())
-  if rest.is_empty() or is_plus_four { typed.code(code) } else { none }
+  if rest.is_empty() or is_plus_four { numbers.code(code) } else { none }
 }
 
 fn lot_in(row: Row, layout: Columns) -> Lot {
@@ -55,17 +55,17 @@ fn lot_in(row: Row, layout: Columns) -> Lot {
     row.fields.size == layout.size
       and code_in(row.fields[layout.code]) == result.code
       and if layout.count is some(at) {
-        typed.count(row.fields[at]) == result.count
+        numbers.count(row.fields[at]) == result.count
       } else {
         result.count == 1
       }
   }
 
-  if row.may_be_several { fail Reason.stray_quote }
+  if row.has_stray_quote { fail Reason.stray_quote }
   if row.fields.size != layout.size { fail Reason.field_count(row.fields.size, layout.size) }
   code = code_in(row.fields[layout.code]) else fail Reason.bad_code(row.fields[layout.code])
   at = layout.count else return Lot { code, count: 1 }
-  Lot { code, count: typed.count(row.fields[at]) else fail Reason.bad_count(row.fields[at]) }
+  Lot { code, count: numbers.count(row.fields[at]) else fail Reason.bad_count(row.fields[at]) }
 }
 
 // The rows that have been read so far.
@@ -105,14 +105,14 @@ fn Piles.add(edit self, row: Row, layout: Columns) {
   if row.lines.are_several() { @joined.push(row.lines) }
 }
 
-fn sort_rows(list: [u8], code_heading: Str, count_heading: Str) -> Piles {
+fn read_into_piles(list: [u8], code_heading: Str, count_heading: Str) -> Piles {
   if rows.has_cr_line_ends(list) {
     fail refusal("The list's lines end in CR alone.\nSave it with Windows or Unix line ends.")
   }
 
   var reader = rows.Reader.new(list)
   headings = reader.next_row() else fail refusal("The file is empty.")
-  if headings.may_be_several {
+  if headings.has_stray_quote {
     fail refusal(
       "A stray quote in {headings.lines.text().lower_ascii()} may have run rows into the headings."
     )
@@ -127,7 +127,7 @@ fn sort_rows(list: [u8], code_heading: Str, count_heading: Str) -> Piles {
 pub fn Tally.of(list: [u8], code_heading: Str, count_heading: Str) -> Tally {
   // Nothing is lost from any pile.
   claim if succeeds {
-    sort_rows(list, code_heading, count_heading) returns piles
+    read_into_piles(list, code_heading, count_heading) returns piles
       and is_total_of(result.mailing.lots, piles.counted)
       and result.rows_counted == piles.counted.size
       and result.left_out == piles.left_out
@@ -135,7 +135,7 @@ pub fn Tally.of(list: [u8], code_heading: Str, count_heading: Str) -> Tally {
       and result.joined == piles.joined
   }
 
-  piles = sort_rows(list, code_heading, count_heading) catch rows.UnclosedQuote(quote) {
+  piles = read_into_piles(list, code_heading, count_heading) catch rows.UnclosedQuote(quote) {
     fail refusal("The quote on line {quote.line.with_commas()} is never closed.")
   }
 

@@ -3,7 +3,7 @@ import unicode
 import extra/term_ui as ui
 import extra/tui { Style }
 import ./labeling { Labeler }
-import ./saving { Fallback, Status }
+import ./autosave { Fallback, Status }
 
 // One line. The path is kept apart, so that it can be shortened to fit.
 pub type Warning { before: Text, path: Text = "", after: Text = "" }

@@ -2,13 +2,14 @@
 import io
 import random
 import ./clerk
+import ./keyboard { end }
 
 const example: [u8] = embed "../examples/ohio.json"
 const example_list: [u8] = embed "../examples/list.csv"
 
 const million = 1_000_000
 
-// The ticket allows "a few seconds". This leaves room for a busy machine.
+// A preview should take a few seconds at most. This leaves room for a busy machine.
 const time_for_a_million = 15s
 
 fn example_is_imported_and_only_read() {
@@ -66,7 +67,7 @@ fn million_addresses_add_every_code() {
 fn million_rows_are_left_out() {
   io.save("list.csv", "ZIP\n43215\n" + "none\n".repeat(million))
   var user = preview("1,000,000 rows left out")
-  user.press("\x1b[F", "Line 1,000,002:")
+  user.press(end, "Line 1,000,002:")
   user.press("a", "left out 1,000,000 rows")
   user.quit()
 }
@@ -75,7 +76,7 @@ fn million_rows_take_several_lines() {
   io.save("list.csv", "City,ZIP\n" + "\",43215\n\",43220\nnone\n".repeat(million))
   var user = preview("1,000,000 rows take several lines")
   user.press("", "1,000,000 rows left out")
-  user.press("\x1b[F", "Lines 2,999,999 to 3,000,000 were counted as one row")
+  user.press(end, "Lines 2,999,999 to 3,000,000 were counted as one row")
   user.press("a", "Imported 1,000,000 pieces")
   user.quit()
 }

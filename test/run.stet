@@ -1,13 +1,13 @@
 // A clerk's whole job, on the built program: rates, counts, a top-up, and labels in a second run.
 import io
 import ./clerk
-import ./keyboard { setup_keys }
+import ./keyboard { escape, setup_keys }
 
 fn main() {
   var first = clerk.start("5-digit rate")
   first.press(setup_keys, "Press a to add")
   first.press("a43215\r148\r", "Added 43215")
-  first.press("\x1b", "d del")
+  first.press(escape, "d del")
   first.press("+", "saved $8.284")
   first.quit()
 
