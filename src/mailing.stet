@@ -1,4 +1,5 @@
 // How many pieces go to each postal code.
+part proofs/mailing
 
 // A five-digit ZIP Code.
 pub type Code = Int where 0 <= it <= 99_999
@@ -154,10 +155,4 @@ pub fn Mailing.raise_each(edit self, targets: Map<Code, Count>) {
   } else {
     lot
   })
-}
-
-pub proof fn listed_once(lots: [Lot], at: Int) {
-  require is_in_order(lots), 0 <= at < lots.size
-
-  claim pieces_for(lots, lots[at].code) == lots[at].count
 }

@@ -2,15 +2,17 @@
 //
 // The search only proposes counts. Each proposal is priced by `top_up.price`, and is kept only if
 // that finds a saving.
-import ./grouping { Region, region_of }
+import ./grouping { Region, earned_rate, leftover, postage_due, region_of }
 import ./mailing { Lot, Mailing, are_above, are_distinct, is_in_order, raised }
-import ./region_cost {
-  can_reach_region, fill_pays, gain, has_opening, own_trays_pay, pieces, saving, small_in,
-}
 import ./tariff { Tariff }
-import ./top_up { TopUp, adds_to }
+import ./top_up { TopUp, adds_to, topped_up }
 
-part proofs/near_misses
+part proofs/near_misses, proofs/region_cost
+
+// What the whole mailing's postage would fall by, in tenths of a cent.
+pub spec fn saving(lots: [Lot], tariff: Tariff, targets: [Lot]) -> Int {
+  postage_due(lots, tariff) - postage_due(topped_up(lots, targets), tariff)
+}
 
 pub spec fn are_ranked(misses: [TopUp]) -> Bool {
   every i in 0..misses.size {
@@ -124,7 +126,7 @@ fn best_of(ways: [List<Lot>], mailing: Mailing, tariff: Tariff, region: Region) 
 
   priced = ways.map(targets => top_up.price(mailing, tariff, region, targets))
   prove every i in 0..ways.size { priced[i].saving.units == gain(small, tariff, ways[i]) } by {
-    region_cost.saving_is_gain(mailing.lots, tariff, region, ways[i])
+    saving_is_gain(mailing.lots, tariff, region, ways[i])
   }
 
   priced.min_by(way => (-way.saving.units, way.extra_pieces))
@@ -204,8 +206,8 @@ fn with_refill(lot: Lot, small: [Lot], tariff: Tariff) -> List<Lot>? {
     are_above(targets, small)
       and are_distinct(targets)
       and targets.has(at_code_minimum(lot, tariff))
-      and region_cost.own_after(small, tariff, targets) == tariff.code_minimum
-      and region_cost.leftover_after(small, tariff, targets) == tariff.region_minimum
+      and own_after(small, tariff, targets) == tariff.code_minimum
+      and leftover_after(small, tariff, targets) == tariff.region_minimum
   }
 
   others = small.filter(each => each.code != lot.code)
@@ -227,8 +229,8 @@ fn all_that_could_pay(small: [Lot], tariff: Tariff) -> List<Lot> {
   }
 
   claim gain(small, tariff, result)
-    >= pieces(small) * region_cost.leftover_rate(pieces(small), tariff)
-      - region_cost.cheapest_each(small, tariff, tariff.mixed_rate.units)
+    >= pieces(small) * leftover_rate(pieces(small), tariff)
+      - cheapest_each(small, tariff, tariff.mixed_rate.units)
 
   targets = small.filter(lot => could_pay(lot, tariff)).map(lot => at_code_minimum(lot, tariff))
   proof emptying(small, tariff, targets)

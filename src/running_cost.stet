@@ -4,6 +4,8 @@ import ./grouping { Region, postage_due }
 import ./mailing { Lot, is_in_order, raised }
 import ./tariff { Tariff, Usd }
 
+part proofs/running_cost
+
 pub type RunningCost {
   pub readonly lots: List<Lot>,
   pub readonly tariff: Tariff,
@@ -52,17 +54,4 @@ pub fn RunningCost.postage(self) -> Usd {
   prove postage_due(@lots, @tariff) == @lots.sum(lot => due_on(lot, @tariff, rate.units))
   proof totals_price_it(@lots, @tariff, rate.units)
   @tariff.code_rate * (@pieces - @leftover) + rate * @leftover
-}
-
-// What a lot costs if the leftover goes at `rate`.
-spec fn due_on(lot: Lot, tariff: Tariff, rate: Int) -> Int {
-  lot.count * (if lot.count < tariff.code_minimum { rate } else { tariff.code_rate.units })
-}
-
-proof fn totals_price_it(lots: [Lot], tariff: Tariff, rate: Int) {
-  spec leftover = lots.sum(lot => left_over(lot, tariff))
-  claim lots.sum(lot => due_on(lot, tariff, rate))
-    == tariff.code_rate.units * (lots.sum(lot => lot.count) - leftover) + rate * leftover
-
-  if lots.size > 0 { totals_price_it(lots[..lots.size - 1], tariff, rate) }
 }

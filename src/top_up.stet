@@ -7,6 +7,8 @@ import ./mailing {
 }
 import ./tariff { Tariff, Usd }
 
+part proofs/top_up
+
 // Extra pieces for some codes in one region. `targets` has the counts that those codes would reach.
 // `saving` is negative if the postage would rise.
 pub type TopUp {
@@ -206,58 +208,4 @@ spec fn staying(top_up: TopUp, tariff: Tariff, lot: Lot) -> Int {
   stays =
     lot.code / 100 == top_up.region and raised(lot, top_up.targets).count < tariff.code_minimum
   if stays { lot.count } else { 0 }
-}
-
-proof fn leftover_is_local(lots: [Lot], tariff: Tariff, region: Int, start: Int, end: Int) {
-  require 0 <= start <= end <= lots.size
-  require every i in 0..lots.size { (start <= i < end) == (lots[i].code / 100 == region) }
-
-  claim leftover(lots, tariff, region) == leftover(lots[start..end], tariff, region)
-}
-
-proof fn only_the_region_changes(
-  lots: [Lot],
-  tariff: Tariff,
-  region: Int,
-  start: Int,
-  end: Int,
-  targets: [Lot],
-) {
-  require 0 <= start <= end <= lots.size
-  require every i in 0..lots.size {
-    (i < start) == (lots[i].code / 100 < region) and (i < end) == (lots[i].code / 100 <= region)
-  }
-
-  require every target in targets { target.code / 100 == region }
-
-  claim postage_due(lots, tariff) - postage_due(lots.map(lot => raised(lot, targets)), tariff)
-    == postage_due(lots[start..end], tariff)
-      - postage_due(lots[start..end].map(lot => raised(lot, targets)), tariff)
-  claim lots.map(lot => raised(lot, targets)).sum(lot => lot.count) - lots.sum(lot => lot.count)
-    == lots[start..end].map(lot => raised(lot, targets)).sum(lot => lot.count)
-      - lots[start..end].sum(lot => lot.count)
-
-  (lower, before, higher) = (lots[..start], lots[start..end], lots[end..])
-  after = before.map(lot => raised(lot, targets))
-  prove lots == lower + before + higher
-  prove lots.map(lot => raised(lot, targets)) == lower + after + higher
-  postage_adds_up(lower, before, tariff)
-  postage_adds_up(lower + before, higher, tariff)
-  postage_adds_up(lower, after, tariff)
-  postage_adds_up(lower + after, higher, tariff)
-}
-
-// Two mailings that share no region cost the same together as apart.
-proof fn postage_adds_up(a: [Lot], b: [Lot], tariff: Tariff) {
-  require every x in a {
-    every y in b { x.code / 100 != y.code / 100 }
-  }
-
-  claim postage_due(a + b, tariff) == postage_due(a, tariff) + postage_due(b, tariff)
-
-  // Neither adds to the leftover of any of the other's regions, so no rate changes.
-  prove every x in a { leftover(b, tariff, x.code / 100) == 0 }
-  prove every y in b { leftover(a, tariff, y.code / 100) == 0 }  // The same, the other way around.
-  prove every x in a { earned_rate(a + b, tariff, x) == earned_rate(a, tariff, x) }
-  prove every y in b { earned_rate(a + b, tariff, y) == earned_rate(b, tariff, y) }
 }

@@ -32,7 +32,7 @@ proof fn filling_gains(small: [Lot], tariff: Tariff, targets: [Lot]) {
 
   claim if fill_pays(small, tariff) { gain(small, tariff, targets) > 0 }
 
-  prove region_cost.own_after(small, tariff, targets) == 0
+  prove own_after(small, tariff, targets) == 0
 }
 
 // The lot is the only one with its code, so leaving out the code leaves out just its term.
@@ -46,8 +46,8 @@ proof fn leaving_alone(lot: Lot, small: [Lot], tariff: Tariff) {
   require are_small_and_in_order(small, tariff), small.has(lot)
 
   spec target = at_code_minimum(lot, tariff)
-  claim region_cost.own_after(small, tariff, [target]) == tariff.code_minimum
-  claim region_cost.leftover_after(small, tariff, [target]) == pieces(small) - lot.count
+  claim own_after(small, tariff, [target]) == tariff.code_minimum
+  claim leftover_after(small, tariff, [target]) == pieces(small) - lot.count
 
   without_code(lot, small, each => each.count)
 }
@@ -61,9 +61,8 @@ proof fn leaving(lot: Lot, small: [Lot], tariff: Tariff, refill: [Lot], way: [Lo
   }
 
   spec others = small.filter(each => each.code != lot.code)
-  claim region_cost.own_after(small, tariff, way) == tariff.code_minimum
-  claim region_cost.leftover_after(small, tariff, way)
-    == others.sum(each => raised(each, refill).count)
+  claim own_after(small, tariff, way) == tariff.code_minimum
+  claim leftover_after(small, tariff, way) == others.sum(each => raised(each, refill).count)
 
   without_code(lot, small, each => if raised(each, way).count >= tariff.code_minimum {
     raised(each, way).count
@@ -77,9 +76,8 @@ proof fn leaving(lot: Lot, small: [Lot], tariff: Tariff, refill: [Lot], way: [Lo
     0
   })
 
-  prove region_cost.own_after(others, tariff, way) == 0
-  prove region_cost.leftover_after(others, tariff, way)
-    == others.sum(each => raised(each, refill).count)
+  prove own_after(others, tariff, way) == 0
+  prove leftover_after(others, tariff, way) == others.sum(each => raised(each, refill).count)
 }
 
 proof fn emptying(small: [Lot], tariff: Tariff, way: [Lot]) {
@@ -88,9 +86,9 @@ proof fn emptying(small: [Lot], tariff: Tariff, way: [Lot]) {
     raised(lot, way) == if could_pay(lot, tariff) { at_code_minimum(lot, tariff) } else { lot }
   }
 
-  claim region_cost.own_after(small, tariff, way) * tariff.code_rate.units
-      + region_cost.leftover_after(small, tariff, way) * tariff.mixed_rate.units
-    == region_cost.cheapest_each(small, tariff, tariff.mixed_rate.units)
+  claim own_after(small, tariff, way) * tariff.code_rate.units
+      + leftover_after(small, tariff, way) * tariff.mixed_rate.units
+    == cheapest_each(small, tariff, tariff.mixed_rate.units)
 
   if small.size > 0 { emptying(small[..small.size - 1], tariff, way) }
 }
@@ -186,9 +184,9 @@ proof fn search_is_complete(misses: [TopUp], lots: [Lot], tariff: Tariff) {
       }
     }
   } by {
-    region_cost.saving_is_gain(lots, tariff, region, targets)
+    saving_is_gain(lots, tariff, region, targets)
     if not has_opening(small_in(lots, tariff, region), tariff) {
-      region_cost.only_openings_pay(small_in(lots, tariff, region), tariff, targets)
+      only_openings_pay(small_in(lots, tariff, region), tariff, targets)
     }
   }
 
@@ -214,7 +212,7 @@ pub proof fn saving_alone(lot: Lot, lots: [Lot], tariff: Tariff) {
   // If the lot gains and the mailing doesn't, the region has lost its group, and still has pieces.
   claim if saving(lots, tariff, [target]) <= 0
       and lot.count < tariff.code_minimum
-      and region_cost.least_for_code(tariff) < lot.count * grouping.earned_rate(lots, tariff, lot) {
+      and least_for_code(tariff) < lot.count * grouping.earned_rate(lots, tariff, lot) {
     0
       < grouping.leftover(top_up.topped_up(lots, [target]), tariff, lot.code / 100)
       < tariff.region_minimum
@@ -222,9 +220,9 @@ pub proof fn saving_alone(lot: Lot, lots: [Lot], tariff: Tariff) {
   }
 
   if lot.count < tariff.code_minimum {
-    region_cost.saving_is_gain(lots, tariff, lot.code / 100, [target])
+    saving_is_gain(lots, tariff, lot.code / 100, [target])
     leaving_alone(lot, small, tariff)
     prove pieces(small) >= lot.count
-    region_cost.costs_at_least(small, tariff, [target], tariff.mixed_rate.units)
+    costs_at_least(small, tariff, [target], tariff.mixed_rate.units)
   }
 }

@@ -1,23 +1,15 @@
-// For proofs: a top-up's saving, as a formula over just its region's small lots.
-import ./grouping { earned_rate, leftover, postage_due }
-import ./mailing { Lot, raised }
-import ./tariff { Tariff }
-import ./top_up { topped_up }
-
-// What the whole mailing's postage would fall by, in tenths of a cent.
-pub spec fn saving(lots: [Lot], tariff: Tariff, targets: [Lot]) -> Int {
-  postage_due(lots, tariff) - postage_due(topped_up(lots, targets), tariff)
-}
+// A top-up's saving as a formula over just its region's small lots, and which top-ups can pay.
+part of near_misses
 
 // The region's lots that are short of the 5-digit minimum.
-pub spec fn small_in(lots: [Lot], tariff: Tariff, region: Int) -> [Lot] {
+spec fn small_in(lots: [Lot], tariff: Tariff, region: Int) -> [Lot] {
   lots.filter(lot => lot.code / 100 == region and lot.count < tariff.code_minimum)
 }
 
-pub spec fn pieces(lots: [Lot]) -> Int { lots.sum(lot => lot.count) }
+spec fn pieces(lots: [Lot]) -> Int { lots.sum(lot => lot.count) }
 
 // The pieces that would be in 5-digit groups after the top-up.
-pub spec fn own_after(small: [Lot], tariff: Tariff, targets: [Lot]) -> Int {
+spec fn own_after(small: [Lot], tariff: Tariff, targets: [Lot]) -> Int {
   small.sum(lot => if raised(lot, targets).count >= tariff.code_minimum {
     raised(lot, targets).count
   } else {
@@ -25,7 +17,7 @@ pub spec fn own_after(small: [Lot], tariff: Tariff, targets: [Lot]) -> Int {
   })
 }
 
-pub spec fn leftover_after(small: [Lot], tariff: Tariff, targets: [Lot]) -> Int {
+spec fn leftover_after(small: [Lot], tariff: Tariff, targets: [Lot]) -> Int {
   small.sum(lot => if raised(lot, targets).count < tariff.code_minimum {
     raised(lot, targets).count
   } else {
@@ -33,11 +25,11 @@ pub spec fn leftover_after(small: [Lot], tariff: Tariff, targets: [Lot]) -> Int 
   })
 }
 
-pub spec fn leftover_rate(count: Int, tariff: Tariff) -> Int {
+spec fn leftover_rate(count: Int, tariff: Tariff) -> Int {
   if count >= tariff.region_minimum { tariff.region_rate.units } else { tariff.mixed_rate.units }
 }
 
-pub spec fn gain(small: [Lot], tariff: Tariff, targets: [Lot]) -> Int {
+spec fn gain(small: [Lot], tariff: Tariff, targets: [Lot]) -> Int {
   left = leftover_after(small, tariff, targets)
   pieces(small) * leftover_rate(pieces(small), tariff)
     - own_after(small, tariff, targets) * tariff.code_rate.units
@@ -118,27 +110,25 @@ proof fn savings_add_up(small: [Lot], tariff: Tariff, targets: [Lot], from: Int,
 }
 
 // Some top-up would pay. Each case is a kind that the search for near misses proposes.
-pub spec fn has_opening(small: [Lot], tariff: Tariff) -> Bool {
+spec fn has_opening(small: [Lot], tariff: Tariff) -> Bool {
   fill_pays(small, tariff) or any lot in small { own_trays_pay(lot, small, tariff) }
 }
 
-pub spec fn can_reach_region(codes: Int, tariff: Tariff) -> Bool {
+spec fn can_reach_region(codes: Int, tariff: Tariff) -> Bool {
   codes * (tariff.code_minimum - 1) >= tariff.region_minimum
 }
 
-pub spec fn least_for_code(tariff: Tariff) -> Int { tariff.code_minimum * tariff.code_rate.units }
+spec fn least_for_code(tariff: Tariff) -> Int { tariff.code_minimum * tariff.code_rate.units }
 
-pub spec fn least_for_region(tariff: Tariff) -> Int {
-  tariff.region_minimum * tariff.region_rate.units
-}
+spec fn least_for_region(tariff: Tariff) -> Int { tariff.region_minimum * tariff.region_rate.units }
 
-pub spec fn fill_pays(small: [Lot], tariff: Tariff) -> Bool {
+spec fn fill_pays(small: [Lot], tariff: Tariff) -> Bool {
   pieces(small) < tariff.region_minimum
     and can_reach_region(small.size, tariff)
     and least_for_region(tariff) < pieces(small) * tariff.mixed_rate.units
 }
 
-pub spec fn own_trays_pay(lot: Lot, small: [Lot], tariff: Tariff) -> Bool {
+spec fn own_trays_pay(lot: Lot, small: [Lot], tariff: Tariff) -> Bool {
   rate = leftover_rate(pieces(small), tariff)
   breaks_region = pieces(small) - lot.count < tariff.region_minimum <= pieces(small)
   refill_pays = can_reach_region(small.size - 1, tariff)
@@ -149,7 +139,7 @@ pub spec fn own_trays_pay(lot: Lot, small: [Lot], tariff: Tariff) -> Bool {
 
 // What the lots cost if each pays `rate` or is brought up to the 5-digit minimum, whichever is
 // less.
-pub spec fn cheapest_each(small: [Lot], tariff: Tariff, rate: Int) -> Int {
+spec fn cheapest_each(small: [Lot], tariff: Tariff, rate: Int) -> Int {
   small.sum(lot => min(least_for_code(tariff), lot.count * rate))
 }
 
