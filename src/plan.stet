@@ -262,15 +262,7 @@ pub fn Plan.labels_in_common(self, other: Plan) -> Int {
       break
     }
 
-    proof label_in_batch(self, mine, @last_numbers[mine])
-    proof label_in_batch(other, theirs, other.last_numbers[theirs])
-    prove every number in same + 1..=min(@last_numbers[mine], other.last_numbers[theirs]) {
-      @label(number) == other.label(number)
-    } by {
-      label_in_batch(self, mine, number)
-      label_in_batch(other, theirs, number)
-    }
-
+    proof batches_agree(self, mine, other, theirs, same)
     same = min(@last_numbers[mine], other.last_numbers[theirs])
     if @last_numbers[mine] == same { mine += 1 }
     if other.last_numbers[theirs] == same { theirs += 1 }

@@ -81,28 +81,7 @@ pub fn TopUp.additions(self, mailing: Mailing) -> List<Lot> {
 
   (start, end) = span(mailing, @region)
   gains = mailing.lots[start..end].map(lot => @addition_to(lot))
-  prove is_in_order(gains)
-  prove every code: Int {
-    pieces_for(gains.filter(gain => gain.count > 0), code) == pieces_for(gains, code)
-  }
-
-  prove every i in start..end {
-    pieces_for(gains, mailing.lots[i].code) == @addition_to(mailing.lots[i]).count
-  } by {
-    listed_once(gains, i - start)
-  }
-
-  prove every lot in mailing.lots {
-    if lot.code / 100 != @region { pieces_for(gains, lot.code) == 0 }
-  }
-
-  prove mailing.lots == mailing.lots[..start] + mailing.lots[start..end] + mailing.lots[end..]
-  prove mailing.lots[..start].sum(lot => @addition_to(lot).count) == 0
-  prove mailing.lots[end..].sum(lot => @addition_to(lot).count) == 0
-  prove gains.sum(gain => gain.count)
-    == mailing.lots[start..end].sum(lot => @addition_to(lot).count)
-  prove gains.filter(gain => gain.count > 0).sum(gain => gain.count)
-    == gains.sum(gain => gain.count)
+  proof region_has_every_gain(self, mailing.lots, start, end, gains)
   gains.filter(gain => gain.count > 0)
 }
 
@@ -178,14 +157,7 @@ pub fn TopUp.effect(self, mailing: Mailing, tariff: Tariff) -> Effect {
     if to is :mixed { stranded_pieces += lot.count } else { new_groups.push_unique(to) }
   }
 
-  prove every other: Int {
-    other == @region or leftover(whole, tariff, other) == leftover(mailing.lots, tariff, other)
-  }
-
-  prove mailing.lots[..start].sum(lot => stranded(mailing.lots, tariff, @targets, lot)) == 0
-  prove mailing.lots[end..].sum(lot => stranded(mailing.lots, tariff, @targets, lot)) == 0
-  prove mailing.lots[..start].sum(lot => staying(self, tariff, lot)) == 0
-  prove mailing.lots[end..].sum(lot => staying(self, tariff, lot)) == 0
+  proof other_regions_are_untouched(self, mailing.lots, tariff, start, end)
   prove if leftovers_after[@region] > 0 {
     any lot in after { lot.count < tariff.code_minimum }
   }

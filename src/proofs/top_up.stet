@@ -54,3 +54,61 @@ proof fn postage_adds_up(a: [Lot], b: [Lot], tariff: Tariff) {
   prove every x in a { earned_rate(a + b, tariff, x) == earned_rate(a, tariff, x) }
   prove every y in b { earned_rate(a + b, tariff, y) == earned_rate(b, tariff, y) }
 }
+
+// The region's gains, without those of no pieces, account for all that the whole mailing gains.
+proof fn region_has_every_gain(top_up: TopUp, lots: [Lot], start: Int, end: Int, gains: [Lot]) {
+  require 0 <= start <= end <= lots.size
+  require every i in 0..lots.size { (start <= i < end) == (lots[i].code / 100 == top_up.region) }
+  require is_in_order(lots), gains == lots[start..end].map(lot => top_up.addition_to(lot))
+
+  spec listed = gains.filter(gain => gain.count > 0)
+  claim is_in_order(gains)
+  claim every lot in lots {
+    pieces_for(listed, lot.code) == top_up.addition_to(lot).count
+  }
+
+  claim listed.sum(gain => gain.count) == lots.sum(lot => top_up.addition_to(lot).count)
+
+  prove is_in_order(gains)
+  prove every code: Int {
+    pieces_for(gains.filter(gain => gain.count > 0), code) == pieces_for(gains, code)
+  }
+
+  prove every i in start..end {
+    pieces_for(gains, lots[i].code) == top_up.addition_to(lots[i]).count
+  } by {
+    listed_once(gains, i - start)
+  }
+
+  prove every lot in lots {
+    if lot.code / 100 != top_up.region { pieces_for(gains, lot.code) == 0 }
+  }
+
+  prove lots == lots[..start] + lots[start..end] + lots[end..]
+  prove lots[..start].sum(lot => top_up.addition_to(lot).count) == 0
+  prove lots[end..].sum(lot => top_up.addition_to(lot).count) == 0
+  prove gains.sum(gain => gain.count) == lots[start..end].sum(lot => top_up.addition_to(lot).count)
+  prove gains.filter(gain => gain.count > 0).sum(gain => gain.count)
+    == gains.sum(gain => gain.count)
+}
+
+proof fn other_regions_are_untouched(
+  top_up: TopUp,
+  lots: [Lot],
+  tariff: Tariff,
+  start: Int,
+  end: Int,
+) {
+  require 0 <= start <= end <= lots.size
+  require every i in 0..lots.size { (start <= i < end) == (lots[i].code / 100 == top_up.region) }
+
+  spec whole = topped_up(lots, top_up.targets)
+  claim every other: Int {
+    other == top_up.region or leftover(whole, tariff, other) == leftover(lots, tariff, other)
+  }
+
+  claim lots[..start].sum(lot => stranded(lots, tariff, top_up.targets, lot)) == 0
+  claim lots[end..].sum(lot => stranded(lots, tariff, top_up.targets, lot)) == 0
+  claim lots[..start].sum(lot => staying(top_up, tariff, lot)) == 0
+  claim lots[end..].sum(lot => staying(top_up, tariff, lot)) == 0
+}
