@@ -239,11 +239,7 @@ pub fn Plan.labels_in_common(self, other: Plan) -> Int {
     @label(result + 1) != other.label(result + 1)
   }
 
-  if @sheet.sizes.piece_thickness != other.sheet.sizes.piece_thickness {
-    prove if @tray_count() > 0 and other.tray_count() > 0 { @label(1) != other.label(1) }
-
-    return 0
-  }
+  if @sheet.sizes.piece_thickness != other.sheet.sizes.piece_thickness { return 0 }
 
   var same = 0, mine: Size = 0, theirs: Size = 0
   while mine < @batches.size and theirs < other.batches.size {

@@ -49,6 +49,7 @@ proof fn leaving_alone(lot: Lot, small: [Lot], tariff: Tariff) {
   claim own_after(small, tariff, [target]) == tariff.code_minimum
   claim leftover_after(small, tariff, [target]) == pieces(small) - lot.count
 
+  // The other lots stay as they are, and hold all the pieces but this one's.
   without_code(lot, small, each => each.count)
 }
 

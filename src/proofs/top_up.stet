@@ -69,11 +69,7 @@ proof fn region_has_every_gain(top_up: TopUp, lots: [Lot], start: Int, end: Int,
 
   claim listed.sum(gain => gain.count) == lots.sum(lot => top_up.addition_to(lot).count)
 
-  prove is_in_order(gains)
-  prove every code: Int {
-    pieces_for(gains.filter(gain => gain.count > 0), code) == pieces_for(gains, code)
-  }
-
+  // Each of the region's codes has just its own gain, and no other code has any.
   prove every i in start..end {
     pieces_for(gains, lots[i].code) == top_up.addition_to(lots[i]).count
   } by {
@@ -84,12 +80,9 @@ proof fn region_has_every_gain(top_up: TopUp, lots: [Lot], start: Int, end: Int,
     if lot.code / 100 != top_up.region { pieces_for(gains, lot.code) == 0 }
   }
 
-  prove lots == lots[..start] + lots[start..end] + lots[end..]
   prove lots[..start].sum(lot => top_up.addition_to(lot).count) == 0
   prove lots[end..].sum(lot => top_up.addition_to(lot).count) == 0
   prove gains.sum(gain => gain.count) == lots[start..end].sum(lot => top_up.addition_to(lot).count)
-  prove gains.filter(gain => gain.count > 0).sum(gain => gain.count)
-    == gains.sum(gain => gain.count)
 }
 
 proof fn other_regions_are_untouched(
