@@ -1,8 +1,9 @@
 // Helpers for the tests that run the real main with the example as mailing.json.
 import server/scenarios { read_file_bytes, write_file }
 import /test/keyboard { down }
+import /test/examples { example }
 import ./machine { Window, sheet_saved_in }
-import ./samples { counts_in, example }
+import ./samples { counts_in }
 
 pub fn with_example(scene: fn()) { machine.with_file("mailing.json", example, scene) }
 

@@ -1,11 +1,10 @@
 // Sheets for the tests to work on: the example, some to write by hand, and some to generate.
+import /test/examples { example }
 import ./mailing { Lot, Mailing }
 import ./plan { Sheet }
 import ./sheet_file
 import ./tariff { Tariff, Usd }
 import ./trays { Inches, Sizes }
-
-pub const example: [u8] = embed "../examples/ohio.json"
 
 pub fn example_sheet() -> Sheet { sheet_file.decode(example) }
 

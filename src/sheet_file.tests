@@ -1,6 +1,7 @@
 import sim
 import system { FakeDisk }
-import ./samples { Quarter, Sample, example, sheet_of }
+import /test/examples { example }
+import ./samples { Quarter, Sample, sheet_of }
 
 with Fs, Disk, FileInfo, FileControl = FakeDisk.new()
 

@@ -3,9 +3,9 @@ import sim
 import unix
 import server/scenarios { becomes_true, read_file, set_disk_fault, wait, write_file }
 import /test/keyboard { down }
+import /test/examples
 import ./machine { Window, sheet_saved_in }
 import ./ohio { edit_around_a_change, open, with_example }
-import ./samples
 import ./screen_text { spare_named_in }
 
 // Sets the thickness to 0.05, and stops the run before that's in its file.
@@ -133,7 +133,7 @@ fn press_and_linger(window: Window, keys: Str) {
 
 fn work_beside(theirs: Window, job: Job) {
   drawn = theirs.process.terminal_output()
-  if read_file("mailing.json") is none { write_file("mailing.json", samples.example) }
+  if read_file("mailing.json") is none { write_file("mailing.json", examples.example) }
   mine = open()  // A run that was already open would be paused too.
   if job is :start_spare | :replace_spare | :remove_spare { write_file("mailing.json", "") }
   mine.press("ly")

@@ -1,6 +1,7 @@
 // Taking all of the near misses with *, through the real main.
 import server/scenarios { write_file }
 import /test/keyboard { end, escape, right }
+import /test/examples { example_list }
 import ./machine { Window, sheet_saved_in }
 import ./mailing
 import ./ohio { is_unchanged, open, open_with_three_warnings, saved_counts, with_example }
@@ -73,7 +74,7 @@ test "* does nothing on the other tables or in a preview, and is only text in a 
     ("{right}l", "Write 13 labels"),
   )
   with_example(() => {
-    write_file("list.csv", list)
+    write_file("list.csv", example_list)
     window = open()
     window.press("{keys}*")
     expect window.shows(shown)
@@ -81,8 +82,6 @@ test "* does nothing on the other tables or in a preview, and is only text in a 
     expect is_unchanged(window)
   })
 }
-
-const list: [u8] = embed "../examples/list.csv"
 
 test "two near misses in one region are taken together" with scenarios {
   with_example(() => {

@@ -1,7 +1,7 @@
 // What becomes of a sheet that can't be saved.
 import server/scenarios { becomes_true, read_file, remove_file, write_file }
+import /test/examples
 import ./ohio { changed_example, edit_around_a_change, open, with_example }
-import ./samples
 
 // The file opens as a sheet, with both edits and without the other program's.
 fn has_my_edits(path: Str) -> Bool {
@@ -69,7 +69,7 @@ test "a run whose only edit was undone still makes a spare" with scenarios {
 test "a spare is beside the sheet, and its name is in sight, however long the path" with scenarios {
   path = "{each("jobs", "/tmp/jobs", "long-name".repeat(9))}/mailing.json"
   with_example(() => {
-    write_file(path, samples.example)
+    write_file(path, examples.example)
     window = open(path)
     edit_around_a_change(window, path)
     expect window.text().ends_with("{path.last_bytes(40)}.unsaved")

@@ -2,10 +2,8 @@
 import io
 import random
 import ./clerk
+import ./examples { example, example_list }
 import ./keyboard { end }
-
-const example: [u8] = embed "../examples/ohio.json"
-const example_list: [u8] = embed "../examples/list.csv"
 
 const million = 1_000_000
 

@@ -2,9 +2,8 @@
 import file_details
 import io
 import ./clerk
+import ./examples { example }
 import ./keyboard { escape }
-
-const example: [u8] = embed "../examples/ohio.json"
 
 fn pipe_replaces_the_sheet() {
   io.save("sheet.json", example)
