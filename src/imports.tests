@@ -1,7 +1,7 @@
 // Importing a customer's list into the example, through the real main.
 import server/scenarios { read_file, read_file_bytes, write_file }
-import /test/keyboard { down, escape, home, page_down, right }
 import /test/examples { example }
+import /test/keyboard { down, escape, home, page_down, right }
 import ./machine { Window }
 import ./ohio {
   has_three_warnings, is_unchanged, open, open_with_three_warnings, saved_counts, with_example,

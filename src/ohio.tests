@@ -1,7 +1,7 @@
 // Helpers for the tests that run the real main with the example as mailing.json.
 import server/scenarios { read_file_bytes, write_file }
-import /test/keyboard { down }
 import /test/examples { example }
+import /test/keyboard { down }
 import ./machine { Window, sheet_saved_in }
 import ./samples { counts_in }
 

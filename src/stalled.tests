@@ -2,8 +2,8 @@
 import sim
 import unix
 import server/scenarios { becomes_true, read_file, set_disk_fault, wait, write_file }
-import /test/keyboard { down }
 import /test/examples
+import /test/keyboard { down }
 import ./machine { Window, sheet_saved_in }
 import ./ohio { edit_around_a_change, open, with_example }
 import ./screen_text { spare_named_in }

@@ -1,18 +1,17 @@
-// Taking all of the near misses with *, through the real main.
+// Taking several near misses with *, through the real main.
 import server/scenarios { write_file }
-import /test/keyboard { end, escape, right }
 import /test/examples { example_list }
+import /test/keyboard { end, escape, right }
 import ./machine { Window, sheet_saved_in }
 import ./mailing
 import ./ohio { is_unchanged, open, open_with_three_warnings, saved_counts, with_example }
-import ./plan { Plan, Sheet }
-import ./samples { example_sheet }
-import ./samples
+import ./plan { Sheet }
+import ./samples { example_sheet, mailing_of }
 import ./sheet_file
 
 // Opens the near misses of a sheet that has the example's rates, minimums and sizes.
 fn open_with(counts: [(Int, Int)]) -> Window {
-  sheet = Sheet { ..example_sheet(), mailing: samples.mailing_of(counts) }
+  sheet = Sheet { ..example_sheet(), mailing: mailing_of(counts) }
   write_file("mailing.json", sheet_file.encode(sheet))
   window = open()
   window.press(right)
